@@ -1,0 +1,98 @@
+// The electric field. It points straight out from the electrode, except where a contact bends it.
+import math { pi }
+import ./glass { Contact, foil_radius }
+import ./space { Point, across, distance, glass_shell, height_of, mix, on_shell }
+
+// All that the filaments feel at one moment. `charges` has the place where each of them lands.
+pub data Field {
+  contacts: List<Contact> = [],
+  charges: List<Point> = [],
+  thinness: F64 = 0.5,
+  time: F64 = 0.0,
+}
+
+// A filament that lands within this distance of a contact is held by it.
+const holding_distance = 0.24
+
+pub fn Field.holder_of(self, landing: Point) -> Contact? {
+  nearest = try @contacts.min_by(contact => distance(contact.at, landing))
+  if distance(nearest.at, landing) < holding_distance { nearest } else { none }
+}
+
+// Moves a point of filament number `strand` toward its line of force to a contact, by `share` of
+// the way. Each point is left some slack, so that forks can spread.
+pub fn Field.pinch(
+  self,
+  contact: Contact,
+  strand: Int,
+  at: Point,
+  shell: Int,
+  share: F64,
+) -> Point {
+  stray = at - @line_of_force(contact, strand, shell)
+  slack = slack_at(contact, height_of(shell))
+  if stray.length() <= slack { at } else { at - stray * (share * (1.0 - slack / stray.length())) }
+}
+
+// A finger squeezes its filaments into a rope that frays only at the glass. Foil lets them spread.
+fn slack_at(contact: Contact, height: F64) -> F64 {
+  match contact.material {
+    :finger => 0.004 + 0.06 * height.powi(8)
+    :foil => foil_radius * (0.9 + 1.1 * (pi * height).sin())
+  }
+}
+
+// The lines to a finger wind round each other, along a core that writhes between its two ends.
+fn Field.line_of_force(self, contact: Contact, strand: Int, shell: Int) -> Point {
+  direct = on_shell(contact.at, shell)
+  if contact.material == :foil { return direct }
+
+  height = height_of(shell)
+  belly = (pi * height).sin()
+  phase = 3.0 * contact.at.x + 2.0 * contact.at.y
+  sway =
+    0.05 * (7.0 * height - 5.1 * @time + phase).sin() + 0.02 * (17.0 * height - 8.3 * @time).sin()
+  heave =
+    0.05 * (8.5 * height - 4.3 * @time - phase).cos() + 0.02 * (15.0 * height - 7.1 * @time).cos()
+  twist = 13.0 * height - 4.0 * @time + 2.4 * F64(strand)
+  girth = (0.012 + mix(0.016, 0.028, @thinness) * belly) * (0.5 + 0.25 * F64(strand % 3))
+  (side, other_side) = across(contact.at)
+  direct
+    + side * (sway * belly + girth * twist.cos())
+    + other_side * (heave * belly + girth * twist.sin())
+}
+
+// The resistance that filament number `strand` meets where a foot touches the glass. The others'
+// charge builds up there and repels it, which spreads the filaments out. Foil drains some of that
+// charge away, and a finger nearly all of it.
+pub fn Field.landing_resistance(self, strand: Int, foot: Point) -> F64 {
+  crowd = @crowd_at(strand, foot)
+  bare = 1.3 + 0.9 * crowd
+  var least = bare
+  for contact in @contacts {
+    drained = match contact.material {
+      :finger => 0.02 + 0.045 * crowd
+      :foil => 0.05 + 0.5 * crowd
+    }
+
+    least = min(least, mix(bare, drained, nearness(foot, contact.at, 0.2)))
+  }
+
+  least
+}
+
+// Roughly how many other filaments land near a point.
+fn Field.crowd_at(self, strand: Int, at: Point) -> F64 {
+  var crowd = 0.0
+  for other, charge in @charges {
+    if other != strand { crowd += nearness(at, charge, 0.5) }
+  }
+
+  crowd
+}
+
+// This is 1 where two points meet, a half when they're `range` apart, and soon 0 beyond that.
+fn nearness(a: Point, b: Point, range: F64) -> F64 {
+  apart = (a - b).length_squared() / (range * range)
+  1.0 / (1.0 + apart * apart)
+}

@@ -1,0 +1,40 @@
+// The warm gas that a filament leaves behind it, which conducts better than cold gas does.
+import ./field { Field }
+import ./gas
+import ./path { Branch }
+import ./space { Point, closed_in }
+
+// `warmth` is 1 while the filament runs along the trail, and fades after it has left.
+pub data Trail { path: Branch, warmth: F64 = 1.0 }
+
+const cooling_rate = 2.6
+const coldest = 0.08
+
+// The warmth falls to a half at this distance from a trail.
+const half_width = 0.015
+
+// Parallel currents attract, so the gas round a contact is drawn in at this rate.
+const pinching_rate = 16.0
+
+// Lets the trail of filament number `strand` rise with the gas, and cool.
+pub fn Trail.drift(edit self, field: Field, strand: Int, seconds: F64) {
+  @warmth *= 1.0 - closed_in(seconds, cooling_rate)
+  @path.bend((at, shell) => at + gas.flow(at, shell, field.thinness, field.time) * seconds)
+  contact = field.holder_of(@path.landing()) else return
+  share = closed_in(seconds, pinching_rate)
+  @path.bend((at, shell) => field.pinch(contact, strand, at, shell, share))
+}
+
+pub fn Trail.is_cold(self) -> Bool { @warmth < coldest }
+
+// How warm the gas is at a point of a shell, from 0 to 1.
+pub fn warmth_at(trails: [Trail], at: Point, shell: Int) -> F64 {
+  var warmest = 0.0
+  for trail in reverse trails {
+    // Measuring is slow, and a trail can't give more warmth than it has.
+    if trail.warmth <= warmest { continue }
+    warmest = max(warmest, trail.warmth / (1.0 + trail.path.distance_to(at, shell) / half_width))
+  }
+
+  warmest
+}
