@@ -1,0 +1,49 @@
+// Measures how well a path conducts. Every choice that a filament makes comes down to this.
+import ./current { Conductance, best_conductance }
+import ./field { Field }
+import ./path { Branch }
+import ./space { Point, glass_shell, mix, shell_gap }
+import ./trail { Trail, warmth_at }
+
+// What one filament feels: the field that they all share, and its own trails. `strand` is its
+// number.
+pub data Surroundings { field: read Field, strand: Int, trails: [Trail] }
+
+// The warmest gas has this much of the resistance of cold gas.
+const warm_resistance = 0.42
+
+// The rules compare conductances as whole numbers, in millionths.
+const resolution = 1_000_000.0
+
+// The conductance from the electrode to the glass, by way of a trunk and all of its forks.
+pub fn Surroundings.conductance(self, trunk: Branch) -> Conductance {
+  @conductance_from(trunk.points[0], trunk)
+}
+
+// The same for a branch, from the point where it leaves its parent.
+pub fn Surroundings.conductance_from(self, start: Point, branch: Branch) -> Conductance {
+  (resolution / @resistance(start, branch)).to_int_clamped(1, best_conductance)
+}
+
+fn Surroundings.resistance(self, start: Point, branch: Branch) -> F64 {
+  var total = 0.0, previous = start
+  for i, at in branch.points {
+    total += @step_resistance(previous, at, branch.first_shell + i)
+    previous = at
+  }
+
+  if branch.forks.is_empty() { return total + @field.landing_resistance(@strand, previous) }
+
+  // Forks conduct side by side, but each has only part of its parent's width.
+  var side_by_side = 0.0
+  for fork in branch.forks { side_by_side += 1.0 / @resistance(previous, fork) }
+
+  total + F64(branch.forks.size).pow(0.8) / side_by_side
+}
+
+// A slanting step is longer, and feels less of the field too, so its length counts twice. A cold,
+// straight path to the glass adds up to 1.
+fn Surroundings.step_resistance(self, from: Point, to: Point, shell: Int) -> F64 {
+  stretch = (to - from).length_squared() / (shell_gap * shell_gap)
+  stretch / F64(glass_shell) * mix(1.0, warm_resistance, warmth_at(@trails, to, shell))
+}

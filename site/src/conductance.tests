@@ -1,0 +1,33 @@
+import ./glass { Contact }
+import ./path { straight }
+import ./space { on_near_glass, point, up }
+
+fn measure(path: Branch, field: Field, trails: [Trail]) -> Int {
+  Surroundings { field, strand: 0, trails }.conductance(path)
+}
+
+// Such a path has a resistance of 1 in the gas and 1.3 at the glass.
+test "a cold, straight path to bare glass" { expect measure(straight(up), Field {}, []) == 434_782 }
+
+test "a warm trail cuts the gas's resistance to 0.42" {
+  expect measure(straight(up), Field {}, [Trail { path: straight(up) }]) == 581_395
+}
+
+test "a finger cuts the glass's resistance to 0.02" {
+  field = Field { contacts: [Contact { material: :finger, at: up, reach: 2.0 }] }
+  expect measure(straight(up), field, []) == 980_392
+}
+
+test "a bowed path conducts worse than a straight one" {
+  var bowed = straight(up)
+  bowed.bend((at, shell) => at + point(0.2 * (F64(shell) / 8.0).sin(), 0.0, 0.0))
+  expect measure(bowed, Field {}, []) < measure(straight(up), Field {}, [])
+}
+
+test "two forks conduct better than one, but not twice as well" {
+  points = straight(up).points
+  fork = Branch { first_shell: 12, points: points[12..].list() }
+  forked = Branch { first_shell: 0, points: points[..12].list(), forks: [fork, fork] }
+  single = measure(straight(up), Field {}, [])
+  expect single < measure(forked, Field {}, []) < single * 2
+}
