@@ -45,11 +45,12 @@ fn Grower.extend(self, take stem: List<Point>, edit rng: Rng) -> Branch {
 // Adds to a branch until it forks or reaches the glass.
 fn Grower.grow(
   self,
-  take tip: Tip,
+  from: Tip,
   first_shell: Int,
   take points: List<Point>,
   edit rng: Rng,
 ) -> Branch {
+  var tip = from
   while tip.shell < glass_shell {
     if points.size >= shortest_branch and rng.chance(@chance_of_forking(tip)) {
       return Branch { first_shell, points, forks: @fork(tip, edit rng) }

@@ -1,0 +1,45 @@
+import random
+import ./glass { Contact }
+import ./path { straight }
+import ./space { on_near_glass, up }
+
+const east = on_near_glass(1.0, 0.0)
+const frame = 1.0 / 60.0
+
+test "a filament takes a better path, and refuses a worse one or one that's only as good" {
+  field = Field { contacts: [Contact { material: :finger, at: up, reach: 2.0 }] }
+  var filament = Filament(straight(east))
+  expect not filament.move_to(straight(-east), field, 0)
+  expect filament.path == straight(east)
+  expect filament.move_to(straight(up), field, 0)
+  expect not filament.move_to(straight(east), field, 0)
+  expect filament.path == straight(up)
+}
+
+test "a filament follows its warm trail upward, snaps, and forms again" (seed: u16) {
+  var rng = random.new(seed), filament = Filament(straight(east))
+  var risen = 0.0, snaps = 0
+  for tick in 0..300 {
+    field = Field { time: F64(tick) * frame }
+    height = filament.path.landing().y
+    filament.warm_the_gas(field, 0, frame)
+    filament.seek(field, 0, frame, edit rng)
+    match filament.last_move {
+      :drifted => risen += filament.path.landing().y - height
+      :snapped => snaps += 1
+      :stayed => {}
+    }
+  }
+
+  expect risen > 0.0 and 1 <= snaps <= 15
+}
+
+test "a filament that snaps leaves its old trail to cool" {
+  var filament = Filament(straight(east))
+  filament.warm_the_gas(Field {}, 0, frame)
+  filament.path = straight(up)
+  filament.warm_the_gas(Field {}, 0, frame)
+  [old_trail, new_trail] = filament.trails else panic("there should be two trails")
+  expect old_trail.path.landing().x > 0.9 and new_trail.path.landing().y > 0.9
+  expect old_trail.warmth < new_trail.warmth
+}

@@ -1,0 +1,71 @@
+import ./glass { Glass }
+import ./space { Point, distance, on_near_glass }
+
+const frame = 1.0 / 30.0
+const left = on_near_glass(-0.8, -0.3)
+const right = on_near_glass(0.7, 0.4)
+
+fn run(edit globe: Globe, edit glass: Glass, seconds: F64) {
+  for _ in 0..(seconds / frame).to_int_clamped(0, 10_000) {
+    glass.hold(frame)
+    globe.advance(glass.contacts(), 0.6, frame)
+  }
+}
+
+fn count_near(globe: Globe, at: Point) -> Int {
+  globe.filaments.count(filament => distance(filament.path.landing(), at) < 0.24)
+}
+
+test "left alone, the filaments spread out and all stay lit" {
+  seed = each(1..=5)
+  var globe = Globe(seed), glass = Glass()
+  run(edit globe, edit glass, 6.0)
+  expect globe.units.all(units => units > 0)
+  expect globe.filaments.all(filament => count_near(globe, filament.path.landing()) <= 3)
+}
+
+test "a held finger gathers every filament, and they scatter when it lifts" {
+  seed = each(1..=5)
+  var globe = Globe(seed), glass = Glass()
+  glass.press(1, left)
+  run(edit globe, edit glass, 0.2)
+  expect count_near(globe, left) < filament_count / 2
+  run(edit globe, edit glass, 2.8)
+  expect count_near(globe, left) == filament_count
+  glass.lift(1)
+  run(edit globe, edit glass, 1.5)
+  expect count_near(globe, left) <= 3
+}
+
+test "the rope follows a finger that slides" {
+  seed = each(1..=5)
+  var globe = Globe(seed), glass = Glass()
+  glass.press(1, left)
+  run(edit globe, edit glass, 3.0)
+  for step in 1..=30 {
+    glass.slide_finger(1, left.mix(right, F64(step) / 30.0).normalize_or_zero())
+    run(edit globe, edit glass, frame)
+  }
+
+  run(edit globe, edit glass, 0.5)
+  expect count_near(globe, right) == filament_count
+}
+
+test "a second finger takes some of the first one's rope" {
+  seed = each(1..=5)
+  var globe = Globe(seed), glass = Glass()
+  glass.press(1, left)
+  run(edit globe, edit glass, 3.0)
+  glass.press(2, right)
+  run(edit globe, edit glass, 3.0)
+  expect count_near(globe, left) >= 3 and count_near(globe, right) >= 3
+  expect count_near(globe, left) + count_near(globe, right) == filament_count
+}
+
+test "foil holds a few filaments, and leaves the rest free" {
+  seed = each(1..=5)
+  var globe = Globe(seed), glass = Glass()
+  _ = glass.lay_foil(left)
+  run(edit globe, edit glass, 4.0)
+  expect 1 <= count_near(globe, left) <= 5
+}
