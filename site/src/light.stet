@@ -41,6 +41,7 @@ pub fn lit_strokes(globe: Globe) -> List<Stroke> {
   var strokes = List<Stroke>()
   for strand, filament in globe.filaments {
     invariant units_leaving_center(strokes) == globe.units[..strand].sum()
+
     lamp = Lamp {
       surroundings: Surroundings { field: globe.field, strand, trails: filament.trails },
       front: filament.front.to_int_clamped(0, 1000),

@@ -1,0 +1,39 @@
+// The canvas that shows the globe.
+import browser
+import ./desk
+import ./frame
+import ./paint/bloom { Bloom }
+import ./paint/picture
+
+// A canvas any wider would cost frames, and soft light doesn't look any better for it.
+const most_pixels_across = 1500
+
+fn animate(canvas: HTMLCanvasElement) {
+  pen = canvas.get_context("2d") else return
+  bloom = Bloom() else return
+  var last_frame = await Window.next_frame()
+  loop {
+    now = await Window.next_frame()
+    desk.pass_time((now - last_frame) / 1000.0)
+    last_frame = now
+    fit_to_screen(canvas)
+    picture.paint(pen, bloom, desk.globe)
+  }
+}
+
+fn fit_to_screen(canvas: HTMLCanvasElement) {
+  wanted = F64(canvas.client_width) * window.device_pixel_ratio
+  width = wanted.to_int_clamped(1, most_pixels_across)
+  if canvas.width == width { return }
+  canvas.width = width
+  canvas.height = (F64(width) * frame.height / frame.width).ceil()
+}
+
+pub view Stage() {
+  <canvas
+    class="globe"
+    role="img"
+    aria-label="The globe"
+    on.mount={await animate(element)}
+  ></canvas>
+}
