@@ -3,14 +3,16 @@ import browser
 import ../frame
 import ../globe { Globe }
 import ./bloom { Bloom }
-import ./brush { Pen, fill_disc }
+import ./brush { Pen }
+import ./glassware
 import ./plasma { paint_plasma }
 
 pub fn paint(pen: Pen, bloom: Bloom, globe: Globe) {
   scale = F64(pen.canvas.width) / frame.width
   pen.set_transform(scale, 0, 0, -scale, -frame.left * scale, frame.top * scale)
   pen.clear_rect(frame.left, frame.top, frame.width, -frame.height)
-  pen.fill_style = "#07050d"
-  fill_disc(pen, 0.0, 0.0, 1.0)
+  glassware.paint_back(pen)
   paint_plasma(pen, bloom, globe)
+  glassware.paint_electrode(pen)
+  glassware.paint_front(pen)
 }

@@ -1,5 +1,6 @@
 // Paints the light of the filaments.
 import browser
+import math { tau }
 import ../globe { Globe }
 import ../light { Stroke, lit_strokes }
 import ../space { Point, center, glass_shell, height_of, mix }
@@ -18,6 +19,9 @@ pub fn paint_plasma(pen: Pen, bloom: Bloom, globe: Globe) {
   for stroke in strokes { paint_halo(haze, stroke, thinness) }
 
   pen.save()
+  pen.begin_path()
+  pen.arc(0, 0, 1, 0, tau)
+  pen.clip()
   pen.global_composite_operation = :lighter
   bloom.shine_on(pen, mix(0.7, 1.0, thinness))
   pen.line_cap = :round
@@ -41,12 +45,12 @@ fn strength_of(stroke: Stroke) -> F64 {
 
 fn paint_halo(pen: Pen, stroke: Stroke, thinness: F64) {
   strength = strength_of(stroke)
-  pen.line_width = mix(0.016, 0.034, thinness) * (0.45 + 0.55 * strength)
-  pen.stroke_style = shading(pen, stroke, thinness, 0.0, 0.22 + 0.3 * strength)
+  pen.line_width = mix(0.012, 0.028, thinness) * (0.4 + 0.6 * strength)
+  pen.stroke_style = shading(pen, stroke, thinness, 0.0, 0.1 + 0.24 * strength)
   trace(pen, stroke)
   if stroke.last_shell() == glass_shell {
     foot = stroke.end()
-    glow(pen, foot.x, foot.y, 0.03 + 0.06 * strength, sprite_red, 0.9)
+    glow(pen, foot.x, foot.y, 0.025 + 0.05 * strength, sprite_red, 0.3)
   }
 }
 
