@@ -1,7 +1,17 @@
+import ./meter { Meter }
 import ./stage { Stage }
 
 view Page() {
   <main class="dark room">
+    <header>
+      <h1>"A Globe of " <em>"Red Lightning"</em></h1>
+      <p>
+        "Sprites are huge red flashes that flicker high above thunderstorms. This globe keeps a few."
+      </p>
+    </header>
     <Stage/>
+    <div class="panel">
+      <Meter/>
+    </div>
   </main>
 }

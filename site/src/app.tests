@@ -1,14 +1,13 @@
-import test_tabs { open_tab, role, wait }
+import test_tabs { css, wait }
+import ./helpers { color_at, figures, globe, open_globe }
 
 with test_tabs
 
-const globe = role(:img, "The globe")
-
-test "the globe is lit as soon as the page opens" {
-  tab = open_tab("/")
+test "the globe is lit as soon as the page opens, and all of its current goes to bare glass" {
+  tab = open_globe()
   wait(300ms)
-  box = tab.bounding_box(globe)
-  middle = tab.color_at(globe, box.width / 2.0, box.width / 2.0)
-  expect middle.r + middle.b > 200
-  expect tab.color_at(globe, 2.0, 2.0).a == 0
+  expect color_at(tab, 0.0, 0.0).b > 200
+  expect color_at(tab, -1.1, 1.1).a == 0
+  expect tab.texts(css(".meter dt")) == ["Fingers", "Foil", "Bare glass"]
+  expect figures(tab) == [0, 0, 360]
 }

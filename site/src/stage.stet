@@ -1,7 +1,7 @@
 // The canvas that shows the globe.
 import browser
 import ./desk
-import ./frame
+import ./frame { Spot, spot_at }
 import ./paint/bloom { Bloom }
 import ./paint/picture
 
@@ -17,7 +17,7 @@ fn animate(canvas: HTMLCanvasElement) {
     desk.pass_time((now - last_frame) / 1000.0)
     last_frame = now
     fit_to_screen(canvas)
-    picture.paint(pen, bloom, desk.globe)
+    picture.paint(pen, bloom, desk.globe, desk.glass)
   }
 }
 
@@ -29,11 +29,18 @@ fn fit_to_screen(canvas: HTMLCanvasElement) {
   canvas.height = (F64(width) * frame.height / frame.width).ceil()
 }
 
+fn spot_of(event: PointerEvent) -> Spot { spot_at(event.x, event.y, event.width) }
+
 pub view Stage() {
   <canvas
     class="globe"
     role="img"
     aria-label="The globe"
+    on.pointerdown={if event.button == 0 { desk.press(event.id, spot_of(event)) }}
+    on.pointermove={desk.slide(event.id, spot_of(event))}
+    on.pointerup={desk.release(event.id)}
+    on.pointercancel={desk.release(event.id)}
+    on.contextmenu={event.prevent_default()}
     on.mount={await animate(element)}
   ></canvas>
 }

@@ -1,13 +1,15 @@
 // Paints one frame of the globe.
 import browser
 import ../frame
+import ../glass { Glass }
 import ../globe { Globe }
 import ./bloom { Bloom }
 import ./brush { Pen }
+import ./contacts { paint_contacts }
 import ./glassware
 import ./plasma { paint_plasma }
 
-pub fn paint(pen: Pen, bloom: Bloom, globe: Globe) {
+pub fn paint(pen: Pen, bloom: Bloom, globe: Globe, glass: Glass) {
   scale = F64(pen.canvas.width) / frame.width
   pen.set_transform(scale, 0, 0, -scale, -frame.left * scale, frame.top * scale)
   pen.clear_rect(frame.left, frame.top, frame.width, -frame.height)
@@ -15,4 +17,5 @@ pub fn paint(pen: Pen, bloom: Bloom, globe: Globe) {
   paint_plasma(pen, bloom, globe)
   glassware.paint_electrode(pen)
   glassware.paint_front(pen)
+  paint_contacts(pen, glass)
 }

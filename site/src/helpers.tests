@@ -1,0 +1,49 @@
+// What the page tests share.
+import test_tabs { BrowserTab, TestColor, css, open_blank_tab, role }
+
+pub const globe = role(:img, "The globe")
+
+// Every frame has to be painted, so the tests run at the lowest rate that keeps to real time.
+pub fn open_globe() -> BrowserTab {
+  tab = open_blank_tab()
+  tab.resize(1000, 640)
+  tab.set_frame_rate(20)
+  tab.visit("/")
+  tab
+}
+
+// The canvas's pixel for a place that's given in radii from the globe's center, with y going up.
+pub fn pixel(tab: BrowserTab, x: F64, y: F64) -> (F64, F64) {
+  radius = tab.bounding_box(globe).width / 2.24
+  ((1.12 + x) * radius, (1.12 - y) * radius)
+}
+
+pub fn point_to(tab: BrowserTab, x: F64, y: F64) {
+  (left, top) = pixel(tab, x, y)
+  tab.point_at(globe, left, top)
+}
+
+pub fn press_at(tab: BrowserTab, x: F64, y: F64) {
+  point_to(tab, x, y)
+  tab.pointer_down()
+}
+
+pub fn touch_at(tab: BrowserTab, x: F64, y: F64, finger: Int) {
+  (left, top) = pixel(tab, x, y)
+  tab.finger_down(globe, left, top, finger: finger)
+}
+
+pub fn color_at(tab: BrowserTab, x: F64, y: F64) -> TestColor {
+  (left, top) = pixel(tab, x, y)
+  tab.color_at(globe, left, top)
+}
+
+// Whether a place is as bright as only a rope or a fingertip is. One filament is never so pale.
+pub fn is_blazing(tab: BrowserTab, x: F64, y: F64) -> Bool {
+  [-0.02, 0.0, 0.02].all(nudge => color_at(tab, x + nudge, y).r > 230)
+}
+
+// The meter's figures for fingers, foil and bare glass.
+pub fn figures(tab: BrowserTab) -> List<Int> {
+  tab.texts(css(".meter dd")).map(text => text.to_int() else panic("{text} isn't a whole number"))
+}

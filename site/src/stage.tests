@@ -1,0 +1,73 @@
+import test_tabs { css, wait }
+import ./helpers { figures, globe, is_blazing, open_globe, point_to, press_at, touch_at }
+
+with test_tabs
+
+test "a held finger takes all of the current, and gives it back when it lifts" {
+  tab = open_globe()
+  press_at(tab, 0.7, -0.4)
+  wait(3s)
+  expect figures(tab) == [360, 0, 0]
+  expect is_blazing(tab, 0.7, -0.4) and not is_blazing(tab, 0.7, 0.4)
+  tab.pointer_up()
+  wait(500ms)
+  expect figures(tab) == [0, 0, 360]
+}
+
+test "a finger that slides off the globe stays on the rim, and lifts out there" {
+  tab = open_globe()
+  press_at(tab, 0.7, 0.0)
+  point_to(tab, -1.5, 0.0)
+  wait(3s)
+  expect figures(tab) == [360, 0, 0] and is_blazing(tab, -0.92, 0.0)
+  tab.pointer_up()
+  wait(500ms)
+  expect figures(tab) == [0, 0, 360]
+}
+
+test "hovering, a right click and a press on the stand aren't touches" {
+  tab = open_globe()
+  point_to(tab, 0.5, 0.5)
+  tab.right_click(globe)
+  press_at(tab, 0.0, -1.25)
+  wait(1s)
+  expect figures(tab) == [0, 0, 360]
+}
+
+test "two fingers each get a rope, and one keeps it all when the other lifts" {
+  tab = open_globe()
+  touch_at(tab, -0.7, 0.3, 1)
+  touch_at(tab, 0.7, 0.3, 2)
+  wait(3s)
+  expect is_blazing(tab, -0.7, 0.3) and is_blazing(tab, 0.7, 0.3)
+  tab.finger_up(finger: 1)
+  wait(2s)
+  expect figures(tab) == [360, 0, 0]
+  expect not is_blazing(tab, -0.7, 0.3) and is_blazing(tab, 0.7, 0.3)
+}
+
+test "a touch that's interrupted leaves no finger behind" {
+  tab = open_globe()
+  touch_at(tab, 0.5, 0.5, 1)
+  wait(1s)
+  expect figures(tab)[0] > 0
+  tab.cancel_touch()
+  wait(500ms)
+  expect figures(tab) == [0, 0, 360]
+}
+
+test "the meter's stripes add up to its figures" {
+  tab = open_globe()
+  press_at(tab, 0.5, 0.5)
+  wait(600ms)
+  var totals = [0, 0, 0]
+  for place in 1..=14 {
+    stripe = css(".bar span:nth-child({place})")
+    units = (tab.attribute(stripe, "data-units") else "").to_int() else panic("no units")
+    is_finger = (tab.attribute(stripe, "class") else "").contains("outlet-finger")
+    totals[if is_finger { 0 } else { 2 }] += units
+  }
+
+  expect tab.count(css(".bar span")) == 14
+  expect figures(tab) == totals.list() and totals.sum() == 360 and 0 < totals[0] < 360
+}

@@ -1,0 +1,16 @@
+test "each outlet counts its own filaments" {
+  tally = Tally {
+    readings: [
+      Reading { units: 200, outlet: :finger },
+      Reading { units: 9, outlet: :glass },
+      Reading { units: 51, outlet: :foil },
+      Reading { units: 100, outlet: :finger },
+    ],
+  }
+
+  expect Outlet.all.map(outlet => tally.units_to(outlet)) == [300, 51, 9]
+}
+
+test "with nothing on it, the bare glass takes it all" {
+  expect Tally.of(Globe(1)).units_to(:glass) == 360
+}
