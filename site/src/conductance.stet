@@ -10,7 +10,7 @@ import ./trail { Trail, warmth_at }
 pub data Surroundings { field: read Field, strand: Int, trails: [Trail] }
 
 // The warmest gas has this much of the resistance of cold gas.
-const warm_resistance = 0.42
+const warm_resistance = 0.5
 
 // The rules compare conductances as whole numbers, in millionths.
 const resolution = 1_000_000.0
@@ -22,7 +22,8 @@ pub fn Surroundings.conductance(self, trunk: Branch) -> Conductance {
 
 // The same for a branch, from the point where it leaves its parent.
 pub fn Surroundings.conductance_from(self, start: Point, branch: Branch) -> Conductance {
-  (resolution / @resistance(start, branch)).to_int_clamped(1, best_conductance)
+  // More current heats a channel and draws still more, so a path's advantage counts twice.
+  (resolution / @resistance(start, branch).powi(2)).to_int_clamped(1, best_conductance)
 }
 
 fn Surroundings.resistance(self, start: Point, branch: Branch) -> F64 {

@@ -6,16 +6,16 @@ fn measure(path: Branch, field: Field, trails: [Trail]) -> Int {
   Surroundings { field, strand: 0, trails }.conductance(path)
 }
 
-// Such a path has a resistance of 1 in the gas and 1.3 at the glass.
-test "a cold, straight path to bare glass" { expect measure(straight(up), Field {}, []) == 434_782 }
+// Such a path has a resistance of 1 in the gas and 1.3 at the glass, and 1 / 2.3² is 0.189035.
+test "a cold, straight path to bare glass" { expect measure(straight(up), Field {}, []) == 189_035 }
 
-test "a warm trail cuts the gas's resistance to 0.42" {
-  expect measure(straight(up), Field {}, [Trail { path: straight(up) }]) == 581_395
+test "a warm trail cuts the gas's resistance to 0.5" {
+  expect measure(straight(up), Field {}, [Trail { path: straight(up) }]) == 308_641
 }
 
 test "a finger cuts the glass's resistance to 0.02" {
-  field = Field { contacts: [Contact { material: :finger, at: up, reach: 2.0 }] }
-  expect measure(straight(up), field, []) == 980_392
+  field = Field { contacts: [Contact { material: :finger, at: up, grip: 1.0 }] }
+  expect measure(straight(up), field, []) == 961_168
 }
 
 test "a bowed path conducts worse than a straight one" {

@@ -1,5 +1,6 @@
 // The electric field. It points straight out from the electrode, except where a contact bends it.
-import math { pi }
+import math { pi, tau }
+import vectors { Vec2, vec2 }
 import ./glass { Contact, foil_radius }
 import ./space { Point, across, distance, glass_shell, height_of, mix, on_shell }
 
@@ -37,48 +38,59 @@ pub fn Field.pinch(
 // A finger squeezes its filaments into a rope that frays only at the glass. Foil lets them spread.
 fn slack_at(contact: Contact, height: F64) -> F64 {
   match contact.material {
-    :finger => 0.004 + 0.06 * height.powi(8)
+    :finger => 0.003 + 0.095 * height.powi(8)
     :foil => foil_radius * (0.9 + 1.1 * (pi * height).sin())
   }
 }
 
-// The lines to a finger wind round each other, along a core that writhes between its two ends.
+// The lines to a finger are laid up like a rope, round a core that writhes between its two ends.
 fn Field.line_of_force(self, contact: Contact, strand: Int, shell: Int) -> Point {
   direct = on_shell(contact.at, shell)
   if contact.material == :foil { return direct }
 
   height = height_of(shell)
   belly = (pi * height).sin()
+
+  // Ropes to different places writhe out of step.
   phase = 3.0 * contact.at.x + 2.0 * contact.at.y
-  sway =
-    0.05 * (7.0 * height - 5.1 * @time + phase).sin() + 0.02 * (17.0 * height - 8.3 * @time).sin()
-  heave =
-    0.05 * (8.5 * height - 4.3 * @time - phase).cos() + 0.02 * (15.0 * height - 7.1 * @time).cos()
-  twist = 13.0 * height - 4.0 * @time + 2.4 * F64(strand)
-  girth = (0.012 + mix(0.016, 0.028, @thinness) * belly) * (0.5 + 0.25 * F64(strand % 3))
+  core = circling(7.0 * height - 4.6 * @time + phase) * 0.066
+    + circling(-11.0 * height + 6.7 * @time - phase) * 0.035
+  ply = circling(17.0 * height - 5.0 * @time + tau * F64(strand % 3) / 3.0)
+  yarn = circling(-9.0 * height + 3.0 * @time + 2.4 * F64(strand))
+  girth = 0.012 + mix(0.014, 0.026, @thinness) * belly
+  offset = core * belly + (ply + yarn * 0.42) * girth
   (side, other_side) = across(contact.at)
-  direct
-    + side * (sway * belly + girth * twist.cos())
-    + other_side * (heave * belly + girth * twist.sin())
+  direct + side * offset.x + other_side * offset.y
 }
+
+fn circling(angle: F64) -> Vec2<F64> { vec2(angle.cos(), angle.sin()) }
 
 // The resistance that filament number `strand` meets where a foot touches the glass. The others'
 // charge builds up there and repels it, which spreads the filaments out. Foil drains some of that
 // charge away, and a finger nearly all of it.
 pub fn Field.landing_resistance(self, strand: Int, foot: Point) -> F64 {
   crowd = @crowd_at(strand, foot)
-  bare = 1.3 + 0.9 * crowd
+  starving = @starving()
+  bare = 1.3 + 0.9 * crowd + starving
   var least = bare
   for contact in @contacts {
-    drained = match contact.material {
-      :finger => 0.02 + 0.045 * crowd
-      :foil => 0.05 + 0.5 * crowd
+    (drained, range) = match contact.material {
+      :finger => (0.02 + 0.045 * crowd, 0.28)
+      :foil => (0.1 + 0.07 * crowd.powi(4) + starving, 0.22)
     }
 
-    least = min(least, mix(bare, drained, nearness(foot, contact.at, 0.2)))
+    least = min(least, mix(bare, drained, nearness(foot, contact.at, range)))
   }
 
   least
+}
+
+// A firm finger takes the field away from the rest of the glass, which adds this resistance there.
+fn Field.starving(self) -> F64 {
+  var grip = 0.0
+  for contact in @contacts { grip = max(grip, contact.grip) }
+
+  3.5 * grip * grip
 }
 
 // Roughly how many other filaments land near a point.

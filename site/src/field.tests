@@ -1,8 +1,8 @@
 import ./space { on_near_glass, up }
 
 const east = on_near_glass(1.0, 0.0)
-const finger = Contact { material: :finger, at: east, reach: 2.0 }
-const foil = Contact { material: :foil, at: east, reach: 1.0 }
+const finger = Contact { material: :finger, at: east, grip: 1.0 }
+const foil = Contact { material: :foil, at: east }
 
 test "a finger is the easiest place to land, then foil, then bare glass" {
   charges = List.filled(3, east)

@@ -26,7 +26,7 @@ const most_trails = 3
 const shells_lit_a_second = 200.0
 
 // How many new paths a filament tries in a second. It tries more while it's in reach of a contact.
-const strikes_a_second = 5.0
+const strikes_a_second = 7.0
 const strikes_a_second_in_reach = 12.0
 
 pub fn Filament.new(take path: Branch) -> Filament { Filament { path } }
@@ -86,7 +86,7 @@ fn Filament.propose(
   edit rng: Rng,
 ) -> (Branch, Int)? {
   landing = @path.landing()
-  in_reach = field.contacts.filter(contact => distance(contact.at, landing) < contact.reach)
+  in_reach = field.contacts.filter(contact => distance(contact.at, landing) < contact.reach())
   if rng.chance(strikes_a_second_in_reach * seconds) and rng.choice(in_reach) is some(goal) {
     direction = goal.at + scatter(edit rng) * 0.15
     return (Grower { field, strand, goal }.strike(direction, edit rng), 0)

@@ -7,7 +7,7 @@ const east = on_near_glass(1.0, 0.0)
 const frame = 1.0 / 60.0
 
 test "a filament takes a better path, and refuses a worse one or one that's only as good" {
-  field = Field { contacts: [Contact { material: :finger, at: up, reach: 2.0 }] }
+  field = Field { contacts: [Contact { material: :finger, at: up, grip: 1.0 }] }
   var filament = Filament(straight(east))
   expect not filament.move_to(straight(-east), field, 0)
   expect filament.path == straight(east)

@@ -25,7 +25,7 @@ pub fn thinness_at(altitude: Altitude) -> F64 {
 // the walls, and so a filament bows upward. Thin gas has less lift and larger eddies.
 pub fn flow(at: Point, shell: Int, thinness: F64, time: F64) -> Point {
   height = height_of(shell)
-  freedom = 0.12 + 0.4 * height + 0.6 * (pi * height).sin()
+  freedom = 0.08 + 0.5 * height + 0.5 * (pi * height).sin()
   lift = up * mix(0.3, 0.17, thinness)
   (lift + eddies(at * mix(11.0, 6.5, thinness), time) * mix(0.2, 0.13, thinness)) * freedom
 }

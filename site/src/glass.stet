@@ -9,8 +9,8 @@ pub const seconds_to_gather = 1.5
 
 pub type Material = finger | foil
 
-// Something on the glass, as a filament feels it. It draws the filaments that end within `reach`.
-pub data Contact { material: Material, at: Point, reach: F64 }
+// Something on the glass, as a filament feels it. Only a finger has any `grip`.
+pub data Contact { material: Material, at: Point, grip: F64 = 0.0 }
 
 pub data Finger { pointer: Int, at: Point, seconds_held: F64 = 0.0 }
 pub data Foil { id: Int, at: Point }
@@ -69,12 +69,13 @@ pub fn Glass.foil_near(self, at: Point) -> Int? {
 fn gap_on_screen(a: Point, b: Point) -> F64 { (a.x - b.x).hypot(a.y - b.y) }
 
 pub fn Glass.contacts(self) -> List<Contact> {
-  @fingers.map(finger => Contact { material: :finger, at: finger.at, reach: finger.reach() })
-    + @foils.map(foil => Contact { material: :foil, at: foil.at, reach: 1.2 })
+  @fingers.map(finger => Contact { material: :finger, at: finger.at, grip: finger.grip() })
+    + @foils.map(foil => Contact { material: :foil, at: foil.at })
 }
 
 // How firmly a finger is down, from 0 when it arrives to 1 once it's been held.
 pub fn Finger.grip(self) -> F64 { min(@seconds_held / seconds_to_gather, 1.0) }
 
-// No two points of the glass are more than 2 apart, so a full grip reaches all of it.
-fn Finger.reach(self) -> F64 { 0.8 + 1.3 * @grip() }
+// A contact draws the filaments that land within this distance. No two points of the glass are
+// more than 2 apart, so a full grip reaches all of it.
+pub fn Contact.reach(self) -> F64 { 0.9 + 1.2 * @grip }

@@ -22,9 +22,9 @@ test "a pointer that's pressed twice is still one finger" {
 test "only a held finger reaches the far side of the globe" {
   var glass = Glass()
   glass.press(1, left)
-  expect glass.contacts()[0].reach < 1.0
+  expect glass.contacts()[0].reach() < 1.0
   glass.hold(seconds_to_gather)
-  expect glass.contacts()[0].reach > distance(left, -left)
+  expect glass.contacts()[0].reach() > distance(left, -left)
 }
 
 test "the foil runs out, and a piece that's peeled off can be laid again" {

@@ -62,6 +62,16 @@ test "a second finger takes some of the first one's rope" {
   expect count_near(globe, left) + count_near(globe, right) == filament_count
 }
 
+test "a held finger takes even the filaments that foil was holding" {
+  seed = each(1..=5)
+  var globe = Globe(seed), glass = Glass()
+  _ = glass.lay_foil(right)
+  run(edit globe, edit glass, 2.0)
+  glass.press(1, left)
+  run(edit globe, edit glass, 3.0)
+  expect count_near(globe, left) == filament_count
+}
+
 test "foil holds a few filaments, and leaves the rest free" {
   seed = each(1..=5)
   var globe = Globe(seed), glass = Glass()

@@ -84,8 +84,9 @@ fn Grower.fork(self, tip: Tip, edit rng: Rng) -> List<Branch> {
 // The field straightens a tip, while chance knocks it aside. Dense gas knocks it harder.
 fn Grower.step(self, edit tip: Tip, edit rng: Rng) {
   tip.shell += 1
-  tip.slant = tip.slant * 0.82 + scatter(edit rng) * mix(0.26, 0.09, @field.thinness)
-  tip.at = on_shell(on_shell(tip.at, tip.shell) + tip.slant * shell_gap, tip.shell)
+  tip.slant = tip.slant * 0.82 + scatter(edit rng) * mix(0.2, 0.09, @field.thinness)
+  kink = scatter(edit rng) * mix(0.3, 0.1, @field.thinness)
+  tip.at = on_shell(on_shell(tip.at, tip.shell) + (tip.slant + kink) * shell_gap, tip.shell)
   if @goal is some(goal) {
     tip.at = on_shell(@field.pinch(goal, @strand, tip.at, tip.shell, 0.6), tip.shell)
   }

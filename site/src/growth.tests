@@ -38,7 +38,7 @@ test "a path that reuses a trail lies on it up to the shell where it leaves" (se
 test "the field leads a path to a finger" (seed: u32) {
   var rng = random.new(seed)
   field = Field {}
-  finger = Contact { material: :finger, at: on_near_glass(0.5, 0.8), reach: 2.0 }
+  finger = Contact { material: :finger, at: on_near_glass(0.5, 0.8), grip: 1.0 }
   path = Grower { field, strand: 3, goal: finger }.strike(up, edit rng)
   expect path.feet().all(foot => distance(foot, finger.at) < 0.18)
 }

@@ -13,7 +13,7 @@ test "a trail bows upward, and is cold after a second" {
 }
 
 test "a finger keeps a trail's foot from rising" {
-  field = Field { contacts: [Contact { material: :finger, at: east, reach: 2.0 }] }
+  field = Field { contacts: [Contact { material: :finger, at: east, grip: 1.0 }] }
   var trail = Trail { path: straight(east) }
   for _ in 0..300 { trail.drift(field, 0, 1.0 / 60.0) }
   expect distance(trail.path.landing(), east) < 0.1

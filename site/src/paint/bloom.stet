@@ -17,31 +17,33 @@ pub fn Bloom.new() -> Bloom? {
   Bloom { layers }
 }
 
-// Wipes the last frame's light, and gives a pen that draws in the globe's units.
-pub fn Bloom.begin(self) -> Pen {
-  pen = @layers[0]
-  half = F64(sizes[0]) / 2.0
-  pen.set_transform(half / extent, 0, 0, half / extent, half, half)
-  pen.clear_rect(-extent, -extent, 2.0 * extent, 2.0 * extent)
-  pen.global_composite_operation = :lighter
-  pen
+// Wipes the last frame's light, and gives two pens that draw in the globe's units. What the first
+// draws is blurred a little, and what the second draws is blurred a lot.
+pub fn Bloom.begin(self) -> (Pen, Pen) {
+  for i, layer in @layers {
+    half = F64(sizes[i]) / 2.0
+    layer.set_transform(half / extent, 0, 0, half / extent, half, half)
+    layer.clear_rect(-extent, -extent, 2.0 * extent, 2.0 * extent)
+    layer.global_composite_operation = :source_over
+    layer.global_alpha = 1
+    layer.line_join = :round
+  }
+
+  (@layers[0], @layers[4])
 }
 
 // Adds the blurred light to a picture. The halo reaches further as `spread` goes from 0 to 1.
 pub fn Bloom.shine_on(self, picture: Pen, spread: F64) {
-  for i in 1..sizes.size {
-    layer = @layers[i]
-    layer.global_composite_operation = :copy_value
-    layer.global_alpha = 1
-    layer.draw_image(@layers[i - 1].canvas, 0, 0, sizes[i], sizes[i])
-  }
-
+  for i in 1..sizes.size { add_to(@layers[i], @layers[i - 1]) }
   for i in reverse 1..sizes.size - 1 {
-    layer = @layers[i]
-    layer.global_composite_operation = :lighter
-    layer.global_alpha = spread
-    layer.draw_image(@layers[i + 1].canvas, 0, 0, sizes[i], sizes[i])
+    @layers[i].global_alpha = spread
+    add_to(@layers[i], @layers[i + 1])
   }
 
-  picture.draw_image(@layers[1].canvas, -extent, -extent, 2.0 * extent, 2.0 * extent)
+  add_to(picture, @layers[1])
+}
+
+fn add_to(pen: Pen, layer: Pen) {
+  pen.global_composite_operation = :lighter
+  pen.draw_image(layer.canvas, -extent, -extent, 2.0 * extent, 2.0 * extent)
 }

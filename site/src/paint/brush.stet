@@ -17,8 +17,7 @@ pub fn Color.toward(self, other: Color, share: F64) -> Color {
 }
 
 pub fn Color.css(self, opacity: F64) -> Text {
-  percent = (opacity * 100.0).to_int_clamped(0, 100)
-  "rgb({level(@red)} {level(@green)} {level(@blue)} / {percent}%)"
+  "rgb({level(@red)} {level(@green)} {level(@blue)} / {opacity.clamp(0.0, 1.0).round_to(3)})"
 }
 
 fn level(channel: F64) -> Int { channel.to_int_clamped(0, 255) }

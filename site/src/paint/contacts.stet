@@ -5,7 +5,7 @@ import ../glass { Finger, Glass }
 import ../space { Point, across }
 import ./brush { Pen, glow, rgb }
 
-const flesh = rgb(255.0, 96.0, 84.0)
+const flesh = rgb(255.0, 60.0, 50.0)
 const ridge = rgb(255.0, 214.0, 200.0)
 
 pub fn paint_contacts(pen: Pen, glass: Glass) {
@@ -26,7 +26,7 @@ fn paint_finger(pen: Pen, finger: Finger) {
   grip = finger.grip()
   on_glass(pen, finger.at, () => {
     pen.global_composite_operation = :lighter
-    glow(pen, 0.0, 0.0, 0.16 + 0.12 * grip, flesh, 0.35 + 0.2 * grip)
+    glow(pen, 0.0, 0.0, 0.16 + 0.12 * grip, flesh, 0.3)
     pen.line_width = 0.005
     pen.line_cap = :round
     for ring in 1..=7 {
@@ -35,7 +35,7 @@ fn paint_finger(pen: Pen, finger: Finger) {
       gap = 2.4 * size
       pen.stroke_style = ridge.css(shown * (0.62 - 0.06 * size))
       pen.begin_path()
-      pen.ellipse(0, 0, 0.014 * size, 0.0175 * size, 0.3, gap, gap + 1.8 * pi)
+      pen.ellipse(0, 0, 0.017 * size, 0.021 * size, 0.3, gap, gap + 1.8 * pi)
       pen.stroke()
     }
   })

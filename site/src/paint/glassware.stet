@@ -46,10 +46,10 @@ fn paint_drum(pen: Pen, bottom: F64, bottom_radius: F64, top: F64, top_radius: F
 
 fn paint_inside(pen: Pen) {
   depth = pen.create_radial_gradient(0, 0, 0, 0, 0, 1)
-  depth.add_color_stop(0, "rgb(20 8 38 / 96%)")
-  depth.add_color_stop(0.6, "rgb(9 4 16 / 94%)")
-  depth.add_color_stop(0.93, "rgb(20 5 16 / 94%)")
-  depth.add_color_stop(1, "rgb(58 12 28 / 96%)")
+  depth.add_color_stop(0, "rgb(20 8 38)")
+  depth.add_color_stop(0.6, "rgb(9 4 16)")
+  depth.add_color_stop(0.93, "rgb(20 5 16)")
+  depth.add_color_stop(1, "rgb(58 12 28)")
   pen.fill_style = depth
   fill_disc(pen, 0.0, 0.0, 1.0)
 }
@@ -97,7 +97,7 @@ pub fn paint_front(pen: Pen) {
   pen.arc(0, 0, 1, 0, tau)
   pen.stroke()
 
-  paint_gleam(pen, 0.6 * pi, 0.88 * pi, 0.075, 0.2)
+  paint_gleam(pen, 0.58 * pi, 0.92 * pi, 0.05, 0.22)
   paint_gleam(pen, 1.7 * pi, 1.88 * pi, 0.025, 0.1)
 }
 

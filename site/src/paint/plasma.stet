@@ -1,29 +1,37 @@
-// Paints the light of the filaments.
+// Paints the light of the filaments, and the faint glow of the gas that they've left.
 import browser
 import math { tau }
+import ../filament { Filament }
 import ../globe { Globe }
 import ../light { Stroke, lit_strokes }
-import ../space { Point, center, glass_shell, height_of, mix }
+import ../path { Branch }
+import ../space { Point, glass_shell, height_of, mix }
 import ./bloom { Bloom }
-import ./brush { Color, Pen, glow, rgb, white }
+import ./brush { Color, Pen, fill_disc, glow, rgb }
 
 // Nitrogen glows red where the gas is thin, and blue where it's dense and the field is strong.
-const sprite_red = rgb(255.0, 34.0, 44.0)
-const tendril_blue = rgb(96.0, 70.0, 255.0)
+const sprite_red = rgb(255.0, 20.0, 30.0)
+const tendril_blue = rgb(70.0, 48.0, 255.0)
+const white_heat = rgb(255.0, 236.0, 226.0)
 
 pub fn paint_plasma(pen: Pen, bloom: Bloom, globe: Globe) {
   thinness = globe.field.thinness
   strokes = lit_strokes(globe)
-  haze = bloom.begin()
-  haze.line_join = :round
-  for stroke in strokes { paint_halo(haze, stroke, thinness) }
+  (halo, aura) = bloom.begin()
+  for filament in globe.filaments { paint_afterglow(halo, filament, thinness) }
+  for stroke in strokes {
+    paint_halo(halo, stroke, thinness)
+    paint_aura(aura, stroke, thinness)
+  }
 
   pen.save()
   pen.begin_path()
   pen.arc(0, 0, 1, 0, tau)
   pen.clip()
-  pen.global_composite_operation = :lighter
-  bloom.shine_on(pen, mix(0.7, 1.0, thinness))
+  bloom.shine_on(pen, mix(0.65, 0.9, thinness))
+
+  // Added light would burn a rope out to plain white, and hide its strands.
+  pen.global_composite_operation = :screen
   pen.line_cap = :round
   pen.line_join = :round
   for stroke in strokes { paint_core(pen, stroke, thinness) }
@@ -32,33 +40,66 @@ pub fn paint_plasma(pen: Pen, bloom: Bloom, globe: Globe) {
 }
 
 // As in a sprite, the blue is lowest down, and it gives way to red sooner in thin gas.
-pub fn color_at(shell: Int, thinness: F64) -> Color {
-  turning_height = mix(0.8, -0.05, thinness)
+fn color_at(shell: Int, thinness: F64) -> Color {
+  turning_height = mix(0.85, -0.2, thinness)
   tendril_blue.toward(sprite_red, 0.5 + (height_of(shell) - turning_height) * 1.9)
 }
 
 // Light goes with current, so a stroke's width and its opacity each take the square root. Those at
 // the back of the globe are fainter.
 fn strength_of(stroke: Stroke) -> F64 {
-  (F64(stroke.units) / 26.0).sqrt() * (1.0 + 0.3 * stroke.end().z)
+  (F64(stroke.units) / 26.0).sqrt() * (0.92 + 0.3 * stroke.end().z)
+}
+
+// The thread in the middle of a stroke, which is sharp in dense gas and soft in thin.
+fn paint_core(pen: Pen, stroke: Stroke, thinness: F64) {
+  strength = strength_of(stroke)
+  opacity = (0.3 + 0.55 * strength) * mix(1.1, 0.75, thinness)
+  pen.line_width = 0.001 + mix(0.004, 0.0056, thinness) * strength
+  pen.stroke_style = shading(pen, stroke, thinness, 0.22 + 0.26 * strength, opacity)
+  draw(pen, stroke)
+
+  // A sprite is strung with beads where its streamers divide.
+  if stroke.last_shell() > 0 {
+    pen.fill_style = color_at(stroke.last_shell(), thinness).toward(white_heat, 0.5).css(opacity)
+    fill_disc(pen, stroke.end().x, stroke.end().y, 0.002 + mix(0.002, 0.006, thinness) * strength)
+  }
 }
 
 fn paint_halo(pen: Pen, stroke: Stroke, thinness: F64) {
   strength = strength_of(stroke)
-  pen.line_width = mix(0.012, 0.028, thinness) * (0.4 + 0.6 * strength)
-  pen.stroke_style = shading(pen, stroke, thinness, 0.0, 0.1 + 0.24 * strength)
-  trace(pen, stroke)
+  pen.line_width = mix(0.01, 0.034, thinness) * (0.35 + 0.65 * strength)
+  pen.stroke_style = shading(pen, stroke, thinness, 0.0, 0.05 + 0.28 * strength)
+  draw(pen, stroke)
   if stroke.last_shell() == glass_shell {
     foot = stroke.end()
-    glow(pen, foot.x, foot.y, 0.025 + 0.05 * strength, sprite_red, 0.3)
+    glow(pen, foot.x, foot.y, mix(0.035, 0.085, thinness), sprite_red, 0.5 * strength)
   }
 }
 
-fn paint_core(pen: Pen, stroke: Stroke, thinness: F64) {
-  strength = strength_of(stroke)
-  pen.line_width = 0.0012 + 0.0055 * strength
-  pen.stroke_style = shading(pen, stroke, thinness, 0.1 + 0.35 * strength, 0.45 + 0.45 * strength)
-  trace(pen, stroke)
+// The broad, faint light that fills the globe round a bright stroke.
+fn paint_aura(pen: Pen, stroke: Stroke, thinness: F64) {
+  pen.line_width = mix(0.24, 0.34, thinness)
+  opacity = F64(stroke.units) / 26.0 * mix(0.05, 0.08, thinness)
+  pen.stroke_style = color_at((stroke.first_shell + stroke.last_shell()) / 2, thinness).css(opacity)
+  draw(pen, stroke)
+}
+
+// The trails that a filament has left carry no current, so they're only a blur.
+fn paint_afterglow(pen: Pen, filament: Filament, thinness: F64) {
+  pen.line_width = mix(0.016, 0.03, thinness)
+  for trail in filament.trails {
+    if trail.warmth > 0.85 { continue }
+    pen.stroke_style = color_at(glass_shell / 2, thinness).css(0.16 * trail.warmth * trail.warmth)
+    pen.begin_path()
+    trace_tree(pen, trail.path.points[0], trail.path)
+    pen.stroke()
+  }
+}
+
+fn trace_tree(pen: Pen, start: Point, branch: Branch) {
+  trace(pen, start, branch.points)
+  for fork in branch.forks { trace_tree(pen, branch.end(), fork) }
 }
 
 fn shading(pen: Pen, stroke: Stroke, thinness: F64, paleness: F64, opacity: F64) -> CanvasGradient {
@@ -67,21 +108,27 @@ fn shading(pen: Pen, stroke: Stroke, thinness: F64, paleness: F64, opacity: F64)
   // A gradient of no length paints nothing, so its far end is nudged.
   gradient = pen.create_linear_gradient(from.x, from.y, to.x + 0.0001, to.y)
   for (offset, shell) in [(0, stroke.first_shell - 1), (1, stroke.last_shell())] {
-    gradient.add_color_stop(offset, color_at(shell, thinness).toward(white, paleness).css(opacity))
+    color = color_at(shell, thinness).toward(white_heat, paleness)
+    gradient.add_color_stop(offset, color.css(opacity))
   }
 
   gradient
 }
 
-// Draws a smooth curve that begins and ends exactly where the stroke does.
-fn trace(pen: Pen, stroke: Stroke) {
+fn draw(pen: Pen, stroke: Stroke) {
   pen.begin_path()
-  pen.move_to(stroke.start.x, stroke.start.y)
-  for i in 1..stroke.points.size {
-    (corner, next) = (stroke.points[i - 1], stroke.points[i])
+  trace(pen, stroke.start, stroke.points)
+  pen.stroke()
+}
+
+// Adds a smooth curve to the pen's path, from `start` to exactly the last point.
+fn trace(pen: Pen, start: Point, points: [Point]) {
+  last = points.last() else return
+  pen.move_to(start.x, start.y)
+  for i in 1..points.size {
+    (corner, next) = (points[i - 1], points[i])
     pen.quadratic_curve_to(corner.x, corner.y, (corner.x + next.x) / 2.0, (corner.y + next.y) / 2.0)
   }
 
-  pen.line_to(stroke.end().x, stroke.end().y)
-  pen.stroke()
+  pen.line_to(last.x, last.y)
 }
