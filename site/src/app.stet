@@ -1,3 +1,4 @@
+import ./controls { GasControl }
 import ./meter { Meter }
 import ./stage { Stage }
 
@@ -11,6 +12,7 @@ view Page() {
     </header>
     <Stage/>
     <div class="panel">
+      <GasControl/>
       <Meter/>
     </div>
   </main>

@@ -22,6 +22,8 @@ task read_meter {
   }
 }
 
+pub fn set_altitude(km: Altitude) { @altitude = km }
+
 pub fn press(pointer: Int, at: Spot) {
   if at.is_on_globe() { @glass.press(pointer, at.on_glass()) }
 }

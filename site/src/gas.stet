@@ -10,10 +10,16 @@ pub type Altitude = Int where lowest_km <= it <= highest_km
 // The pressure of the U.S. Standard Atmosphere at 40 km, and at every 10 km above that.
 const standard_pascals = [287.0, 79.8, 22.0, 5.22, 1.05, 0.184]
 
-pub fn pascals_at(altitude: Altitude) -> F64 {
+fn pascals_at(altitude: Altitude) -> F64 {
   below = min((altitude - lowest_km) / 10, standard_pascals.size - 2)
   share = F64(altitude - lowest_km - below * 10) / 10.0
   mix(standard_pascals[below].ln(), standard_pascals[below + 1].ln(), share).exp()
+}
+
+pub fn pressure_text(altitude: Altitude) -> Text {
+  pascals = pascals_at(altitude)
+  places = if pascals >= 10.0 { 0 } else if pascals >= 1.0 { 1 } else { 2 }
+  "{pascals.to_fixed(places)} Pa"
 }
 
 // This goes from 0 for the thickest gas to 1 for the thinnest.

@@ -7,6 +7,8 @@ test "the pressure is the standard atmosphere's" {
   expect pascals_at(55).is_near(42.5, 1.0)
 }
 
+expect [60, 70, 90].map(km => pressure_text(km)) == ["22 Pa", "5.2 Pa", "0.18 Pa"]
+
 test "every kilometer thins the gas" (altitude: Altitude) {
   higher = Altitude.of(altitude + 1) else return
   expect pascals_at(higher) < pascals_at(altitude)
