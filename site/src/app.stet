@@ -1,4 +1,5 @@
-import ./controls { GasControl }
+import widgets/toasts
+import ./controls { GasControl, ToolControl }
 import ./meter { Meter }
 import ./stage { Stage }
 
@@ -12,8 +13,10 @@ view Page() {
     </header>
     <Stage/>
     <div class="panel">
+      <ToolControl/>
       <GasControl/>
       <Meter/>
     </div>
+    <toasts.ToastList/>
   </main>
 }

@@ -5,8 +5,21 @@ h2 label {
 
 input[type="range"] { width: 100% }
 
-.gas {
+.segmented {
   display: flex;
+  width: 100%;
+}
+
+.segmented button { flex: 1 }
+
+/* The advice keeps its room, so that the controls below it stay put when the tool changes. */
+.advice { min-height: 2.8em }
+
+.spread button { font-size: inherit }
+
+.spread {
+  display: flex;
+  align-items: baseline;
   justify-content: space-between;
   font-variant-numeric: tabular-nums;
 }

@@ -1,6 +1,38 @@
 // The controls in the panel.
+import icons { Icon }
 import ./desk
 import ./gas { highest_km, lowest_km, pressure_text }
+import ./glass { most_foils }
+
+pub view ToolControl() {
+  live foil_count = desk.hands.glass.foils.size
+
+  <section>
+    <h2 id="tool-title">"Touch it with"</h2>
+    <div class="segmented" role="group" aria-labelledby="tool-title">
+      <button aria-pressed={desk.tool == :finger} on.click={desk.choose_tool(:finger)}>
+        <Icon name={icons.pointer}/>
+        "Finger"
+      </button>
+      <button aria-pressed={desk.tool == :foil} on.click={desk.choose_tool(:foil)}>
+        <Icon name={icons.hexagon}/>
+        "Foil"
+      </button>
+    </div>
+    <p class="note advice">
+      match desk.tool {
+        :finger => "Press the glass and hold still to gather a rope. Then drag it around."
+        :foil => "Tap the glass to lay a piece. Drag it to move it, or tap it to peel it off."
+      }
+    </p>
+    <p class="note spread">
+      <span class="foil-count">"{@foil_count} of {most_foils} pieces of foil"</span>
+      <button class="link" disabled={@foil_count == 0} on.click={desk.peel_all()}>
+        "Peel all off"
+      </button>
+    </p>
+  </section>
+}
 
 pub view GasControl() {
   <section>
@@ -14,7 +46,7 @@ pub view GasControl() {
       value={desk.altitude}
       on.input={desk.set_altitude(value)}
     />
-    <p class="note gas">
+    <p class="note spread gas">
       <span>"Like the air " <strong>"{desk.altitude} km"</strong> " up"</span>
       <span>{pressure_text(desk.altitude)}</span>
     </p>

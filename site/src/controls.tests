@@ -1,5 +1,7 @@
-import test_tabs { BrowserTab, css, wait }
-import ./helpers { color_at, figures, open_globe }
+import test_tabs { BrowserTab, css, role, wait }
+import ./helpers {
+  click_at, color_at, figures, foil_count, has_foil_at, open_globe, point_to, press_at,
+}
 
 with test_tabs
 
@@ -26,4 +28,42 @@ test "thinning the gas turns the light from blue to red, and keeps the current" 
   expect tab.texts(css(".gas span")) == ["Like the air 90 km up", "0.18 Pa"]
   expect redness(tab) > 0
   expect figures(tab) == [0, 0, 360]
+}
+
+test "foil draws current where it's laid, can be moved, and comes off with a tap" {
+  tab = open_globe()
+  tab.click(role(:button, "Foil"))
+  click_at(tab, 0.6, 0.3)
+  wait(1s)
+  expect foil_count(tab) == "1 of 8 pieces of foil" and has_foil_at(tab, 0.6, 0.3)
+  [fingers, foil, glass] = figures(tab) else panic("the meter should have three figures")
+  expect fingers == 0 and foil > 60 and foil + glass == 360
+
+  press_at(tab, 0.6, 0.3)
+  point_to(tab, -0.5, -0.5)
+  tab.pointer_up()
+  wait(200ms)
+  expect has_foil_at(tab, -0.5, -0.5) and not has_foil_at(tab, 0.6, 0.3)
+
+  click_at(tab, -0.5, -0.5)
+  wait(400ms)
+  expect foil_count(tab) == "0 of 8 pieces of foil" and figures(tab) == [0, 0, 360]
+}
+
+test "a ninth piece is refused with one notice, and they can all be peeled off" {
+  tab = open_globe()
+  expect tab.is_disabled("Peel all off")
+  tab.click(role(:button, "Foil"))
+  for i in 0..8 {
+    click_at(tab, F64(i % 4) * 0.4 - 0.6, F64(i / 4) * 0.8 - 0.4)
+  }
+
+  expect tab.count(css(".toast")) == 0
+  click_at(tab, 0.0, 0.0)
+  click_at(tab, 0.0, 0.0)
+  expect foil_count(tab) == "8 of 8 pieces of foil"
+  expect tab.count(css(".toast")) == 1
+  expect tab.is_visible("That's all 8 pieces of foil. Tap one to peel it off.")
+  tab.click("Peel all off")
+  expect foil_count(tab) == "0 of 8 pieces of foil"
 }

@@ -1,15 +1,18 @@
 // The page's state: the globe, and what has been done to it.
+import widgets/toasts
 import ./frame { Spot }
 import ./gas { Altitude, thinness_at }
-import ./glass { Glass }
+import ./glass { Material, most_foils }
 import ./globe { Globe }
+import ./hands { Hands, OutOfFoil }
 import ./tally { Tally }
 
 // A hidden tab gets no frames, so a long gap counts as a short one.
 const longest_frame = 0.05
 
 pub var globe = Globe(Random.below(1_000_000))
-pub var glass = Glass()
+pub var hands = Hands()
+pub var tool = Material.finger
 pub var altitude: Altitude = 72
 
 pub var tally = Tally.of(@globe)
@@ -24,16 +27,30 @@ task read_meter {
 
 pub fn set_altitude(km: Altitude) { @altitude = km }
 
+pub fn choose_tool(material: Material) { @tool = material }
+
 pub fn press(pointer: Int, at: Spot) {
-  if at.is_on_globe() { @glass.press(pointer, at.on_glass()) }
+  @hands.press(@tool, pointer, at) catch OutOfFoil(_) { say_out_of_foil() }
 }
 
-pub fn slide(pointer: Int, to: Spot) { @glass.slide_finger(pointer, to.on_glass()) }
+// One notice is enough, however often someone taps.
+action say_out_of_foil() {
+  skip if running
 
-pub fn release(pointer: Int) { @glass.lift(pointer) }
+  toasts.show("That's all {most_foils} pieces of foil. Tap one to peel it off.", duration: 4s)
+  await sleep(4s)
+}
+
+pub fn slide(pointer: Int, to: Spot) { @hands.slide(pointer, to) }
+
+pub fn release(pointer: Int, at: Spot) { @hands.release(pointer, at) }
+
+pub fn cancel(pointer: Int) { @hands.cancel(pointer) }
+
+pub fn peel_all() { @hands.peel_all() }
 
 pub fn pass_time(elapsed: F64) {
   seconds = min(elapsed, longest_frame)
-  @glass.hold(seconds)
-  @globe.advance(@glass.contacts(), thinness_at(@altitude), seconds)
+  @hands.hold(seconds)
+  @globe.advance(@hands.glass.contacts(), thinness_at(@altitude), seconds)
 }

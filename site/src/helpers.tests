@@ -28,6 +28,11 @@ pub fn press_at(tab: BrowserTab, x: F64, y: F64) {
   tab.pointer_down()
 }
 
+pub fn click_at(tab: BrowserTab, x: F64, y: F64) {
+  press_at(tab, x, y)
+  tab.pointer_up()
+}
+
 pub fn touch_at(tab: BrowserTab, x: F64, y: F64, finger: Int) {
   (left, top) = pixel(tab, x, y)
   tab.finger_down(globe, left, top, finger: finger)
@@ -42,6 +47,14 @@ pub fn color_at(tab: BrowserTab, x: F64, y: F64) -> TestColor {
 pub fn is_blazing(tab: BrowserTab, x: F64, y: F64) -> Bool {
   [-0.02, 0.0, 0.02].all(nudge => color_at(tab, x + nudge, y).r > 230)
 }
+
+// Only foil is as green as this and not blazing red.
+pub fn has_foil_at(tab: BrowserTab, x: F64, y: F64) -> Bool {
+  color = color_at(tab, x - 0.02, y + 0.02)
+  color.g > 70 and color.r < 240
+}
+
+pub fn foil_count(tab: BrowserTab) -> Text { tab.texts(css(".foil-count")).join("") }
 
 // The meter's figures for fingers, foil and bare glass.
 pub fn figures(tab: BrowserTab) -> List<Int> {

@@ -17,7 +17,7 @@ fn animate(canvas: HTMLCanvasElement) {
     desk.pass_time((now - last_frame) / 1000.0)
     last_frame = now
     fit_to_screen(canvas)
-    picture.paint(pen, bloom, desk.globe, desk.glass)
+    picture.paint(pen, bloom, desk.globe, desk.hands.glass)
   }
 }
 
@@ -38,8 +38,8 @@ pub view Stage() {
     aria-label="The globe"
     on.pointerdown={if event.button == 0 { desk.press(event.id, spot_of(event)) }}
     on.pointermove={desk.slide(event.id, spot_of(event))}
-    on.pointerup={desk.release(event.id)}
-    on.pointercancel={desk.release(event.id)}
+    on.pointerup={desk.release(event.id, spot_of(event))}
+    on.pointercancel={desk.cancel(event.id)}
     on.contextmenu={event.prevent_default()}
     on.mount={await animate(element)}
   ></canvas>

@@ -1,14 +1,17 @@
 // Paints what lies on the glass.
 import browser
 import math { pi, tau }
-import ../glass { Finger, Glass }
+import random
+import ../glass { Finger, Foil, Glass, foil_radius }
 import ../space { Point, across }
 import ./brush { Pen, glow, rgb }
 
 const flesh = rgb(255.0, 60.0, 50.0)
+const silver = rgb(208.0, 214.0, 236.0)
 const ridge = rgb(255.0, 214.0, 200.0)
 
 pub fn paint_contacts(pen: Pen, glass: Glass) {
+  for foil in glass.foils { paint_foil(pen, foil) }
   for finger in glass.fingers { paint_finger(pen, finger) }
 }
 
@@ -19,6 +22,37 @@ fn on_glass(pen: Pen, at: Point, draw: fn()) {
   pen.transform(side.x, side.y, other_side.x, other_side.y, at.x, at.y)
   draw()
   pen.restore()
+}
+
+// A torn, crumpled scrap. Its id seeds its creases, so they're the same in every frame.
+fn paint_foil(pen: Pen, foil: Foil) {
+  var rng = random.new(foil.id)
+  corners = List.filled_by(9, i => {
+    angle = tau * (F64(i) + 0.6 * rng.float()) / 9.0
+    radius = foil_radius * (0.75 + 0.35 * rng.float())
+    (radius * angle.cos(), radius * angle.sin())
+  })
+
+  (peak_x, peak_y) = (0.06 * rng.float() - 0.03, 0.06 * rng.float() - 0.03)
+  on_glass(pen, foil.at, () => {
+    pen.line_width = 0.002
+    pen.line_join = :round
+    pen.stroke_style = silver.css(0.55)
+    for i, (x, y) in corners {
+      (next_x, next_y) = corners[(i + 1) % corners.size]
+
+      // The facets that face the window, at the upper left, catch the most light.
+      shine = 0.42 + 0.3 * rng.float() + 2.0 * (y - x)
+      pen.fill_style = (silver * shine).css(0.86)
+      pen.begin_path()
+      pen.move_to(peak_x, peak_y)
+      pen.line_to(x, y)
+      pen.line_to(next_x, next_y)
+      pen.close_path()
+      pen.fill()
+      pen.stroke()
+    }
+  })
 }
 
 // A fingerprint that's lit from below. It gains ridges as the finger is held.
