@@ -1,5 +1,6 @@
 import widgets/toasts
 import ./controls { GasControl, ToolControl }
+import ./guide { Guide }
 import ./meter { Meter }
 import ./stage { Stage }
 
@@ -15,6 +16,7 @@ view Page() {
     <div class="panel">
       <ToolControl/>
       <GasControl/>
+      <Guide/>
       <Meter/>
     </div>
     <toasts.ToastList/>

@@ -5,6 +5,7 @@ import ./gas { Altitude, thinness_at }
 import ./glass { Material, most_foils }
 import ./globe { Globe }
 import ./hands { Hands, OutOfFoil }
+import ./species { Species, species_of }
 import ./tally { Tally }
 
 // A hidden tab gets no frames, so a long gap counts as a short one.
@@ -16,6 +17,8 @@ pub var tool = Material.finger
 pub var altitude: Altitude = 72
 
 pub var tally = Tally.of(@globe)
+
+pub live species = species_of(@hands.glass, @altitude)
 
 // The figures would be a blur if they changed at every frame.
 task read_meter {
@@ -47,7 +50,12 @@ pub fn release(pointer: Int, at: Spot) { @hands.release(pointer, at) }
 
 pub fn cancel(pointer: Int) { @hands.cancel(pointer) }
 
-pub fn peel_all() { @hands.peel_all() }
+pub fn peel_all() { @hands.replace_foil([]) }
+
+pub fn coax(wanted: Species) {
+  @hands.replace_foil(wanted.foil())
+  @altitude = wanted.altitude
+}
 
 pub fn pass_time(elapsed: F64) {
   seconds = min(elapsed, longest_frame)

@@ -15,6 +15,9 @@ pub data Field {
 // A filament that lands within this distance of a contact is held by it.
 const holding_distance = 0.24
 
+// A contact drains nothing from glass that's further from it than this.
+const out_of_reach = 0.7
+
 pub fn Field.holder_of(self, landing: Point) -> Contact? {
   nearest = try @contacts.min_by(contact => distance(contact.at, landing))
   if distance(nearest.at, landing) < holding_distance { nearest } else { none }
@@ -39,7 +42,7 @@ pub fn Field.pinch(
 fn slack_at(contact: Contact, height: F64) -> F64 {
   match contact.material {
     :finger => 0.003 + 0.095 * height.powi(8)
-    :foil => foil_radius * (0.9 + 1.1 * (pi * height).sin())
+    :foil => foil_radius * (1.5 + 1.0 * (pi * height).sin())
   }
 }
 
@@ -69,14 +72,15 @@ fn circling(angle: F64) -> Vec2<F64> { vec2(angle.cos(), angle.sin()) }
 // charge builds up there and repels it, which spreads the filaments out. Foil drains some of that
 // charge away, and a finger nearly all of it.
 pub fn Field.landing_resistance(self, strand: Int, foot: Point) -> F64 {
-  crowd = @crowd_at(strand, foot)
+  crowd = @crowd_at(strand, foot, 0.5)
   starving = @starving()
   bare = 1.3 + 0.9 * crowd + starving
   var least = bare
   for contact in @contacts {
+    if distance(foot, contact.at) > out_of_reach { continue }
     (drained, range) = match contact.material {
       :finger => (0.02 + 0.045 * crowd, 0.28)
-      :foil => (0.1 + 0.07 * crowd.powi(4) + starving, 0.22)
+      :foil => (0.25 + 0.12 * @crowd_at(strand, contact.at, 0.2).powi(4) + starving, 0.24)
     }
 
     least = min(least, mix(bare, drained, nearness(foot, contact.at, range)))
@@ -94,10 +98,10 @@ fn Field.starving(self) -> F64 {
 }
 
 // Roughly how many other filaments land near a point.
-fn Field.crowd_at(self, strand: Int, at: Point) -> F64 {
+fn Field.crowd_at(self, strand: Int, at: Point, range: F64) -> F64 {
   var crowd = 0.0
   for other, charge in @charges {
-    if other != strand { crowd += nearness(at, charge, 0.5) }
+    if other != strand { crowd += nearness(at, charge, range) }
   }
 
   crowd

@@ -64,4 +64,8 @@ pub fn Hands.cancel(edit self, pointer: Int) {
 
 pub fn Hands.hold(edit self, seconds: F64) { @glass.hold(seconds) }
 
-pub fn Hands.peel_all(edit self) { @glass.peel_all() }
+// Takes off all the foil that's there, and lays a piece at each of these spots.
+pub fn Hands.replace_foil(edit self, spots: [Spot]) {
+  @glass.peel_all()
+  for spot in spots { _ = @glass.lay_foil(spot.on_glass()) }
+}

@@ -82,7 +82,7 @@ test "however three pointers overlap, nothing is left held once they've all gone
       :slide(place) => hands.slide(pointer, spot(place))
       :release(place) => hands.release(pointer, spot(place))
       :cancel => hands.cancel(pointer)
-      :peel_all => hands.peel_all()
+      :peel_all => hands.replace_foil([])
     }
 
     expect hands.glass.fingers.size + hands.carries.size <= 3

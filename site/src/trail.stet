@@ -2,7 +2,7 @@
 import ./field { Field }
 import ./gas
 import ./path { Branch }
-import ./space { Point, closed_in }
+import ./space { Point, closed_in, height_of }
 
 // `warmth` is 1 while the filament runs along the trail, and fades after it has left.
 pub data Trail { path: Branch, warmth: F64 = 1.0 }
@@ -20,9 +20,15 @@ const pinching_rate = 16.0
 pub fn Trail.drift(edit self, field: Field, strand: Int, seconds: F64) {
   @warmth *= 1.0 - closed_in(seconds, cooling_rate)
   @path.bend((at, shell) => at + gas.flow(at, shell, field.thinness, field.time) * seconds)
-  contact = field.holder_of(@path.landing()) else return
+  landing = @path.landing()
+  contact = field.holder_of(landing) else return
   share = closed_in(seconds, pinching_rate)
-  @path.bend((at, shell) => field.pinch(contact, strand, at, shell, share))
+  match contact.material {
+    :finger => @path.bend((at, shell) => field.pinch(contact, strand, at, shell, share))
+    // Foil only tethers the outer end, so the rest still bows upward until it snaps.
+    :foil =>
+      @path.bend((at, shell) => at + (contact.at - landing) * share * height_of(shell).powi(3))
+  }
 }
 
 pub fn Trail.is_cold(self) -> Bool { @warmth < coldest }

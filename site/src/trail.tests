@@ -19,6 +19,16 @@ test "a finger keeps a trail's foot from rising" {
   expect distance(trail.path.landing(), east) < 0.1
 }
 
+test "foil holds a trail's foot, and lets its middle rise" {
+  field = Field { contacts: [Contact { material: :foil, at: east }] }
+  var trail = Trail { path: straight(east) }
+  for tick in 0..120 {
+    trail.drift(Field { ..field, time: F64(tick) / 60.0 }, 0, 1.0 / 60.0)
+  }
+
+  expect distance(trail.path.landing(), east) < 0.05 and trail.path.points[12].y > 0.15
+}
+
 test "the gas is as warm as the best trail there" {
   trails = [Trail { path: straight(east), warmth: 0.4 }, Trail { path: straight(up) }]
   expect warmth_at(trails, on_shell(east, 20), 20).is_near(0.4, 1e-9)

@@ -7,7 +7,8 @@ import ../space { Point, across }
 import ./brush { Pen, glow, rgb }
 
 const flesh = rgb(255.0, 60.0, 50.0)
-const silver = rgb(208.0, 214.0, 236.0)
+const silver = rgb(232.0, 234.0, 250.0)
+const tarnish = rgb(70.0, 22.0, 44.0)
 const ridge = rgb(255.0, 214.0, 200.0)
 
 pub fn paint_contacts(pen: Pen, glass: Glass) {
@@ -42,8 +43,8 @@ fn paint_foil(pen: Pen, foil: Foil) {
       (next_x, next_y) = corners[(i + 1) % corners.size]
 
       // The facets that face the window, at the upper left, catch the most light.
-      shine = 0.42 + 0.3 * rng.float() + 2.0 * (y - x)
-      pen.fill_style = (silver * shine).css(0.86)
+      shine = 0.35 + 0.6 * rng.float() + 1.8 * (y - x)
+      pen.fill_style = tarnish.toward(silver, shine).css(0.9)
       pen.begin_path()
       pen.move_to(peak_x, peak_y)
       pen.line_to(x, y)

@@ -68,12 +68,13 @@ fn paint_core(pen: Pen, stroke: Stroke, thinness: F64) {
 
 fn paint_halo(pen: Pen, stroke: Stroke, thinness: F64) {
   strength = strength_of(stroke)
-  pen.line_width = mix(0.01, 0.034, thinness) * (0.35 + 0.65 * strength)
-  pen.stroke_style = shading(pen, stroke, thinness, 0.0, 0.05 + 0.28 * strength)
+  pen.line_width = mix(0.011, 0.042, thinness) * (0.35 + 0.65 * strength)
+  pen.stroke_style =
+    shading(pen, stroke, thinness, 0.0, (0.05 + 0.28 * strength) * mix(1.25, 0.7, thinness))
   draw(pen, stroke)
   if stroke.last_shell() == glass_shell {
     foot = stroke.end()
-    glow(pen, foot.x, foot.y, mix(0.035, 0.085, thinness), sprite_red, 0.5 * strength)
+    glow(pen, foot.x, foot.y, mix(0.035, 0.11, thinness), sprite_red, 0.4 * strength)
   }
 }
 

@@ -1,0 +1,22 @@
+// A field guide, whose buttons set the globe up like something from the real sky.
+import ./desk
+import ./species { Species }
+
+pub view Guide() {
+  <section class="guide">
+    <h2 id="guide-title">"Coax it into a"</h2>
+    <div role="group" aria-labelledby="guide-title">
+      for species in Species.all {
+        <button class="small" aria-pressed={desk.species == species} on.click={desk.coax(species)}>
+          {species.title}
+        </button>
+      }
+    </div>
+    <p class="note fact" role="status">
+      {
+        desk.species?.fact
+          else "Each of these lays the foil and sets the gas for a shape from the real sky."
+      }
+    </p>
+  </section>
+}
