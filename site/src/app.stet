@@ -1,5 +1,5 @@
 import widgets/toasts
-import ./controls { GasControl, ToolControl }
+import ./controls { GasControl, PaceControl, ToolControl }
 import ./guide { Guide }
 import ./meter { Meter }
 import ./stage { Stage }
@@ -18,6 +18,7 @@ view Page() {
       <GasControl/>
       <Guide/>
       <Meter/>
+      <PaceControl/>
     </div>
     <toasts.ToastList/>
   </main>

@@ -3,6 +3,7 @@ import icons { Icon }
 import ./desk
 import ./gas { highest_km, lowest_km, pressure_text }
 import ./glass { most_foils }
+import ./pace { Pace }
 
 pub view ToolControl() {
   live foil_count = desk.hands.glass.foils.size
@@ -21,6 +22,9 @@ pub view ToolControl() {
     </div>
     <p class="note advice">
       match desk.tool {
+        _
+          if desk.pace
+            == :still => "Time has stopped in the globe. Choose Live or Slow to let it go on."
         :finger => "Press the glass and hold still to gather a rope. Then drag it around."
         :foil => "Tap the glass to lay a piece. Drag it to move it, or tap it to peel it off."
       }
@@ -51,4 +55,12 @@ pub view GasControl() {
       <span>{pressure_text(desk.altitude)}</span>
     </p>
   </section>
+}
+
+pub view PaceControl() {
+  <div class="segmented" role="group" aria-label="Speed">
+    for pace in Pace.all {
+      <button aria-pressed={desk.pace == pace} on.click={desk.set_pace(pace)}>{pace.label}</button>
+    }
+  </div>
 }

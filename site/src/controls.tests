@@ -1,4 +1,4 @@
-import test_tabs { BrowserTab, css, role, wait }
+import test_tabs { BrowserTab, css, open_blank_tab, role, wait }
 import ./helpers {
   click_at, color_at, figures, foil_count, has_foil_at, open_globe, point_to, press_at,
 }
@@ -66,4 +66,35 @@ test "a ninth piece is refused with one notice, and they can all be peeled off" 
   expect tab.is_visible("That's all 8 pieces of foil. Tap one to peel it off.")
   tab.click("Peel all off")
   expect foil_count(tab) == "0 of 8 pieces of foil"
+}
+
+test "a still globe doesn't change, even under a finger, until it's let go on" {
+  tab = open_globe()
+  wait(500ms)
+  tab.click("Still")
+  wait(100ms)
+  expect tab.has_text(css(".advice"), "Time has stopped")
+  before = redness(tab)
+  press_at(tab, 0.0, 0.9)
+  wait(1s)
+  expect redness(tab) == before and figures(tab) == [0, 0, 360]
+  tab.pointer_up()
+  tab.click("Live")
+  wait(500ms)
+  expect redness(tab) != before
+}
+
+test "in slow motion, a finger has only begun to gather when it would have finished" {
+  tab = open_globe()
+  tab.click("Slow")
+  press_at(tab, 0.6, 0.3)
+  wait(3s)
+  expect 0 < figures(tab)[0] < 360
+}
+
+test "someone who has asked for less motion starts in slow motion" {
+  tab = open_blank_tab()
+  tab.set_reduced_motion(true)
+  tab.visit("/")
+  expect tab.texts(css("[aria-label=Speed] [aria-pressed=true]")) == ["Slow"]
 }

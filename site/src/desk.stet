@@ -5,16 +5,21 @@ import ./gas { Altitude, thinness_at }
 import ./glass { Material, most_foils }
 import ./globe { Globe }
 import ./hands { Hands, OutOfFoil }
+import ./pace { Pace }
 import ./species { Species, species_of }
 import ./tally { Tally }
-
-// A hidden tab gets no frames, so a long gap counts as a short one.
-const longest_frame = 0.05
 
 pub var globe = Globe(Random.below(1_000_000))
 pub var hands = Hands()
 pub var tool = Material.finger
 pub var altitude: Altitude = 72
+
+// The filaments flicker, so they start slowly for anyone who has asked for less motion.
+pub var pace: Pace = if Window.matches_media("(prefers-reduced-motion: reduce)") {
+  :slow
+} else {
+  :full
+}
 
 pub var tally = Tally.of(@globe)
 
@@ -29,6 +34,8 @@ task read_meter {
 }
 
 pub fn set_altitude(km: Altitude) { @altitude = km }
+
+pub fn set_pace(chosen: Pace) { @pace = chosen }
 
 pub fn choose_tool(material: Material) { @tool = material }
 
@@ -58,7 +65,8 @@ pub fn coax(wanted: Species) {
 }
 
 pub fn pass_time(elapsed: F64) {
-  seconds = min(elapsed, longest_frame)
+  seconds = @pace.seconds_in(elapsed)
+  if seconds == 0.0 { return }
   @hands.hold(seconds)
   @globe.advance(@hands.glass.contacts(), thinness_at(@altitude), seconds)
 }
