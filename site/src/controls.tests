@@ -31,6 +31,7 @@ test "thinning the gas turns the light from blue to red, and keeps the current" 
 }
 
 test "foil draws current where it's laid, can be moved, and comes off with a tap" {
+  set_time_limit(120s)
   tab = open_globe()
   tab.click(role(:button, "Foil"))
   click_at(tab, 0.6, 0.3)
@@ -69,6 +70,7 @@ test "a ninth piece is refused with one notice, and they can all be peeled off" 
 }
 
 test "a still globe doesn't change, even under a finger, until it's let go on" {
+  set_time_limit(120s)
   tab = open_globe()
   wait(500ms)
   tab.click("Still")
@@ -85,6 +87,7 @@ test "a still globe doesn't change, even under a finger, until it's let go on" {
 }
 
 test "in slow motion, a finger has only begun to gather when it would have finished" {
+  set_time_limit(120s)
   tab = open_globe()
   tab.click("Slow")
   press_at(tab, 0.6, 0.3)

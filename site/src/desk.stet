@@ -65,7 +65,7 @@ pub fn coax(wanted: Species) {
 }
 
 pub fn pass_time(elapsed: F64) {
-  seconds = @pace.seconds_in(elapsed)
+  seconds = elapsed * @pace.rate
   if seconds == 0.0 { return }
   @hands.hold(seconds)
   @globe.advance(@hands.glass.contacts(), thinness_at(@altitude), seconds)

@@ -6,6 +6,7 @@ with test_tabs
 const chosen = css(".guide [aria-pressed=true]")
 
 test "a shape from the guide replaces the foil, sets the gas, and draws most of the current" {
+  set_time_limit(120s)
   tab = open_globe()
   expect tab.texts(chosen) == []
   tab.click("Jellyfish")

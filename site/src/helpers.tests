@@ -1,7 +1,7 @@
 // What the page tests share.
-import test_tabs { BrowserTab, TestColor, css, open_blank_tab, role }
+import test_tabs { BrowserTab, TestColor, css, open_blank_tab }
 
-pub const globe = role(:img, "The globe")
+pub const globe = css("canvas.globe")
 
 // Every frame has to be painted, so the tests run at the lowest rate that keeps to real time.
 pub fn open_globe() -> BrowserTab {

@@ -8,3 +8,6 @@
   user-select: none;
   -webkit-tap-highlight-color: transparent;
 }
+
+/* The globe paints a ring of its own where the keyboard will touch it. */
+.globe:focus-visible { outline: none }

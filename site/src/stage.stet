@@ -2,6 +2,7 @@
 import browser
 import ./desk
 import ./frame { Spot, spot_at }
+import ./keyboard
 import ./paint/bloom { Bloom }
 import ./paint/picture
 
@@ -14,10 +15,14 @@ fn animate(canvas: HTMLCanvasElement) {
   var last_frame = await Window.next_frame()
   loop {
     now = await Window.next_frame()
-    desk.pass_time((now - last_frame) / 1000.0)
+
+    // A hidden tab gets no frames, so a long gap counts as a short one.
+    seconds = (now - last_frame).clamp(0.0, 50.0) / 1000.0
     last_frame = now
+    keyboard.steer(seconds)
+    desk.pass_time(seconds)
     fit_to_screen(canvas)
-    picture.paint(pen, bloom, desk.globe, desk.hands.glass)
+    picture.paint(pen, bloom, desk.globe, desk.hands.glass, keyboard.visible_cursor)
   }
 }
 
@@ -34,8 +39,12 @@ fn spot_of(event: PointerEvent) -> Spot { spot_at(event.x, event.y, event.width)
 pub view Stage() {
   <canvas
     class="globe"
-    role="img"
-    aria-label="The globe"
+    role="application"
+    aria-label="The globe. Hold Space to touch it, and move with the arrow keys."
+    tabindex="0"
+    on.keydown={keyboard.key_down(event)}
+    on.keyup={keyboard.key_up(event)}
+    on.blur={keyboard.let_go()}
     on.pointerdown={if event.button == 0 { desk.press(event.id, spot_of(event)) }}
     on.pointermove={desk.slide(event.id, spot_of(event))}
     on.pointerup={desk.release(event.id, spot_of(event))}

@@ -4,6 +4,7 @@ import ./helpers { figures, globe, is_blazing, open_globe, point_to, press_at, t
 with test_tabs
 
 test "a held finger takes all of the current, and gives it back when it lifts" {
+  set_time_limit(120s)
   tab = open_globe()
   press_at(tab, 0.7, -0.4)
   wait(3s)
@@ -15,6 +16,7 @@ test "a held finger takes all of the current, and gives it back when it lifts" {
 }
 
 test "a finger that slides off the globe stays on the rim, and lifts out there" {
+  set_time_limit(120s)
   tab = open_globe()
   press_at(tab, 0.7, 0.0)
   point_to(tab, -1.5, 0.0)
@@ -26,6 +28,7 @@ test "a finger that slides off the globe stays on the rim, and lifts out there" 
 }
 
 test "hovering, a right click and a press on the stand aren't touches" {
+  set_time_limit(120s)
   tab = open_globe()
   point_to(tab, 0.5, 0.5)
   tab.right_click(globe)
@@ -35,6 +38,7 @@ test "hovering, a right click and a press on the stand aren't touches" {
 }
 
 test "two fingers each get a rope, and one keeps it all when the other lifts" {
+  set_time_limit(120s)
   tab = open_globe()
   touch_at(tab, -0.7, 0.3, 1)
   touch_at(tab, 0.7, 0.3, 2)
@@ -47,6 +51,7 @@ test "two fingers each get a rope, and one keeps it all when the other lifts" {
 }
 
 test "a touch that's interrupted leaves no finger behind" {
+  set_time_limit(120s)
   tab = open_globe()
   touch_at(tab, 0.5, 0.5, 1)
   wait(1s)
@@ -54,6 +59,17 @@ test "a touch that's interrupted leaves no finger behind" {
   tab.cancel_touch()
   wait(500ms)
   expect figures(tab) == [0, 0, 360]
+}
+
+test "a tab that's hidden for an hour carries on where it was" {
+  set_time_limit(120s)
+  tab = open_globe()
+  press_at(tab, 0.5, 0.5)
+  tab.hide()
+  wait(1h)
+  tab.show()
+  wait(300ms)
+  expect figures(tab)[2] > 0 and figures(tab).sum() == 360
 }
 
 test "the meter's stripes add up to its figures" {

@@ -16,6 +16,18 @@ pub fn paint_contacts(pen: Pen, glass: Glass) {
   for finger in glass.fingers { paint_finger(pen, finger) }
 }
 
+// The ring that shows where the keyboard will touch.
+pub fn paint_cursor(pen: Pen, at: Point) {
+  on_glass(pen, at, () => {
+    pen.stroke_style = silver.css(0.9)
+    pen.line_width = 0.008
+    pen.set_line_dash([0.03, 0.023])
+    pen.begin_path()
+    pen.arc(0, 0, 0.17, 0, tau)
+    pen.stroke()
+  })
+}
+
 // Draws flat against the glass at a point, so that shapes narrow toward the rim.
 fn on_glass(pen: Pen, at: Point, draw: fn()) {
   (side, other_side) = across(at)

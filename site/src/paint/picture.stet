@@ -1,15 +1,15 @@
 // Paints one frame of the globe.
 import browser
-import ../frame
+import ../frame { Spot }
 import ../glass { Glass }
 import ../globe { Globe }
 import ./bloom { Bloom }
 import ./brush { Pen }
-import ./contacts { paint_contacts }
+import ./contacts { paint_contacts, paint_cursor }
 import ./glassware
 import ./plasma { paint_plasma }
 
-pub fn paint(pen: Pen, bloom: Bloom, globe: Globe, glass: Glass) {
+pub fn paint(pen: Pen, bloom: Bloom, globe: Globe, glass: Glass, cursor: Spot?) {
   scale = F64(pen.canvas.width) / frame.width
   pen.set_transform(scale, 0, 0, -scale, -frame.left * scale, frame.top * scale)
   pen.clear_rect(frame.left, frame.top, frame.width, -frame.height)
@@ -18,4 +18,5 @@ pub fn paint(pen: Pen, bloom: Bloom, globe: Globe, glass: Glass) {
   glassware.paint_electrode(pen)
   glassware.paint_front(pen)
   paint_contacts(pen, glass)
+  if cursor is some(spot) { paint_cursor(pen, spot.on_glass()) }
 }

@@ -1,0 +1,57 @@
+// Lets the keyboard touch the globe. The arrow keys steer a pointer of its own, and Space presses
+// it.
+import ./desk
+import ./frame { Spot }
+
+// The browser's own pointers are numbered from 0.
+const pointer = -100
+
+const radii_a_second = 1.1
+
+var cursor = Spot { x: 0.55, y: 0.45 }
+var held_arrows = Set<Text>()
+var is_in_use = false
+
+// The cursor stays hidden from people who use a mouse, though a click gives the globe the focus
+// too.
+pub live visible_cursor = if @is_in_use { some(@cursor) } else { none }
+
+pub fn key_down(event: KeyEvent) {
+  if event.ctrl or event.alt or event.meta { return }
+  match event.key {
+    "ArrowLeft" | "ArrowRight" | "ArrowUp" | "ArrowDown" => @held_arrows.add(event.key)
+    " " => if not event.repeat { desk.press(pointer, @cursor) }
+    else => return
+  }
+
+  event.prevent_default()
+  @is_in_use = true
+}
+
+pub fn key_up(event: KeyEvent) {
+  @held_arrows.swap_remove(event.key)
+  if event.key == " " { desk.release(pointer, @cursor) }
+  if event.key == "Tab" { @is_in_use = true }
+}
+
+// A key that's let go after the focus has left is never reported, so this lets go of them all.
+pub fn let_go() {
+  @held_arrows = Set<Text>()
+  @is_in_use = false
+  desk.cancel(pointer)
+}
+
+pub fn steer(seconds: F64) {
+  if @held_arrows.is_empty() { return }
+  stride = radii_a_second * seconds
+  x = @cursor.x + stride * axis("ArrowLeft", "ArrowRight")
+  y = @cursor.y + stride * axis("ArrowDown", "ArrowUp")
+  at = Spot { x, y }.on_glass()
+  @cursor = Spot { x: at.x, y: at.y }
+  desk.slide(pointer, @cursor)
+}
+
+fn axis(backward: Str, forward: Str) -> F64 {
+  (if @held_arrows.has(forward) { 1.0 } else { 0.0 })
+    - (if @held_arrows.has(backward) { 1.0 } else { 0.0 })
+}

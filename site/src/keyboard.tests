@@ -1,0 +1,45 @@
+import test_tabs { css, role, wait }
+import ./helpers { figures, foil_count, globe, has_foil_at, is_blazing, open_globe }
+
+with test_tabs
+
+test "Space holds a finger down, and the arrow keys slide it" {
+  set_time_limit(120s)
+  tab = open_globe()
+  tab.focus(globe)
+  tab.key_down("space")
+  wait(2500ms)
+  tab.key_repeat("space")
+  expect figures(tab) == [360, 0, 0] and is_blazing(tab, 0.55, 0.45)
+  tab.key_down("left")
+  wait(1s)
+  tab.key_up("left")
+  wait(500ms)
+  expect is_blazing(tab, -0.55, 0.45) and not is_blazing(tab, 0.55, 0.45)
+  tab.key_up("space")
+  wait(500ms)
+  expect figures(tab) == [0, 0, 360]
+}
+
+test "the finger lifts if the focus leaves while Space is down" {
+  tab = open_globe()
+  tab.focus(globe)
+  tab.key_down("space")
+  wait(600ms)
+  expect figures(tab)[0] > 0
+  tab.focus("Thin the gas")
+  wait(500ms)
+  expect figures(tab) == [0, 0, 360]
+}
+
+test "Space lays foil at the cursor, and peels it off again" {
+  tab = open_globe()
+  tab.click(role(:button, "Foil"))
+  tab.press_in(globe, "space")
+  wait(100ms)
+  expect foil_count(tab) == "1 of 8 pieces of foil" and has_foil_at(tab, 0.55, 0.45)
+  tab.key_down("space")
+  tab.key_repeat("space")
+  tab.key_up("space")
+  expect foil_count(tab) == "0 of 8 pieces of foil"
+}
