@@ -18,6 +18,8 @@
   background: none;
 }
 
+.room > * { position: relative }
+
 .room > header {
   grid-area: title;
   max-width: 23rem;

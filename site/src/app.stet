@@ -2,10 +2,12 @@ import widgets/toasts
 import ./controls { GasControl, PaceControl, ToolControl }
 import ./guide { Guide }
 import ./meter { Meter }
+import ./scenery { Scenery }
 import ./stage { Stage }
 
 view Page() {
   <main class="dark room">
+    <Scenery/>
     <header>
       <h1>"A Globe of " <em>"Red Lightning"</em></h1>
       <p>
