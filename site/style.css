@@ -1,6 +1,6 @@
 @import "stet/look";
 
-@palette { color: #f0384e }
+@palette { color: #f0384e; gray: cool }
 
 :root {
   --font-heading: "Iowan Old Style", "Palatino Linotype", Palatino, Georgia, serif;
@@ -75,4 +75,82 @@ h1 em {
   color: var(--muted-foreground);
   font-size: 0.8rem;
   line-height: 1.4;
+}
+
+.panel button[aria-pressed] {
+  color: #c9c3dc;
+  background: #ffffff0d;
+}
+
+.panel button[aria-pressed]:hover { background: #ffffff1c }
+
+.panel button[aria-pressed="true"],
+.panel button[aria-pressed="true"]:hover {
+  color: #fff;
+  background: #f0384e38;
+  box-shadow: inset 0 0 0 1px #ff5c6a99;
+}
+
+.panel .segmented {
+  gap: 0.4rem;
+  padding: 0;
+  background: none;
+}
+
+/* In a smaller window, the title moves over the panel. */
+@media (max-width: 78rem) {
+  .room {
+    --globe-width: min(97dvh * 224 / 262, 100vw - 21.5rem);
+
+    grid-template: "globe title" auto "globe panel" minmax(0, 1fr) / 1fr 21.5rem;
+    height: 100dvh;
+  }
+
+  .room > header { padding: 1rem 1.5rem 0.75rem 0 }
+
+  .panel {
+    align-self: start;
+    max-height: calc(100% - 1rem);
+  }
+}
+
+@media (max-height: 48rem) {
+  .panel { gap: 0.85rem; padding-block: 1rem }
+  .panel section { gap: 0.4rem }
+}
+
+@media (max-width: 78rem) and (max-height: 44rem) {
+  h1 em { display: inline; font-size: 1em }
+  .room > header p { display: none }
+}
+
+/* In a tall or narrow one, everything is in one column, and the page scrolls. */
+@media (max-width: 36rem), (orientation: portrait) {
+  .room {
+    --globe-width: min(100vw, 62dvh);
+
+    grid-template: "title" auto "globe" auto "panel" auto / 100%;
+    height: auto;
+  }
+
+  .room > header {
+    max-width: none;
+    padding: 1rem 1.25rem 0;
+    text-align: center;
+  }
+
+  h1 em { display: inline; font-size: 1em }
+  .room > header p { margin-top: 0.4rem }
+
+  .panel {
+    grid-template-columns: repeat(auto-fit, minmax(16rem, 1fr));
+    align-items: start;
+    column-gap: 2rem;
+    width: 100%;
+    max-height: none;
+    margin: 0;
+    border: none;
+    border-radius: 0;
+    background: linear-gradient(#080509, #05060f);
+  }
 }

@@ -11,3 +11,18 @@ test "the globe is lit as soon as the page opens, and all of its current goes to
   expect tab.texts(css(".meter dt")) == ["Fingers", "Foil", "Bare glass"]
   expect figures(tab) == [0, 0, 360]
 }
+
+test "on any screen the whole globe shows at once, is round, and is clear of the panel" {
+  set_time_limit(120s)
+  tab = open_globe()
+  for (width, height) in [(320, 568), (390, 844), (844, 390), (820, 1180), (1280, 720)] {
+    tab.resize(width, height)
+    wait(100ms)
+    (ball, panel) = (tab.bounding_box(globe), tab.bounding_box(css(".panel")))
+    expect not tab.overflows_horizontally(css("html"))
+    expect ball.y >= 0.0 and ball.y + ball.height <= F64(height) + 1.0 and ball.width >= 300.0
+    expect (ball.height / ball.width).is_near(2.62 / 2.24, 0.01)
+    expect ball.x + ball.width <= panel.x + 1.0 or ball.y + ball.height <= panel.y + 1.0
+    expect color_at(tab, 0.0, 0.0).b > 200
+  }
+}

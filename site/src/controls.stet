@@ -25,7 +25,7 @@ pub view ToolControl() {
         _
           if desk.pace
             == :still => "Time has stopped in the globe. Choose Live or Slow to let it go on."
-        :finger => "Press the glass and hold still to gather a rope. Then drag it around."
+        :finger => "Press and hold the glass to gather a rope, and then drag it around."
         :foil => "Tap the glass to lay a piece. Drag it to move it, or tap it to peel it off."
       }
     </p>

@@ -1,7 +1,11 @@
 [role="group"] {
-  display: grid;
-  grid-template-columns: 1fr 1fr;
+  display: flex;
   gap: 0.4rem;
+}
+
+button {
+  flex: auto;
+  padding-inline: 0.3rem;
 }
 
 .fact { min-height: 2.8em }

@@ -4,7 +4,7 @@ import ./species { Species }
 
 pub view Guide() {
   <section class="guide">
-    <h2 id="guide-title">"Coax it into a"</h2>
+    <h2 id="guide-title">"Field guide"</h2>
     <div role="group" aria-labelledby="guide-title">
       for species in Species.all {
         <button class="small" aria-pressed={desk.species == species} on.click={desk.coax(species)}>

@@ -1,7 +1,7 @@
 .globe {
   grid-area: globe;
-  align-self: end;
-  width: 100%;
+  place-self: end center;
+  width: var(--globe-width);
   aspect-ratio: 224 / 262;
   cursor: pointer;
   touch-action: none;
