@@ -97,6 +97,14 @@ h1 em {
   background: none;
 }
 
+.panel footer {
+  display: flex;
+  align-items: center;
+  gap: 0.4rem;
+}
+
+.panel footer .icon { flex: none }
+
 /* In a smaller window, the title moves over the panel. */
 @media (max-width: 78rem) {
   .room {

@@ -1,5 +1,6 @@
 import widgets/toasts
-import ./controls { GasControl, PaceControl, ToolControl }
+import widgets/tooltips
+import ./controls { GasControl, PaceControl, SoundButton, ToolControl }
 import ./guide { Guide }
 import ./meter { Meter }
 import ./scenery { Scenery }
@@ -20,8 +21,12 @@ view Page() {
       <GasControl/>
       <Guide/>
       <Meter/>
-      <PaceControl/>
+      <footer>
+        <PaceControl/>
+        <SoundButton/>
+      </footer>
     </div>
     <toasts.ToastList/>
+    <tooltips.Tooltips/>
   </main>
 }

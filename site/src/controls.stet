@@ -4,6 +4,7 @@ import ./desk
 import ./gas { highest_km, lowest_km, pressure_text }
 import ./glass { most_foils }
 import ./pace { Pace }
+import ./sound
 
 pub view ToolControl() {
   live foil_count = desk.hands.glass.foils.size
@@ -63,4 +64,16 @@ pub view PaceControl() {
       <button aria-pressed={desk.pace == pace} on.click={desk.set_pace(pace)}>{pace.label}</button>
     }
   </div>
+}
+
+pub view SoundButton() {
+  <button
+    class="icon"
+    aria-label="Sound"
+    data-tip="Sound"
+    aria-pressed={sound.is_on}
+    on.click={sound.toggle()}
+  >
+    <Icon name={if sound.is_on { icons.volume_2 } else { icons.volume_x }}/>
+  </button>
 }

@@ -101,3 +101,15 @@ test "someone who has asked for less motion starts in slow motion" {
   tab.visit("/")
   expect tab.texts(css("[aria-label=Speed] [aria-pressed=true]")) == ["Slow"]
 }
+
+test "the sound is off until it's asked for, and the globe runs on with it" {
+  tab = open_globe()
+  expect tab.attribute("Sound", "aria-pressed") == "false"
+  tab.click("Sound")
+  press_at(tab, 0.6, 0.3)
+  wait(600ms)
+  tab.pointer_up()
+  expect tab.attribute("Sound", "aria-pressed") == "true" and figures(tab)[0] > 0
+  tab.click("Sound")
+  expect tab.attribute("Sound", "aria-pressed") == "false"
+}

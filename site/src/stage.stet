@@ -5,6 +5,7 @@ import ./frame { Spot, spot_at }
 import ./keyboard
 import ./paint/bloom { Bloom }
 import ./paint/picture
+import ./sound
 
 // A canvas any wider would cost frames, and soft light doesn't look any better for it.
 const most_pixels_across = 1500
@@ -21,6 +22,7 @@ fn animate(canvas: HTMLCanvasElement) {
     last_frame = now
     keyboard.steer(seconds)
     desk.pass_time(seconds)
+    sound.play_frame(desk.globe)
     fit_to_screen(canvas)
     picture.paint(pen, bloom, desk.globe, desk.hands.glass, keyboard.visible_cursor)
   }
