@@ -77,12 +77,12 @@ h1 em {
   line-height: 1.4;
 }
 
-.panel button[aria-pressed] {
+.panel button:not(.link) {
   color: #c9c3dc;
   background: #ffffff0d;
 }
 
-.panel button[aria-pressed]:hover { background: #ffffff1c }
+.panel button:not(.link):hover { background: #ffffff1c }
 
 .panel button[aria-pressed="true"],
 .panel button[aria-pressed="true"]:hover {
@@ -104,6 +104,9 @@ h1 em {
 }
 
 .panel footer .icon { flex: none }
+
+/* A notice would cover the panel in its usual corner. */
+.toasts { --toasts-inset: auto auto 1rem 1rem }
 
 /* In a smaller window, the title moves over the panel. */
 @media (max-width: 78rem) {

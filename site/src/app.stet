@@ -1,5 +1,7 @@
 import widgets/toasts
 import widgets/tooltips
+import ./about { About, AboutButton }
+import ./commands
 import ./controls { GasControl, PaceControl, SoundButton, ToolControl }
 import ./guide { Guide }
 import ./meter { Meter }
@@ -7,7 +9,7 @@ import ./scenery { Scenery }
 import ./stage { Stage }
 
 view Page() {
-  <main class="dark room">
+  <main class="dark room" on.keydown={commands.hear(event)}>
     <Scenery/>
     <header>
       <h1>"A Globe of " <em>"Red Lightning"</em></h1>
@@ -24,8 +26,10 @@ view Page() {
       <footer>
         <PaceControl/>
         <SoundButton/>
+        <AboutButton/>
       </footer>
     </div>
+    <About/>
     <toasts.ToastList/>
     <tooltips.Tooltips/>
   </main>

@@ -20,6 +20,7 @@ test "on any screen the whole globe shows at once, is round, and is clear of the
     wait(100ms)
     (ball, panel) = (tab.bounding_box(globe), tab.bounding_box(css(".panel")))
     expect not tab.overflows_horizontally(css("html"))
+    expect not tab.overflows_horizontally(css(".panel"))
     expect ball.y >= 0.0 and ball.y + ball.height <= F64(height) + 1.0 and ball.width >= 300.0
     expect (ball.height / ball.width).is_near(2.62 / 2.24, 0.01)
     expect ball.x + ball.width <= panel.x + 1.0 or ball.y + ball.height <= panel.y + 1.0

@@ -7,7 +7,8 @@ input[type="range"] { width: 100% }
 
 .segmented {
   display: flex;
-  width: 100%;
+  flex: 1;
+  width: auto;
 }
 
 .segmented button { flex: 1 }

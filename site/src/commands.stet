@@ -1,0 +1,43 @@
+// The keyboard's shortcuts for the panel.
+import widgets/shortcuts { Command }
+import ./desk
+import ./gas { highest_km, lowest_km }
+import ./pace { Pace }
+import ./sound
+
+pub type Order = swap_tool | thin_gas | thicken_gas | slow | still | sound | about
+
+pub const commands: List<Command<Order>> = [
+  Command { id: Order.swap_tool, label: "Swap finger and foil", keys: "f" },
+  Command { id: Order.thin_gas, label: "Thin the gas", keys: "]" },
+  Command { id: Order.thicken_gas, label: "Let gas back in", keys: "[" },
+  Command { id: Order.slow, label: "Slow motion", keys: "s" },
+  Command { id: Order.still, label: "Stop time", keys: "p" },
+  Command { id: Order.sound, label: "Sound", keys: "m" },
+  Command { id: Order.about, label: "How it works", keys: "?" },
+]
+
+const km_a_press = 5
+
+pub var is_about_open = false
+var listener = shortcuts.Listener()
+
+pub fn hear(event: KeyEvent) {
+  if @listener.press(event, commands) is some(order) { obey(order) }
+}
+
+pub fn obey(order: Order) {
+  match order {
+    :swap_tool => desk.choose_tool(if desk.tool == :finger { :foil } else { :finger })
+    :thin_gas => desk.set_altitude(min(desk.altitude + km_a_press, highest_km))
+    :thicken_gas => desk.set_altitude(max(desk.altitude - km_a_press, lowest_km))
+    :slow => toggle_pace(:slow)
+    :still => toggle_pace(:still)
+    :sound => sound.toggle()
+    :about => @is_about_open = not @is_about_open
+  }
+}
+
+fn toggle_pace(pace: Pace) {
+  desk.set_pace(if desk.pace == pace { :full } else { pace })
+}

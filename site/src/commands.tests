@@ -1,0 +1,64 @@
+import test_tabs { BrowserTab, css, role, wait }
+import ./helpers { figures, open_globe, press_at }
+
+with test_tabs
+
+fn pressed(tab: BrowserTab) -> List<Text> { tab.texts(css(".segmented [aria-pressed=true]")) }
+
+test "the keys do what the help says, and undo it when pressed again" {
+  tab = open_globe()
+  expect pressed(tab) == ["Finger", "Live"]
+  tab.press("f")
+  tab.press("s")
+  expect pressed(tab) == ["Foil", "Slow"]
+  tab.press("f")
+  tab.press("p")
+  expect pressed(tab) == ["Finger", "Still"]
+  tab.press("p")
+  tab.press("m")
+  expect pressed(tab) == ["Finger", "Live"] and tab.attribute("Sound", "aria-pressed") == "true"
+}
+
+test "the gas keys stop at each end of the slider" {
+  tab = open_globe()
+  tab.press("]")
+  expect tab.value("Thin the gas") == "77"
+  for _ in 0..4 { tab.press("]") }
+  expect tab.value("Thin the gas") == "90"
+  for _ in 0..11 { tab.press("[") }
+  expect tab.value("Thin the gas") == "40"
+}
+
+test "a finger still lifts if the tool is swapped while it's down" {
+  tab = open_globe()
+  press_at(tab, 0.5, 0.5)
+  tab.press("f")
+  wait(600ms)
+  expect figures(tab)[0] > 0
+  tab.pointer_up()
+  wait(400ms)
+  expect figures(tab) == [0, 0, 360]
+}
+
+test "the explanation opens by its button or its key, and closes again" {
+  tab = open_globe()
+  tab.click("How it works")
+  expect tab.has_text(role(:dialog), "14 filaments and exactly 360 units")
+  tab.click("Close")
+  expect tab.count(role(:dialog)) == 0
+  tab.press("?")
+  expect tab.has_text(role(:dialog), "Swap finger and foil")
+  tab.press("escape")
+  expect tab.count(role(:dialog)) == 0
+}
+
+test "a finger isn't left on the glass if the explanation opens over it" {
+  tab = open_globe()
+  press_at(tab, 0.5, 0.5)
+  wait(400ms)
+  expect figures(tab)[0] > 0
+  tab.press("?")
+  tab.pointer_up()
+  wait(400ms)
+  expect figures(tab) == [0, 0, 360]
+}
