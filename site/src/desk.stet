@@ -11,6 +11,7 @@ import ./tally { Tally }
 
 pub var globe = Globe(Random.below(1_000_000))
 pub var hands = Hands()
+pub var has_been_touched = false
 pub var tool = Material.finger
 pub var altitude: Altitude = 72
 
@@ -40,6 +41,7 @@ pub fn set_pace(chosen: Pace) { @pace = chosen }
 pub fn choose_tool(material: Material) { @tool = material }
 
 pub fn press(pointer: Int, at: Spot) {
+  if at.is_on_globe() { @has_been_touched = true }
   @hands.press(@tool, pointer, at) catch OutOfFoil(_) { say_out_of_foil() }
 }
 

@@ -11,3 +11,14 @@
 
 /* The globe paints a ring of its own where the keyboard will touch it. */
 .globe:focus-visible { outline: none }
+
+/* This is written on the globe's stand. */
+.invitation {
+  grid-area: globe;
+  place-self: end center;
+  margin: 0 0 calc(var(--globe-width) * 0.1);
+  color: #ffd9d2;
+  font: italic calc(var(--globe-width) * 0.022 + 0.3rem) var(--font-heading);
+  text-shadow: 0 0 0.8em #ff223c;
+  pointer-events: none;
+}

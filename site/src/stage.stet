@@ -54,4 +54,9 @@ pub view Stage() {
     on.contextmenu={event.prevent_default()}
     on.mount={await animate(element)}
   ></canvas>
+  if not desk.has_been_touched {
+    <p class="invitation">
+      if desk.tool == :finger { "Press and hold the glass" } else { "Tap the glass to lay foil" }
+    </p>
+  }
 }

@@ -1,5 +1,5 @@
 import test_tabs { css, wait }
-import ./helpers { figures, globe, is_blazing, open_globe, point_to, press_at, touch_at }
+import ./helpers { click_at, figures, globe, is_blazing, open_globe, point_to, press_at, touch_at }
 
 with test_tabs
 
@@ -18,10 +18,10 @@ test "a held finger takes all of the current, and gives it back when it lifts" {
 test "a finger that slides off the globe stays on the rim, and lifts out there" {
   set_time_limit(120s)
   tab = open_globe()
-  press_at(tab, 0.7, 0.0)
-  point_to(tab, -1.5, 0.0)
+  press_at(tab, -0.7, 0.0)
+  point_to(tab, 1.5, 0.0)
   wait(3s)
-  expect figures(tab) == [360, 0, 0] and is_blazing(tab, -0.92, 0.0)
+  expect figures(tab) == [360, 0, 0] and is_blazing(tab, 0.92, 0.0)
   tab.pointer_up()
   wait(500ms)
   expect figures(tab) == [0, 0, 360]
@@ -35,6 +35,14 @@ test "hovering, a right click and a press on the stand aren't touches" {
   press_at(tab, 0.0, -1.25)
   wait(1s)
   expect figures(tab) == [0, 0, 360]
+}
+
+test "the stand invites a touch until the glass has had one" {
+  tab = open_globe()
+  click_at(tab, 0.0, -1.4)
+  expect tab.texts(css(".invitation")) == ["Press and hold the glass"]
+  click_at(tab, 0.5, 0.5)
+  expect tab.texts(css(".invitation")) == []
 }
 
 test "two fingers each get a rope, and one keeps it all when the other lifts" {
