@@ -16,11 +16,19 @@ pub data Field {
 const holding_distance = 0.24
 
 // A contact drains nothing from glass that's further from it than this.
-const out_of_reach = 0.7
+const out_of_reach = 0.9
 
 pub fn Field.holder_of(self, landing: Point) -> Contact? {
   nearest = try @contacts.min_by(contact => distance(contact.at, landing))
   if distance(nearest.at, landing) < holding_distance { nearest } else { none }
+}
+
+// The contact that draws a filament's gas in. A firm finger does that from further off than it
+// holds, so its rope keeps up when it slides.
+pub fn Field.attractor_of(self, landing: Point) -> Contact? {
+  near =
+    @contacts.filter(contact => distance(contact.at, landing) < holding_distance + contact.grip)
+  near.min_by(contact => distance(contact.at, landing))
 }
 
 // Moves a point of filament number `strand` toward its line of force to a contact, by `share` of
@@ -58,12 +66,15 @@ fn Field.line_of_force(self, contact: Contact, strand: Int, shell: Int) -> Point
   phase = 3.0 * contact.at.x + 2.0 * contact.at.y
   core = circling(7.0 * height - 4.6 * @time + phase) * 0.066
     + circling(-11.0 * height + 6.7 * @time - phase) * 0.035
+
+  // A rope that came straight at the viewer would be seen as a dot, so it swings out in a loop.
+  swing = circling(3.6 * height - 1.5 * @time) * (0.5 * contact.at.z.powi(8))
   ply = circling(17.0 * height - 5.0 * @time + tau * F64(strand % 3) / 3.0)
   yarn = circling(-9.0 * height + 3.0 * @time + 2.4 * F64(strand))
   girth = 0.012 + mix(0.014, 0.026, @thinness) * belly
-  offset = core * belly + (ply + yarn * 0.42) * girth
+  offset = (core + swing) * belly + (ply + yarn * 0.42) * girth
   (side, other_side) = across(contact.at)
-  direct + side * offset.x + other_side * offset.y
+  on_shell(direct + side * offset.x + other_side * offset.y, shell)
 }
 
 fn circling(angle: F64) -> Vec2<F64> { vec2(angle.cos(), angle.sin()) }
@@ -79,7 +90,7 @@ pub fn Field.landing_resistance(self, strand: Int, foot: Point) -> F64 {
   for contact in @contacts {
     if distance(foot, contact.at) > out_of_reach { continue }
     (drained, range) = match contact.material {
-      :finger => (0.02 + 0.045 * crowd, 0.28)
+      :finger => (0.02 + 0.11 * crowd, 0.28 + 0.17 * contact.grip)
       :foil => (0.25 + 0.12 * @crowd_at(strand, contact.at, 0.2).powi(4) + starving, 0.24)
     }
 
@@ -94,7 +105,7 @@ fn Field.starving(self) -> F64 {
   var grip = 0.0
   for contact in @contacts { grip = max(grip, contact.grip) }
 
-  3.5 * grip * grip
+  6.0 * grip * grip
 }
 
 // Roughly how many other filaments land near a point.

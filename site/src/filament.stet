@@ -49,19 +49,21 @@ pub fn Filament.warm_the_gas(edit self, field: Field, strand: Int, seconds: F64)
   @front = min(@front + shells_lit_a_second * seconds, F64(glass_shell))
 }
 
-// Tries a new path now and then, and otherwise the path through the newest trail.
+// Tries the path through the newest trail, and now and then a new path too.
 pub fn Filament.seek(edit self, field: Field, strand: Int, seconds: F64, edit rng: Rng) {
   claim identical(@trails, old @trails)
   claim identical(@path, old @path)
     or @conductance_of(@path, field, strand) > @conductance_of(old @path, field, strand)
 
-  if @propose(field, strand, seconds, edit rng) is some((path, shared_shells))
-      and @move_to(path, field, strand) {
+  @follow_trail(field, strand)
+  (path, shared_shells) = @propose(field, strand, seconds, edit rng) else return
+  if @move_to(path, field, strand) {
     @last_move = :snapped
     @front = min(@front, F64(shared_shells))
-    return
   }
+}
 
+fn Filament.follow_trail(edit self, field: Field, strand: Int) {
   newest = @trails.last()?.path else return
   @last_move = if @move_to(newest, field, strand) { :drifted } else { :stayed }
 }
@@ -86,14 +88,21 @@ fn Filament.propose(
   edit rng: Rng,
 ) -> (Branch, Int)? {
   landing = @path.landing()
-  in_reach = field.contacts.filter(contact => distance(contact.at, landing) < contact.reach())
+  attractor = field.attractor_of(landing)
+
+  // A strand that kept striking at the finger that it already has would only fray the rope.
+  in_reach = field.contacts.filter(contact => {
+    distance(contact.at, landing) < contact.reach()
+      and (contact.material == :foil or contact != attractor)
+  })
+
   if rng.chance(strikes_a_second_in_reach * seconds) and rng.choice(in_reach) is some(goal) {
     direction = goal.at + scatter(edit rng) * 0.15
     return (Grower { field, strand, goal }.strike(direction, edit rng), 0)
   }
 
   if not rng.chance(strikes_a_second * seconds) { return none }
-  grower = Grower { field, strand, goal: field.holder_of(landing) }
+  grower = Grower { field, strand, goal: attractor }
   if rng.chance(0.6) and not @trails.is_empty() {
     last_shell = rng.between(2, glass_shell - 8)
     trail = @trails[rng.below(@trails.size)]

@@ -37,18 +37,35 @@ test "a held finger gathers every filament, and they scatter when it lifts" {
   expect count_near(globe, left) <= 3
 }
 
-test "the rope follows a finger that slides" {
+test "the rope follows a finger that sweeps across the globe, and stays lit all the way" {
   seed = each(1..=5)
   var globe = Globe(seed), glass = Glass()
   glass.press(1, left)
   run(edit globe, edit glass, 3.0)
-  for step in 1..=30 {
-    glass.slide_finger(1, left.mix(right, F64(step) / 30.0).normalize_or_zero())
+  for step in 1..=15 {
+    glass.slide_finger(1, left.mix(right, F64(step) / 15.0).normalize_or_zero())
     run(edit globe, edit glass, frame)
+    expect globe.filaments.count(filament => filament.front == 24.0) >= 10
   }
 
   run(edit globe, edit glass, 0.5)
   expect count_near(globe, right) == filament_count
+}
+
+test "in any gas and at any frame rate, a rope forms anywhere, and keeps writhing" {
+  at = each(on_near_glass(0.0, 0.0), on_near_glass(0.3, -0.3), on_near_glass(0.0, -0.94))
+  (thinness, seconds) = (each(0.0, 1.0), each(0.05, 0.007))
+  var globe = Globe(1), glass = Glass(), moves = 0
+  glass.press(1, at)
+  frames = (4.0 / seconds).to_int_clamped(0, 1000)
+  for _ in 0..frames {
+    glass.hold(seconds)
+    globe.advance(glass.contacts(), thinness, seconds)
+    moves += globe.filaments.count(filament => filament.last_move != :stayed)
+  }
+
+  expect count_near(globe, at) == filament_count
+  expect moves * 10 > frames * filament_count * 9
 }
 
 test "a second finger takes some of the first one's rope" {

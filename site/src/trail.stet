@@ -14,20 +14,20 @@ const coldest = 0.08
 const half_width = 0.015
 
 // Parallel currents attract, so the gas round a contact is drawn in at this rate.
-const pinching_rate = 16.0
+const pinching_rate = 26.0
 
 // Lets the trail of filament number `strand` rise with the gas, and cool.
 pub fn Trail.drift(edit self, field: Field, strand: Int, seconds: F64) {
   @warmth *= 1.0 - closed_in(seconds, cooling_rate)
   @path.bend((at, shell) => at + gas.flow(at, shell, field.thinness, field.time) * seconds)
   landing = @path.landing()
-  contact = field.holder_of(landing) else return
+  contact = field.attractor_of(landing) else return
   share = closed_in(seconds, pinching_rate)
-  match contact.material {
-    :finger => @path.bend((at, shell) => field.pinch(contact, strand, at, shell, share))
-    // Foil only tethers the outer end, so the rest still bows upward until it snaps.
-    :foil =>
-      @path.bend((at, shell) => at + (contact.at - landing) * share * height_of(shell).powi(3))
+
+  // Foil only tethers the outer end, so the rest still bows upward until it snaps.
+  @path.bend((at, shell) => at + (contact.at - landing) * share * height_of(shell).powi(3))
+  if contact.material == :finger {
+    @path.bend((at, shell) => field.pinch(contact, strand, at, shell, share))
   }
 }
 

@@ -1,11 +1,12 @@
 // Paints the light of the filaments, and the faint glow of the gas that they've left.
 import browser
 import math { tau }
+import ../current { supply }
 import ../filament { Filament }
 import ../globe { Globe }
 import ../light { Stroke, lit_strokes }
 import ../path { Branch }
-import ../space { Point, glass_shell, height_of, mix }
+import ../space { Point, center, glass_shell, height_of, mix }
 import ./bloom { Bloom }
 import ./brush { Color, Pen, fill_disc, glow, rgb }
 
@@ -28,6 +29,7 @@ pub fn paint_plasma(pen: Pen, bloom: Bloom, globe: Globe) {
   pen.begin_path()
   pen.arc(0, 0, 1, 0, tau)
   pen.clip()
+  paint_flush(pen, globe)
   bloom.shine_on(pen, mix(0.65, 0.9, thinness))
 
   // Added light would burn a rope out to plain white, and hide its strands.
@@ -84,6 +86,17 @@ fn paint_aura(pen: Pen, stroke: Stroke, thinness: F64) {
   opacity = F64(stroke.units) / 26.0 * mix(0.05, 0.08, thinness)
   pen.stroke_style = color_at((stroke.first_shell + stroke.last_shell()) / 2, thinness).css(opacity)
   draw(pen, stroke)
+}
+
+// The more of the current goes one way, the more it lights up that side of the globe.
+fn paint_flush(pen: Pen, globe: Globe) {
+  var focus = center
+  for strand, filament in globe.filaments {
+    focus += filament.path.landing() * (F64(globe.units[strand]) / F64(supply))
+  }
+
+  color = color_at(glass_shell * 2 / 3, globe.field.thinness)
+  glow(pen, 0.7 * focus.x, 0.7 * focus.y, 1.1, color, 0.3 * focus.length())
 }
 
 // The trails that a filament has left carry no current, so they're only a blur.
