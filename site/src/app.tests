@@ -27,3 +27,11 @@ test "on any screen the whole globe shows at once, is round, and is clear of the
     expect color_at(tab, 0.0, 0.0).b > 200
   }
 }
+
+test "nothing that someone does at random breaks the page, or loses a unit" {
+  set_time_limit(120s)
+  tab = open_globe()
+  tab.set_frame_rate(2)
+  tab.run_random_steps(40)
+  expect figures(tab).sum() == 360
+}

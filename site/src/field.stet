@@ -91,7 +91,8 @@ pub fn Field.landing_resistance(self, strand: Int, foot: Point) -> F64 {
     if distance(foot, contact.at) > out_of_reach { continue }
     (drained, range) = match contact.material {
       :finger => (0.02 + 0.11 * crowd, 0.28 + 0.17 * contact.grip)
-      :foil => (0.25 + 0.12 * @crowd_at(strand, contact.at, 0.2).powi(4) + starving, 0.24)
+      // A piece of foil has room for three filaments, and a fourth spoils it.
+      :foil => (0.25 + 0.015 * @crowd_at(strand, contact.at, 0.2).powi(5) + starving, 0.24)
     }
 
     least = min(least, mix(bare, drained, nearness(foot, contact.at, range)))

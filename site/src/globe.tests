@@ -89,10 +89,12 @@ test "a held finger takes even the filaments that foil was holding" {
   expect count_near(globe, left) == filament_count
 }
 
-test "foil holds a few filaments, and leaves the rest free" {
+test "foil holds a few filaments, brightens them, and leaves the rest free" {
   seed = each(1..=5)
   var globe = Globe(seed), glass = Glass()
   _ = glass.lay_foil(left)
   run(edit globe, edit glass, 4.0)
   expect 1 <= count_near(globe, left) <= 5
+  brightest = globe.units.find_max_by(units => units) else panic("there are no filaments")
+  expect distance(globe.filaments[brightest].path.landing(), left) < 0.24
 }

@@ -24,6 +24,17 @@ fn expect_all_to_reach_the_center(strokes: [Stroke]) {
   }
 }
 
+// Each trunk has its own filament's current, and every stroke lies on a filament's path.
+fn expect_to_show(strokes: [Stroke], globe: Globe) {
+  trunks = strokes.filter(stroke => stroke.source is none)
+  expect trunks.map(trunk => Int(trunk.units)) == globe.units.filter(units => units > 0)
+  for stroke in strokes {
+    expect globe.filaments.any(filament => {
+      filament.path.distance_to(stroke.end(), stroke.last_shell()) == 0.0
+    })
+  }
+}
+
 fn expect_no_leaps(stroke: Stroke) {
   var previous = stroke.start
   for at in stroke.points {
@@ -51,6 +62,7 @@ test "whatever is done to it, the light is all in one piece and no fork loses a 
     globe.advance(glass.contacts(), thinness, seconds)
     strokes = lit_strokes(globe)
     expect_all_to_reach_the_center(strokes)
+    expect_to_show(strokes, globe)
     for i, stroke in strokes {
       expect_no_leaps(stroke)
       expect units_fed_by(strokes, i) == 0 or units_fed_by(strokes, i) == stroke.units

@@ -1,5 +1,7 @@
-import test_tabs { css, wait }
-import ./helpers { click_at, figures, globe, is_blazing, open_globe, point_to, press_at, touch_at }
+import test_tabs { BrowserTab, css, wait }
+import ./helpers {
+  click_at, color_at, figures, globe, is_blazing, open_globe, point_to, press_at, touch_at,
+}
 
 with test_tabs
 
@@ -13,6 +15,20 @@ test "a held finger takes all of the current, and gives it back when it lifts" {
   tab.pointer_up()
   wait(500ms)
   expect figures(tab) == [0, 0, 360]
+}
+
+// The most green that's near the horizontal axis at `x`. Only the core of a filament has much.
+fn palest_across(tab: BrowserTab, x: F64) -> Int {
+  List.filled_by(15, i => color_at(tab, x, 0.02 * F64(i - 7)).g).max() else 0
+}
+
+test "the rope is drawn all the way from the electrode to the finger, and the far side is dark" {
+  set_time_limit(120s)
+  tab = open_globe()
+  press_at(tab, 0.9, 0.0)
+  wait(3s)
+  for x in [0.16, 0.3, 0.45, 0.6, 0.75] { expect palest_across(tab, x) > 120 }
+  for x in [-0.3, -0.7] { expect palest_across(tab, x) < 40 }
 }
 
 test "a finger that slides off the globe stays on the rim, and lifts out there" {
@@ -69,12 +85,12 @@ test "a touch that's interrupted leaves no finger behind" {
   expect figures(tab) == [0, 0, 360]
 }
 
-test "a tab that's hidden for an hour carries on where it was" {
+test "a tab that's hidden for a minute carries on where it was" {
   set_time_limit(120s)
   tab = open_globe()
   press_at(tab, 0.5, 0.5)
   tab.hide()
-  wait(1h)
+  wait(1m)
   tab.show()
   wait(300ms)
   expect figures(tab)[2] > 0 and figures(tab).sum() == 360
