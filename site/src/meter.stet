@@ -8,11 +8,7 @@ pub view Meter() {
     <h2 id="meter-title">"{supply} units of current"</h2>
     <div class="bar" role="img" aria-label="Each filament's share of the current">
       for strand, reading in desk.tally.readings key strand {
-        <span
-          class="outlet-{reading.outlet.name}"
-          data-units={reading.units}
-          style.flex-grow={reading.units}
-        ></span>
+        <span class="outlet-{reading.outlet.name}" style.flex-grow={reading.units}></span>
       }
     </div>
     <dl>

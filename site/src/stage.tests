@@ -96,14 +96,15 @@ test "a tab that's hidden for a minute carries on where it was" {
   expect figures(tab)[2] > 0 and figures(tab).sum() == 360
 }
 
-test "the meter's stripes add up to its figures" {
+test "the meter's stripes are as wide as their currents, which add up to its figures" {
   tab = open_globe()
   press_at(tab, 0.5, 0.5)
   wait(600ms)
   var totals = [0, 0, 0]
   for place in 1..=14 {
     stripe = css(".bar span:nth-child({place})")
-    units = (tab.attribute(stripe, "data-units") else "").to_int() else panic("no units")
+    style = tab.attribute(stripe, "style") else ""
+    units = style.replace("flex-grow:", "").replace(";", "").trim().to_int() else panic("{style}")
     is_finger = (tab.attribute(stripe, "class") else "").contains("outlet-finger")
     totals[if is_finger { 0 } else { 2 }] += units
   }

@@ -1,0 +1,9 @@
+import ../space { up }
+
+fn strength_with(units: Int) -> F64 {
+  strength_of(Stroke { source: none, start: center, points: [up], first_shell: 0, units })
+}
+
+test "four times the current makes a stroke twice as strong" {
+  expect strength_with(40).is_near(2.0 * strength_with(10), 1e-9) and strength_with(1) > 0.0
+}
