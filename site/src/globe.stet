@@ -43,6 +43,16 @@ pub fn Globe.advance(edit self, contacts: [Contact], thinness: F64, seconds: F64
   // The current is shared by how well each one conducts now.
   claim @units == share(supply, conductances(@filaments, @field))
 
+  // No filament is ever brighter than one that conducts better.
+  claim every a, better in @filaments {
+    every b, worse in @filaments {
+      if better.conductance_of(better.path, @field, a)
+          > worse.conductance_of(worse.path, @field, b) {
+        @units[a] >= @units[b]
+      }
+    }
+  }
+
   charges = @filaments.map(filament => filament.path.landing())
   @field = Field { contacts: contacts.list(), charges, thinness, time: @field.time + seconds }
   for strand in 0..filament_count {
