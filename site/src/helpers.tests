@@ -43,12 +43,12 @@ pub fn color_at(tab: BrowserTab, x: F64, y: F64) -> TestColor {
   tab.color_at(globe, left, top)
 }
 
-// Whether a place is as bright as only a rope or a fingertip is. One filament is never so pale.
+// Whether a place is full red over a wider patch than one filament could cover.
 pub fn is_blazing(tab: BrowserTab, x: F64, y: F64) -> Bool {
   [-0.02, 0.0, 0.02].all(nudge => color_at(tab, x + nudge, y).r > 230)
 }
 
-// Only foil is as green as this and not blazing red.
+// Foil is gray, so it has more green than the glass does, and less red than a filament.
 pub fn has_foil_at(tab: BrowserTab, x: F64, y: F64) -> Bool {
   color = color_at(tab, x - 0.02, y + 0.02)
   color.g > 70 and color.r < 240
