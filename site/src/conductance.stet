@@ -17,6 +17,9 @@ const resolution = 1_000_000.0
 
 // The conductance from the electrode to the glass, by way of a trunk and all of its forks.
 pub fn Surroundings.conductance(self, trunk: Branch) -> Conductance {
+  // Part of a path would beat the whole of it.
+  proved require trunk.first_shell == 0
+
   @conductance_from(trunk.points[0], trunk)
 }
 

@@ -10,7 +10,7 @@ fn measure(path: Branch, field: Field, trails: [Trail]) -> Int {
 test "a cold, straight path to bare glass" { expect measure(straight(up), Field {}, []) == 189_035 }
 
 test "a warm trail cuts the gas's resistance to 0.5" {
-  expect measure(straight(up), Field {}, [Trail { path: straight(up) }]) == 308_641
+  expect measure(straight(up), Field {}, [Trail(straight(up))]) == 308_641
 }
 
 test "a finger cuts the glass's resistance to 0.02" {
@@ -26,8 +26,8 @@ test "a bowed path conducts worse than a straight one" {
 
 test "two forks conduct better than one, but not twice as well" {
   points = straight(up).points
-  fork = Branch { first_shell: 12, points: points[12..].list() }
-  forked = Branch { first_shell: 0, points: points[..12].list(), forks: [fork, fork] }
+  fork = Branch(12, points[12..].list(), [])
+  forked = Branch(0, points[..12].list(), [fork, fork])
   single = measure(straight(up), Field {}, [])
   expect single < measure(forked, Field {}, []) < single * 2
 }

@@ -21,6 +21,8 @@ pub type Filament {
   pub readonly last_move: Move = :snapped,
   pub readonly front: F64 = 0.0,
 }
+  // The path starts on the electrode. Being a Branch, it goes on from there to the glass.
+  claim @path.first_shell == 0
 
 const most_trails = 3
 const shells_lit_a_second = 200.0
@@ -29,10 +31,16 @@ const shells_lit_a_second = 200.0
 const strikes_a_second = 7.0
 const strikes_a_second_in_reach = 12.0
 
-pub fn Filament.new(take path: Branch) -> Filament { Filament { path } }
+pub fn Filament.new(take path: Branch) -> Filament {
+  proved require path.first_shell == 0
+
+  Filament { path }
+}
 
 // How well a path would conduct for this filament, whose number is `strand`.
 pub fn Filament.conductance_of(self, path: Branch, field: Field, strand: Int) -> Conductance {
+  proved require path.first_shell == 0
+
   Surroundings { field, strand, trails: @trails }.conductance(path)
 }
 
@@ -41,7 +49,7 @@ pub fn Filament.warm_the_gas(edit self, field: Field, strand: Int, seconds: F64)
   claim identical(@path, old @path)
 
   if @last_move == :drifted { _ = @trails.pop() }
-  if @last_move != :stayed or @trails.is_empty() { @trails.push(Trail { path: @path }) }
+  if @last_move != :stayed or @trails.is_empty() { @trails.push(Trail(@path)) }
   if @trails.size > most_trails { _ = @trails.remove(0) }
   for edit trail in @trails { trail.drift(field, strand, seconds) }
 
@@ -70,6 +78,7 @@ fn Filament.follow_trail(edit self, field: Field, strand: Int) {
 
 // This is the only code that changes a filament's path.
 fn Filament.move_to(edit self, path: Branch, field: Field, strand: Int) -> Bool {
+  proved require path.first_shell == 0
   claim result
     == (old @conductance_of(path, field, strand) > old @conductance_of(@path, field, strand))
   claim identical(self, Filament { ..old self, path: if result { path } else { old @path } })
@@ -87,6 +96,8 @@ fn Filament.propose(
   seconds: F64,
   edit rng: Rng,
 ) -> (Branch, Int)? {
+  claim if result is some((path, _)) { path.first_shell == 0 }
+
   landing = @path.landing()
   attractor = field.attractor_of(landing)
 

@@ -3,8 +3,8 @@ import ./space { point, up }
 // A trunk that goes up, and forks to the left and the right for its last shell.
 fn forked() -> Branch {
   forks: List<Branch> = [
-    Branch { first_shell: glass_shell, points: [point(-0.6, 0.8, 0.0)] },
-    Branch { first_shell: glass_shell, points: [point(0.6, 0.8, 0.0)] },
+    Branch { first_shell: glass_shell, points: [point(-0.6, 0.8, 0.0)], forks: [] },
+    Branch { first_shell: glass_shell, points: [point(0.6, 0.8, 0.0)], forks: [] },
   ]
   Branch { first_shell: 0, points: straight(up).points[..glass_shell].list(), forks }
 }

@@ -24,8 +24,21 @@ pub fn radius_of(shell: Int) -> F64 { electrode_radius + shell_gap * F64(shell) 
 
 // The point of a shell that lies in this direction. The center has no direction, so it goes up.
 pub fn on_shell(direction: Point, shell: Int) -> Point {
+  claim if 0 <= shell <= glass_shell and is_within(direction, 1000.0) {
+    (result.length() - radius_of(shell)).abs() <= 1e-9
+  }
+
   length = direction.length()
   if length < 1e-9 { up * radius_of(shell) } else { direction * (radius_of(shell) / length) }
+}
+
+spec fn is_within(at: Point, limit: F64) -> Bool {
+  at.x.abs() <= limit and at.y.abs() <= limit and at.z.abs() <= limit
+}
+
+// Whether `on_shell` has put a point on this shell. Unlike a radius, that's exact.
+pub spec fn is_on_shell(at: Point, shell: Int) -> Bool {
+  any direction: Point { identical(at, on_shell(direction, shell)) }
 }
 
 // The point on the near side of the glass that the viewer sees at x and y. Beyond the globe's

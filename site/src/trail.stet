@@ -5,7 +5,8 @@ import ./path { Branch }
 import ./space { Point, closed_in, height_of }
 
 // `warmth` is 1 while the filament runs along the trail, and fades after it has left.
-pub data Trail { path: Branch, warmth: F64 = 1.0 }
+pub type Trail { pub readonly path: Branch, pub readonly warmth: F64 = 1.0 }
+  claim @path.first_shell == 0
 
 const cooling_rate = 2.6
 const coldest = 0.08
@@ -15,6 +16,12 @@ const half_width = 0.015
 
 // Parallel currents attract, so the gas round a contact is drawn in at this rate.
 const pinching_rate = 26.0
+
+pub fn Trail.new(take path: Branch) -> Trail {
+  proved require path.first_shell == 0
+
+  Trail { path }
+}
 
 // Lets the trail of filament number `strand` rise with the gas, and cool.
 pub fn Trail.drift(edit self, field: Field, strand: Int, seconds: F64) {
