@@ -37,6 +37,9 @@ pub fn Filament.new(take path: Branch) -> Filament {
   Filament { path }
 }
 
+// The outermost shell that's lit.
+pub fn Filament.lit_shell(self) -> Int { @front.to_int_clamped(0, glass_shell) }
+
 // How well a path would conduct for this filament, whose number is `strand`.
 pub fn Filament.conductance_of(self, path: Branch, field: Field, strand: Int) -> Conductance {
   proved require path.first_shell == 0

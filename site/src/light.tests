@@ -9,8 +9,8 @@ type Deed =
   | set_gas(u8)
   | wait(milliseconds: u8)
 
-fn units_fed_by(strokes: [Stroke], source: Int?) -> Int {
-  strokes.sum(stroke => if stroke.source == source { Int(stroke.units) } else { 0 })
+fn units_from(strokes: [Stroke], source: Int) -> Int {
+  strokes.filter(stroke => stroke.source == source).sum(stroke => Int(stroke.units))
 }
 
 // Walks back from each stroke by where it lies, and not by what it says its source is.
@@ -65,7 +65,8 @@ test "whatever is done to it, the light is all in one piece and no fork loses a 
     expect_to_show(strokes, globe)
     for i, stroke in strokes {
       expect_no_leaps(stroke)
-      expect units_fed_by(strokes, i) == 0 or units_fed_by(strokes, i) == stroke.units
+      is_tip = F64(stroke.last_shell() + 1) > globe.filaments[stroke.strand].front
+      expect units_from(strokes, i) == if is_tip { 0 } else { stroke.units }
     }
   }
 }
