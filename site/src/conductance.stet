@@ -1,5 +1,5 @@
 // Measures how well a path conducts. Every choice that a filament makes comes down to this.
-import ./current { Conductance, best_conductance }
+import ./current { Conductance, Units, best_conductance, share }
 import ./field { Field }
 import ./path { Branch }
 import ./space { Point, glass_shell, mix, shell_gap }
@@ -24,9 +24,25 @@ pub fn Surroundings.conductance(self, trunk: Branch) -> Conductance {
 }
 
 // The same for a branch, from the point where it leaves its parent.
-pub fn Surroundings.conductance_from(self, start: Point, branch: Branch) -> Conductance {
+fn Surroundings.conductance_from(self, start: Point, branch: Branch) -> Conductance {
   // More current heats a channel and draws still more, so a path's advantage counts twice.
   (resolution / @resistance(start, branch).powi(2)).to_int_clamped(1, best_conductance)
+}
+
+// Shares a branch's current among its forks.
+pub fn Surroundings.divide(self, units: Units, branch: Branch) -> List<Int> {
+  proved require not branch.forks.is_empty()
+  spec conductances = branch.forks.map(fork => @conductance_from(branch.end(), fork))
+  claim result == share(units, conductances)
+
+  // No fork has more current than one beside it that conducts better.
+  claim every a, better in conductances {
+    every b, worse in conductances {
+      if better > worse { result[a] >= result[b] }
+    }
+  }
+
+  share(units, branch.forks.map(fork => @conductance_from(branch.end(), fork)))
 }
 
 fn Surroundings.resistance(self, start: Point, branch: Branch) -> F64 {

@@ -1,6 +1,6 @@
 import ./glass { Contact }
 import ./path { straight }
-import ./space { on_near_glass, point, up }
+import ./space { on_shell, point, up }
 
 fn measure(path: Branch, field: Field, trails: [Trail]) -> Int {
   Surroundings { field, strand: 0, trails }.conductance(path)
@@ -30,4 +30,30 @@ test "two forks conduct better than one, but not twice as well" {
   forked = Branch(0, points[..12].list(), [fork, fork])
   single = measure(straight(up), Field {}, [])
   expect single < measure(forked, Field {}, []) < single * 2
+}
+
+// A trunk that goes up to shell 22, where one fork goes straight on, and the other ends `aside`.
+fn forked(aside: Point) -> Branch {
+  points = straight(up).points
+  bent = Branch(23, [points[23], on_shell(aside, glass_shell)], [])
+  Branch(0, points[..23].list(), [Branch(23, points[23..].list(), []), bent])
+}
+
+// The straight fork has a resistance of 2/24 + 1.3 = 1.383. The other's last step is 0.1047 long,
+// or 2.89 shells, so it has (1 + 2.89²)/24 + 1.3 = 1.689. By the squares, that's 59.9% to 40.1%.
+test "the straighter fork takes more of the current" {
+  surroundings = Surroundings { field: Field {}, strand: 0, trails: [] }
+  expect surroundings.divide(100, forked(point(0.1, 0.995, 0.0))) == [60, 40]
+  expect surroundings.divide(100, forked(up)) == [50, 50]
+}
+
+test "a finger, a warm trail and a rival's charge each turn the current toward one fork" {
+  aside = point(0.1, 0.995, 0.0)
+  tree = forked(aside)
+  finger = Field { contacts: [Contact { material: :finger, at: point(0.3, 0.954, 0.0) }] }
+  rival = Field { charges: [up, point(-0.45, 0.893, 0.0)] }
+  expect Surroundings { field: finger, strand: 0, trails: [] }.divide(100, tree)[1] > 50
+  expect Surroundings { field: rival, strand: 0, trails: [] }.divide(100, tree)[1] > 40
+  trails = [Trail(straight(aside))]
+  expect Surroundings { field: Field {}, strand: 0, trails }.divide(100, tree)[1] > 40
 }

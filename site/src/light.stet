@@ -1,72 +1,22 @@
 // Works out which branches are lit, and how brightly. The page draws these and no others.
 import ./conductance { Surroundings }
-import ./current { Units, share, supply }
+import ./current { Units, supply }
 import ./globe { Globe, filament_count }
 import ./path { Branch }
-import ./space { Point, center, glass_shell }
-
-// A lit branch of filament number `strand`, which runs from `start` through each of its points.
-// `source` is the position of the stroke that feeds it, or none if the center does.
-pub data Stroke {
-  strand: Int,
-  source: Int?,
-  start: Point,
-  points: List<Point>,
-  first_shell: Int,
-  units: Units,
-} where not points.is_empty()
-
-pub fn Stroke.end(self) -> Point { @points[@points.size - 1] }
-
-pub fn Stroke.last_shell(self) -> Int { @first_shell + @points.size - 1 }
-
-// Each stroke begins at the center, or at the very end of an earlier one that's at least as bright.
-// So from any of them, a chain of lit strokes leads back to the center.
-spec fn are_connected(strokes: [Stroke]) -> Bool {
-  every i, stroke in strokes {
-    stroke.units > 0 and is_fed(stroke.source, stroke.start, stroke.units, strokes[..i])
-  }
-}
-
-spec fn is_fed(source: Int?, start: Point, units: Int, earlier: [Stroke]) -> Bool {
-  match source {
-    none => identical(start, center)
-    some(i) =>
-      0 <= i < earlier.size and identical(start, earlier[i].end()) and units <= earlier[i].units
-  }
-}
-
-spec fn units_leaving_center(strokes: [Stroke]) -> Int {
-  strokes.sum(stroke => if stroke.source is none { Int(stroke.units) } else { 0 })
-}
-
-spec fn units_fed_by(strokes: [Stroke], feeder: Int) -> Int {
-  strokes.sum(stroke => if stroke.source == some(feeder) { Int(stroke.units) } else { 0 })
-}
-
-// A stroke that ends before the shell `front` passes on all of its current, and no other has forks.
-spec fn passes_all_on(strokes: [Stroke], i: Int, front: Int) -> Bool {
-  require 0 <= i < strokes.size
-
-  units_fed_by(strokes, i)
-    == if strokes[i].last_shell() < front { Int(strokes[i].units) } else { 0 }
-}
-
-spec fn units_crossing(strokes: [Stroke], strand: Int, shell: Int) -> Int {
-  strokes.sum(stroke => {
-    crosses = stroke.strand == strand and 0 <= shell - stroke.first_shell < stroke.points.size
-    if crosses { Int(stroke.units) } else { 0 }
-  })
+import ./space { center, glass_shell }
+import ./stroke {
+  Stroke, are_connected, are_faithful, is_due, passes_all_on, units_crossing, units_fed_by,
+  units_leaving_center,
 }
 
 pub fn lit_strokes(globe: Globe) -> List<Stroke> {
   claim are_connected(result)
+  claim are_faithful(result, globe)
   claim units_leaving_center(result) == supply
 
   // No fork loses a unit.
   claim every i, stroke in result {
-    0 <= stroke.strand < globe.filaments.size
-      and passes_all_on(result, i, globe.filaments[stroke.strand].lit_shell())
+    passes_all_on(result, i, globe.filaments[stroke.strand].lit_shell())
   }
 
   // Each filament shows exactly its own current on every shell that its light has reached.
@@ -92,11 +42,7 @@ pub fn lit_strokes(globe: Globe) -> List<Stroke> {
       }
     }
 
-    lamp = Lamp {
-      surroundings: Surroundings { field: globe.field, strand, trails: filament.trails },
-      front: filament.lit_shell(),
-    }
-
+    lamp = Lamp { globe, strand, front: filament.lit_shell() }
     lamp.light(filament.path, none, globe.units[strand], edit strokes)
   }
 
@@ -104,14 +50,16 @@ pub fn lit_strokes(globe: Globe) -> List<Stroke> {
 }
 
 // Lights one filament, as far out as the shell `front`.
-data Lamp { surroundings: Surroundings, front: Int }
+data Lamp { globe: read Globe, strand: Int, front: Int }
 
 // Adds a stroke for a branch that carries any current, and then shares that among its forks.
 fn Lamp.light(self, branch: Branch, source: Int?, units: Units, edit strokes: List<Stroke>) {
-  proved require branch.first_shell <= @front <= glass_shell
-  proved require are_connected(strokes)
+  proved require 0 <= @strand < filament_count and @front == @globe.filaments[@strand].lit_shell()
+  proved require branch.first_shell <= @front
+    and is_due(branch, units, source, @strand, strokes, @globe)
+  proved require are_connected(strokes) and are_faithful(strokes, @globe)
   proved require if source is some(i) { 0 <= i < strokes.size and units <= strokes[i].units }
-  claim are_connected(strokes)
+  claim are_connected(strokes) and are_faithful(strokes, @globe)
   claim strokes.size >= old strokes.size and identical(strokes[..old strokes.size], old strokes[..])
   claim units_leaving_center(strokes)
     == units_leaving_center(old strokes) + (if source is none { Int(units) } else { 0 })
@@ -121,12 +69,12 @@ fn Lamp.light(self, branch: Branch, source: Int?, units: Units, edit strokes: Li
   }
 
   claim every i in old strokes.size..strokes.size {
-    strokes[i].strand == @surroundings.strand and passes_all_on(strokes, i, @front)
+    strokes[i].strand == @strand and passes_all_on(strokes, i, @front)
   }
 
   claim every strand in 0..filament_count {
     every shell in 0..=glass_shell {
-      is_lit = strand == @surroundings.strand and branch.first_shell <= shell <= @front
+      is_lit = strand == @strand and branch.first_shell <= shell <= @front
       units_crossing(strokes, strand, shell)
         == units_crossing(old strokes, strand, shell) + (if is_lit { Int(units) } else { 0 })
     }
@@ -135,13 +83,22 @@ fn Lamp.light(self, branch: Branch, source: Int?, units: Units, edit strokes: Li
   if units == 0 { return }
   start = if source is some(i) { strokes[i].end() } else { center }
   points = branch.points.first_items(@front - branch.first_shell + 1).list()
-  strand = @surroundings.strand
-  strokes.push(Stroke { strand, source, start, points, first_shell: branch.first_shell, units })
+  strand = @strand
+  strokes.push(Stroke {
+    strand,
+    source,
+    start,
+    points,
+    first_shell: branch.first_shell,
+    units,
+    branch: proof_only(branch),
+  })
+
   if branch.first_shell + branch.points.size > @front { return }
 
   parent = strokes.size - 1
-  conductances = branch.forks.map(fork => @surroundings.conductance_from(branch.end(), fork))
-  shares = share(units, conductances)
+  trails = @globe.filaments[strand].trails
+  shares = Surroundings { field: @globe.field, strand, trails }.divide(units, branch)
   spec with_parent = strokes
   for k, fork_units in shares {
     invariant strokes.size > parent and identical(strokes[..parent + 1], with_parent[..])

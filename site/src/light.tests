@@ -1,5 +1,5 @@
 import ./glass { Glass }
-import ./space { distance, glass_shell, on_near_glass }
+import ./space { Point, distance, on_near_glass }
 
 // What a person can do to the globe between two frames.
 type Deed =

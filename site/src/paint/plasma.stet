@@ -4,9 +4,10 @@ import math { tau }
 import ../current { supply }
 import ../filament { Filament }
 import ../globe { Globe }
-import ../light { Stroke, lit_strokes }
+import ../light { lit_strokes }
 import ../path { Branch }
 import ../space { Point, center, glass_shell, height_of, mix }
+import ../stroke { Stroke }
 import ./bloom { Bloom }
 import ./brush { Color, Pen, fill_disc, glow, rgb }
 

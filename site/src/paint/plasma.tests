@@ -1,14 +1,7 @@
 import ../space { up }
 
 fn strength_with(units: Int) -> F64 {
-  strength_of(Stroke {
-    strand: 0,
-    source: none,
-    start: center,
-    points: [up],
-    first_shell: 0,
-    units,
-  })
+  strength_of(Stroke { ..lit_strokes(Globe(1))[0], points: [up], units })
 }
 
 test "four times the current makes a stroke twice as strong" {
