@@ -64,6 +64,8 @@ fn Surroundings.resistance(self, start: Point, branch: Branch) -> F64 {
 // A slanting step is longer, and feels less of the field too, so its length counts twice. A cold,
 // straight path to the glass adds up to 1.
 fn Surroundings.step_resistance(self, from: Point, to: Point, shell: Int) -> F64 {
+  proved require 0 <= shell <= glass_shell
+
   stretch = (to - from).length_squared() / (shell_gap * shell_gap)
   stretch / F64(glass_shell) * mix(1.0, warm_resistance, warmth_at(@trails, to, shell))
 }

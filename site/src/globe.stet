@@ -21,6 +21,10 @@ pub type Globe {
   claim every units in @units { 0 <= units <= supply }
 
 pub fn Globe.new(seed: Int) -> Globe {
+  claim never panics except ["deep recursion"]
+  claim terminates
+  claim result.units == share(supply, conductances(result.filaments, result.field))
+
   var rng = random.new(seed), filaments = List<Filament>()
   field = Field {}
   for strand in 0..filament_count {
@@ -33,6 +37,10 @@ pub fn Globe.new(seed: Int) -> Globe {
 
 // Lets a moment pass. This is the only code that changes a globe.
 pub fn Globe.advance(edit self, contacts: [Contact], thinness: F64, seconds: F64) {
+  // A panic here would stop the animation for good.
+  claim never panics except ["deep recursion"]
+  claim terminates
+
   // A filament that has moved conducts better than it would if it had stayed.
   claim every strand, now in @filaments {
     before = (old @filaments)[strand].path

@@ -9,7 +9,7 @@ import ./space { Point, glass_shell, height_of, is_on_shell, mix, on_shell, poin
 pub data Grower { field: read Field, strand: Int, goal: Contact? }
 
 // The tip of a growing branch. `slant` is how far it goes sideways for each step outward.
-data Tip { at: Point, shell: Int, slant: Point, forks_left: Int }
+data Tip { at: Point, shell: Int, slant: Point, forks_left: Size }
 
 // No fork is nearer to the electrode than this shell, or nearer to its parent than this gap.
 const first_fork_shell = 8
@@ -67,6 +67,7 @@ fn Grower.grow(
 ) -> Branch {
   proved require first_shell <= glass_shell and are_on_shells(points, first_shell)
   proved require from.shell == first_shell + points.size - 1
+  decreases (from.forks_left, 1)
   claim result.first_shell == first_shell and result.points.size >= points.size
   claim every i, at in points { identical(result.points[i], at) }
 
@@ -91,7 +92,8 @@ fn Grower.chance_of_forking(self, tip: Tip) -> F64 {
 
 // One fork carries on much as before, and the other turns further aside.
 fn Grower.fork(self, tip: Tip, edit rng: Rng) -> List<Branch> {
-  proved require 0 <= tip.shell < glass_shell
+  proved require 0 <= tip.shell < glass_shell and tip.forks_left > 0
+  decreases (tip.forks_left, 0)
   claim go_on_from(result, tip.shell)
 
   aside = tip.at.cross(scatter(edit rng)).normalize_or_zero()
@@ -106,6 +108,7 @@ fn Grower.fork(self, tip: Tip, edit rng: Rng) -> List<Branch> {
 
 // The field straightens a tip, while chance knocks it aside. Dense gas knocks it harder.
 fn Grower.step(self, edit tip: Tip, edit rng: Rng) {
+  proved require tip.shell < glass_shell
   claim tip.shell == old tip.shell + 1 and is_on_shell(tip.at, tip.shell)
 
   tip.shell += 1

@@ -10,6 +10,8 @@ import ./stroke {
 }
 
 pub fn lit_strokes(globe: Globe) -> List<Stroke> {
+  claim never panics except ["deep recursion"]
+  claim terminates
   claim are_connected(result)
   claim are_faithful(result, globe)
   claim units_leaving_center(result) == supply

@@ -62,6 +62,8 @@ pub fn Branch.landing(self) -> Point {
 
 // How far a point on a shell is from the nearest place where the tree crosses that shell.
 pub fn Branch.distance_to(self, at: Point, shell: Int) -> F64 {
+  proved require 0 <= shell <= glass_shell
+
   if @points.get(shell - @first_shell) is some(crossing) { return distance(crossing, at) }
   var nearest = F64.infinity()
   for fork in @forks { nearest = min(nearest, fork.distance_to(at, shell)) }

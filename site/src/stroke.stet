@@ -13,7 +13,7 @@ pub data Stroke {
   source: Int?,
   start: Point,
   points: List<Point>,
-  first_shell: Int,
+  first_shell: Size,
   units: Units,
   branch: ProofOnly<Branch>,
 } where not points.is_empty()

@@ -2,7 +2,7 @@
 import ./field { Field }
 import ./gas
 import ./path { Branch }
-import ./space { Point, closed_in, height_of }
+import ./space { Point, closed_in, glass_shell, height_of }
 
 // `warmth` is 1 while the filament runs along the trail, and fades after it has left.
 pub type Trail { pub readonly path: Branch, pub readonly warmth: F64 = 1.0 }
@@ -42,6 +42,8 @@ pub fn Trail.is_cold(self) -> Bool { @warmth < coldest }
 
 // How warm the gas is at a point of a shell, from 0 to 1.
 pub fn warmth_at(trails: [Trail], at: Point, shell: Int) -> F64 {
+  proved require 0 <= shell <= glass_shell
+
   var warmest = 0.0
   for trail in reverse trails {
     // Measuring is slow, and a trail can't give more warmth than it has.
