@@ -1,12 +1,15 @@
 import widgets/toasts
 import widgets/tooltips
 import ./about { About, AboutButton }
+import ./chance { Chance, FreshChance }
 import ./commands
 import ./controls { GasControl, PaceControl, SoundButton, ToolControl }
 import ./guide { Guide }
 import ./meter { Meter }
 import ./scenery { Scenery }
 import ./stage { Stage }
+
+with Chance = FreshChance {}
 
 view Page() {
   <main class="dark room" on.keydown={commands.hear(event)}>

@@ -1,5 +1,5 @@
 import test_tabs { css, wait }
-import ./helpers { color_at, figures, globe, open_globe }
+import ./helpers { color_at, figures, globe, open_globe, stripes }
 
 with test_tabs
 
@@ -34,4 +34,11 @@ test "nothing that someone does at random breaks the page, or loses a unit" {
   tab.set_frame_rate(2)
   tab.run_random_steps(40)
   expect figures(tab).sum() == 360
+}
+
+test "each visit has a globe of its own" {
+  tab = open_globe()
+  first = stripes(tab)
+  tab.reload()
+  expect first.sum() == 360 and stripes(tab) != first
 }

@@ -1,5 +1,6 @@
 // The page's state: the globe, and what has been done to it.
 import widgets/toasts
+import ./chance { Chance }
 import ./frame { Spot }
 import ./gas { Altitude, thinness_at }
 import ./glass { Material, most_foils }
@@ -9,7 +10,7 @@ import ./pace { Pace }
 import ./species { Species, species_of }
 import ./tally { Tally }
 
-pub var globe = Globe(Random.below(1_000_000))
+pub var globe = Globe(Chance.seed())
 pub var hands = Hands()
 pub var has_been_touched = false
 pub var tool = Material.finger

@@ -23,6 +23,7 @@ pub type Filament {
 }
   // The path starts on the electrode. Being a Branch, it goes on from there to the glass.
   claim @path.first_shell == 0
+  claim every trail in @trails { not trail.is_cold() }
 
 const most_trails = 3
 const shells_lit_a_second = 200.0

@@ -60,3 +60,11 @@ pub fn foil_count(tab: BrowserTab) -> Text { tab.texts(css(".foil-count")).join(
 pub fn figures(tab: BrowserTab) -> List<Int> {
   tab.texts(css(".meter dd")).map(text => text.to_int() else panic("{text} isn't a whole number"))
 }
+
+// The current of each filament, by the width of its stripe in the meter.
+pub fn stripes(tab: BrowserTab) -> List<Int> {
+  List.filled_by(tab.count(css(".bar span")), i => {
+    style = tab.attribute(css(".bar span:nth-child({i + 1})"), "style") else ""
+    style.replace("flex-grow:", "").replace(";", "").trim().to_int() else panic("{style}")
+  })
+}

@@ -1,6 +1,6 @@
 import test_tabs { BrowserTab, css, wait }
 import ./helpers {
-  click_at, color_at, figures, globe, is_blazing, open_globe, point_to, press_at, touch_at,
+  click_at, color_at, figures, globe, is_blazing, open_globe, point_to, press_at, stripes, touch_at,
 }
 
 with test_tabs
@@ -101,10 +101,8 @@ test "the meter's stripes are as wide as their currents, which add up to its fig
   press_at(tab, 0.5, 0.5)
   wait(600ms)
   var totals = [0, 0, 0]
-  for place in 1..=14 {
-    stripe = css(".bar span:nth-child({place})")
-    style = tab.attribute(stripe, "style") else ""
-    units = style.replace("flex-grow:", "").replace(";", "").trim().to_int() else panic("{style}")
+  for i, units in stripes(tab) {
+    stripe = css(".bar span:nth-child({i + 1})")
     is_finger = (tab.attribute(stripe, "class") else "").contains("outlet-finger")
     totals[if is_finger { 0 } else { 2 }] += units
   }

@@ -17,6 +17,12 @@ const tendril_blue = rgb(70.0, 48.0, 255.0)
 const white_heat = rgb(255.0, 236.0, 226.0)
 
 pub fn paint_plasma(pen: Pen, bloom: Bloom, globe: Globe) {
+  // Every lit stroke gets its core and its halo, and nothing else does.
+  spec lit = lit_strokes(globe)
+  claim paint_core.calls.size == lit.size and paint_halo.calls.size == lit.size
+  claim before paint_core(_, stroke, _) { identical(lit.get(paint_core.calls.size), some(stroke)) }
+  claim before paint_halo(_, stroke, _) { identical(lit.get(paint_halo.calls.size), some(stroke)) }
+
   thinness = globe.field.thinness
   strokes = lit_strokes(globe)
   (halo, aura) = bloom.begin()
@@ -56,6 +62,8 @@ fn strength_of(stroke: Stroke) -> F64 {
 
 // The thread in the middle of a stroke, which is sharp in dense gas and soft in thin.
 fn paint_core(pen: Pen, stroke: Stroke, thinness: F64) {
+  claim any draw(_, drawn) returned _ { identical(drawn, stroke) }
+
   strength = strength_of(stroke)
   opacity = (0.3 + 0.55 * strength) * mix(1.1, 0.75, thinness)
   pen.line_width = 0.001 + mix(0.004, 0.0056, thinness) * strength
@@ -70,6 +78,8 @@ fn paint_core(pen: Pen, stroke: Stroke, thinness: F64) {
 }
 
 fn paint_halo(pen: Pen, stroke: Stroke, thinness: F64) {
+  claim any draw(_, drawn) returned _ { identical(drawn, stroke) }
+
   strength = strength_of(stroke)
   pen.line_width = mix(0.011, 0.042, thinness) * (0.35 + 0.65 * strength)
   pen.stroke_style =
@@ -102,6 +112,9 @@ fn paint_flush(pen: Pen, globe: Globe) {
 
 // The trails that a filament has left carry no current, so they're only a blur.
 fn paint_afterglow(pen: Pen, filament: Filament, thinness: F64) {
+  // The faintest lit stroke is more than twice as opaque as this.
+  claim before Color.css(_, opacity) { not (opacity > 0.12) }
+
   pen.line_width = mix(0.016, 0.03, thinness)
   for trail in filament.trails {
     if trail.warmth > 0.85 { continue }
@@ -131,6 +144,10 @@ fn shading(pen: Pen, stroke: Stroke, thinness: F64, paleness: F64, opacity: F64)
 }
 
 fn draw(pen: Pen, stroke: Stroke) {
+  claim any trace(_, start, points) returned _ {
+    identical(start, stroke.start) and identical(points, stroke.points[..])
+  }
+
   pen.begin_path()
   trace(pen, stroke.start, stroke.points)
   pen.stroke()

@@ -1,0 +1,141 @@
+// These read the canvas itself. Each runs a twin of the page's globe, to know where to look.
+import test_tabs { BrowserTab, TestColor, open_blank_tab, wait }
+import ../chance { Chance }
+import ../gas { Altitude, thinness_at }
+import ../helpers { stripes }
+import ../light { lit_strokes }
+import ../path { Branch }
+import ../space { Point, point }
+import ../stroke { Stroke }
+
+const seed = 7
+
+type FixedChance {}
+
+FixedChance is Chance {
+  fn seed(self) -> Int { seed }
+}
+
+with test_tabs, Chance = FixedChance {}
+
+// A page whose time has been stopped. The globe's radius is `across` by `down` of the page's
+// pixels.
+data Still { tab: BrowserTab, across: F64, down: F64, twin: Globe }
+
+fn still_globe(km: Altitude) -> Still {
+  tab = open_blank_tab()
+
+  // On a coarser screen, the finest twigs are thinner than a pixel.
+  tab.resize(1000, 640, pixel_ratio: 2.5)
+  tab.set_frame_rate(10)
+  tab.visit("/")
+  tab.type("Thin the gas", "{km}")
+  wait(2s)
+  tab.click("Still")
+  wait(300ms)
+
+  // A long frame counts as 50 ms.
+  var twin = Globe(seed)
+  for _ in 0..20 { twin.advance([], thinness_at(km), 0.05) }
+
+  expect stripes(tab) == twin.units
+
+  // The canvas's height is rounded up, so it's shown a little squashed, by more than a twig's
+  // width.
+  box = tab.bounding_box(helpers.globe)
+  squash = size_of(tab, "width") / size_of(tab, "height") * box.height / box.width
+  Still { tab, across: box.width / 2.24, down: box.width / 2.24 * squash, twin }
+}
+
+fn size_of(tab: BrowserTab, side: Str) -> F64 {
+  tab.attribute(helpers.globe, side)?.to_float() else panic("the canvas has no {side}")
+}
+
+fn Still.color_at(self, at: Point) -> TestColor {
+  @tab.color_at(helpers.globe, (1.12 + at.x) * @across, (1.12 - at.y) * @down)
+}
+
+fn Still.light_at(self, at: Point) -> Int {
+  color = @color_at(at)
+  color.r + color.g + color.b
+}
+
+// Only the thread in the middle of a stroke is so sharp and pale that it has much more green than
+// the gas right beside it. The edge of a blue blur has about 5 more. Threads may run side by side,
+// so this looks all round.
+fn Still.has_thread_at(self, at: Point) -> Bool {
+  green = @color_at(at).g
+  [0.0, 90.0, 180.0, 270.0, 45.0, 135.0, 225.0, 315.0].any(degrees => {
+    angle = degrees.to_radians()
+    green >= @color_at(at + point(angle.cos(), angle.sin(), 0.0) * 0.008).g + 8
+  })
+}
+
+// Whether a place is well away from every stroke, and from the electrode, its stem and the rim.
+fn is_clear(at: Point, strokes: [Stroke]) -> Bool {
+  0.2 < at.x.hypot(at.y) < 0.82
+    and (at.y > 0.0 or at.x.abs() > 0.1)
+    and strokes.all(stroke => gap_to(stroke, at) > 0.05)
+}
+
+// How far a place seems to be from the nearest of a stroke's legs, to a viewer.
+fn gap_to(stroke: Stroke, at: Point) -> F64 {
+  var nearest = F64.infinity(), previous = stroke.start
+  for next in stroke.points {
+    for quarter in 1..=4 {
+      on_leg = previous.mix(next, F64(quarter) / 4.0)
+      nearest = min(nearest, (on_leg.x - at.x).hypot(on_leg.y - at.y))
+    }
+
+    previous = next
+  }
+
+  nearest
+}
+
+// Places that a stroke's smooth curve goes through: just after it leaves its source, halfway along,
+// and just before it ends.
+fn places_on(stroke: Stroke) -> List<Point> {
+  points = stroke.points
+  if points.size == 1 { return [stroke.start.mix(points[0], 0.5)] }
+  [
+    stroke.start * 0.25 + points[0] * 0.625 + points[1] * 0.125,
+    points[points.size / 2 - 1].mix(points[points.size / 2], 0.5),
+    points[points.size - 2].mix(stroke.end(), 0.75),
+  ]
+}
+
+test "every lit branch is painted, from its source to its end" {
+  set_time_limit(180s)
+  still = still_globe(each(40, 90))
+  strokes = lit_strokes(still.twin)
+  expect strokes.count(stroke => stroke.source is not none and stroke.last_shell() < 24) > 50
+  places = strokes.flat_map(stroke => places_on(stroke))
+  expect places.filter(at => not still.has_thread_at(at)) == []
+}
+
+test "there's no thread where no branch is lit" {
+  set_time_limit(180s)
+  still = still_globe(each(40, 90))
+  strokes = lit_strokes(still.twin)
+  grid = List.filled_by(25 * 25, i => point(F64(i % 25 - 12) * 0.07, F64(i / 25 - 12) * 0.07, 0.0))
+  clear = grid.filter(at => is_clear(at, strokes))
+  expect clear.size > 80
+  expect clear.filter(at => still.has_thread_at(at)) == []
+}
+
+fn points_of(branch: Branch) -> List<Point> {
+  branch.points + branch.forks.flat_map(fork => points_of(fork))
+}
+
+test "the gas that a filament has left is a blur, and dimmer than a usual twig of one unit" {
+  set_time_limit(180s)
+  still = still_globe(each(40, 90))
+  strokes = lit_strokes(still.twin)
+  trails = still.twin.filaments.flat_map(filament => filament.trails)
+  left = trails.flat_map(trail => points_of(trail.path)).filter(at => is_clear(at, strokes))
+  twigs = strokes.filter(stroke => stroke.units == 1).flat_map(stroke => places_on(stroke))
+  expect left.size > 50 and twigs.size > 50
+  usual_twig = twigs.map(at => still.light_at(at)).sorted()[twigs.size / 2]
+  expect left.filter(at => still.has_thread_at(at) or still.light_at(at) >= usual_twig) == []
+}
