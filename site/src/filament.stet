@@ -101,6 +101,11 @@ fn Filament.propose(
   edit rng: Rng,
 ) -> (Branch, Int)? {
   claim if result is some((path, _)) { path.first_shell == 0 }
+  claim if result is some((path, shared_shells)) and shared_shells > 0 {
+    any trail in @trails {
+      every shell in 0..=shared_shells { trail.path.passes_through(path.points[shell], shell) }
+    }
+  }
 
   landing = @path.landing()
   attractor = field.attractor_of(landing)

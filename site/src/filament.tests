@@ -1,5 +1,6 @@
 import random
 import ./glass { Contact }
+import ./helpers { shells_along }
 import ./path { straight }
 import ./space { on_near_glass, up }
 
@@ -42,4 +43,17 @@ test "a filament that snaps leaves its old trail to cool" {
   [old_trail, new_trail] = filament.trails else panic("there should be two trails")
   expect old_trail.path.landing().x > 0.9 and new_trail.path.landing().y > 0.9
   expect old_trail.warmth < new_trail.warmth
+}
+
+test "about three in five new paths strike along a trail, and an older trail gets its turn" {
+  trails = [Trail(straight(up)), Trail(straight(east))]
+  filament = Filament { path: straight(east), trails }
+  var rng = random.new(each(1..=3)), counts = [0, 0, 0]
+  for _ in 0..500 {
+    (path, _) = filament.propose(Field {}, 0, 1.0, edit rng) else panic("it tries 7 in a second")
+    counts[trails.find_where(trail => shells_along(path, trail) >= 3) else 2] += 1
+  }
+
+  [older, newer, fresh] = counts
+  expect 110 < older < 190 and 110 < newer < 190 and 160 < fresh < 240
 }

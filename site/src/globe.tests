@@ -1,4 +1,5 @@
 import ./glass { Glass }
+import ./helpers { shells_along }
 import ./space { Point, distance, on_near_glass }
 
 const frame = 1.0 / 30.0
@@ -22,6 +23,23 @@ test "left alone, the filaments spread out and all stay lit" {
   run(edit globe, edit glass, 6.0)
   expect globe.units.all(units => units > 0)
   expect globe.filaments.all(filament => count_near(globe, filament.path.landing()) <= 3)
+}
+
+test "left alone, filaments snap onto part of their own trails, and also start afresh" {
+  var globe = Globe(each(1..=5)), reused = 0, fresh = 0
+  for _ in 0..300 {
+    globe.advance([], 0.6, frame)
+    for filament in globe.filaments {
+      if filament.last_move != :snapped { continue }
+      shared = filament.trails.map(trail => shells_along(filament.path, trail)).max() else 0
+      if shared >= 3 { reused += 1 } else { fresh += 1 }
+
+      // The light has to grow again from where the new path leaves the old one.
+      expect filament.lit_shell() <= max(shared - 1, 0)
+    }
+  }
+
+  expect reused >= 10 and fresh >= 10
 }
 
 test "a held finger gathers every filament, and they scatter when it lifts" {

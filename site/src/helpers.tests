@@ -1,5 +1,7 @@
-// What the page tests share.
+// What the tests share.
 import test_tabs { BrowserTab, TestColor, css, open_blank_tab }
+import ./path { Branch }
+import ./trail { Trail }
 
 pub const globe = css("canvas.globe")
 
@@ -67,4 +69,13 @@ pub fn stripes(tab: BrowserTab) -> List<Int> {
     style = tab.attribute(css(".bar span:nth-child({i + 1})"), "style") else ""
     style.replace("flex-grow:", "").replace(";", "").trim().to_int() else panic("{style}")
   })
+}
+
+// How many shells a path shares with a trail, from the electrode outward.
+pub fn shells_along(path: Branch, trail: Trail) -> Int {
+  for shell, at in path.points {
+    if trail.path.distance_to(at, shell) > 0.0 { return shell }
+  }
+
+  path.points.size
 }
