@@ -30,6 +30,10 @@ test "two forks conduct better than one, but not twice as well" {
   forked = Branch(0, points[..12].list(), [fork, fork])
   single = measure(straight(up), Field {}, [])
   expect single < measure(forked, Field {}, []) < single * 2
+
+  // The trunk has 11/24, and each fork 13/24 + 1.3. Together that's 11/24 + 1.8417 × 2^0.8 / 2, or
+  // 2.0616.
+  expect measure(forked, Field {}, []) == 235_283
 }
 
 // A trunk that goes up to shell 22, where one fork goes straight on, and the other ends `aside`.
