@@ -1,9 +1,19 @@
 // What the tests share.
 import test_tabs { BrowserTab, TestColor, css, open_blank_tab }
+import ./chance { Chance }
 import ./path { Branch }
 import ./trail { Trail }
 
 pub const globe = css("canvas.globe")
+
+// With this as the page's Chance, a test can run a twin of its globe.
+pub data FixedChance {}
+
+pub const fixed_seed = 7
+
+pub FixedChance is Chance {
+  fn seed(self) -> Int { fixed_seed }
+}
 
 // Every frame has to be painted, so the tests run at the lowest rate that keeps to real time.
 pub fn open_globe() -> BrowserTab {

@@ -2,19 +2,11 @@
 import test_tabs { BrowserTab, TestColor, open_blank_tab, wait }
 import ../chance { Chance }
 import ../gas { Altitude, thinness_at }
-import ../helpers { stripes }
+import ../helpers { FixedChance, fixed_seed, stripes }
 import ../light { lit_strokes }
 import ../path { Branch }
 import ../space { Point, point }
 import ../stroke { Stroke }
-
-const seed = 7
-
-type FixedChance {}
-
-FixedChance is Chance {
-  fn seed(self) -> Int { seed }
-}
 
 with test_tabs, Chance = FixedChance {}
 
@@ -35,7 +27,7 @@ fn still_globe(km: Altitude) -> Still {
   wait(300ms)
 
   // A long frame counts as 50 ms.
-  var twin = Globe(seed)
+  var twin = Globe(fixed_seed)
   for _ in 0..20 { twin.advance([], thinness_at(km), 0.05) }
 
   expect stripes(tab) == twin.units

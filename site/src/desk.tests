@@ -1,0 +1,39 @@
+import test_tabs { open_blank_tab, wait }
+import ./glass { Contact }
+import ./helpers { FixedChance, fixed_seed, stripes }
+
+with test_tabs, Chance = FixedChance {}
+
+// At ten frames a second, each frame is long enough to count as 50 ms.
+fn run_for_a_second(edit twin: Globe, contacts: [Contact], thinness: F64, rate: F64) {
+  wait(1s)
+  for _ in 0..10 { twin.advance(contacts, thinness, 0.05 * rate) }
+}
+
+// The proofs are about a step. A control that swapped in a new globe would get round them all.
+test "the controls never move a filament, except by letting time pass" {
+  set_time_limit(120s)
+  tab = open_blank_tab()
+  tab.resize(1000, 640)
+  tab.set_frame_rate(10)
+  tab.visit("/")
+  var twin = Globe(fixed_seed)
+  run_for_a_second(edit twin, [], 0.64, 1.0)
+
+  tab.click("Carrot")
+  foil = Species.carrot.foil().map(spot => Contact { material: :foil, at: spot.on_glass() })
+  run_for_a_second(edit twin, foil, 0.6, 1.0)
+
+  tab.type("Thin the gas", "45")
+  tab.click("Slow")
+  run_for_a_second(edit twin, foil, 0.1, 0.125)
+
+  tab.click("Peel all off")
+  tab.click("Live")
+  tab.press("f")
+  run_for_a_second(edit twin, [], 0.1, 1.0)
+
+  tab.click("Still")
+  wait(1s)
+  expect stripes(tab) == twin.units
+}
