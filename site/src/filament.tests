@@ -30,6 +30,9 @@ test "a filament follows its warm trail upward, snaps, and forms again" (seed: u
       :snapped => snaps += 1
       :stayed => {}
     }
+
+    // Only a snap leaves a trail behind. Drifting carries it along.
+    expect filament.trails.size <= snaps + 1
   }
 
   expect risen > 0.0 and 1 <= snaps <= 15
@@ -56,4 +59,30 @@ test "about three in five new paths strike along a trail, and an older trail get
 
   [older, newer, fresh] = counts
   expect 110 < older < 190 and 110 < newer < 190 and 160 < fresh < 240
+}
+
+// The proofs take this measure as given. The figures are worked out in conductance.tests.
+test "a filament feels the warmth of each of its trails, and isn't repelled by its own charge" {
+  filament = Filament { path: straight(east), trails: [Trail(straight(up)), Trail(straight(east))] }
+  expect filament.conductance_of(straight(up), Field {}, 0) == 308_641
+  expect filament.conductance_of(straight(east), Field {}, 0) == 308_641
+
+  // Another's charge adds 0.9 at the glass, and 1 / (0.5 + 1.3 + 0.9)² is 0.137174.
+  field = Field { charges: [-east, east] }
+  expect filament.conductance_of(straight(east), field, 0) == 137_174
+  expect filament.conductance_of(straight(east), field, 1) > 307_000
+}
+
+test "a path that leaves a trail goes on to the finger that holds the filament" {
+  field = Field { contacts: [Contact { material: :finger, at: east, grip: 1.0 }] }
+  filament = Filament { path: straight(east), trails: [Trail(straight(east))] }
+  var rng = random.new(1), tried = 0
+  for _ in 0..100 {
+    (path, shared_shells) = filament.propose(field, 0, 1.0, edit rng) else continue
+    if shared_shells == 0 { continue }
+    tried += 1
+    expect path.feet().all(foot => distance(foot, east) < 0.18)
+  }
+
+  expect tried > 30
 }

@@ -42,6 +42,19 @@ test "left alone, filaments snap onto part of their own trails, and also start a
   expect reused >= 10 and fresh >= 10
 }
 
+// The proofs about light go only as far out as this has got.
+test "a filament is lit all the way to the glass, unless it has snapped in the last 4 frames" {
+  var globe = Globe(each(1..=5)), frames_since_snap = List.filled(filament_count, 0)
+  for _ in 0..150 {
+    globe.advance([], 0.6, frame)
+    for strand, filament in globe.filaments {
+      frames_since_snap[strand] += 1
+      if filament.last_move == :snapped { frames_since_snap[strand] = 0 }
+      expect filament.lit_shell() == 24 or frames_since_snap[strand] < 4
+    }
+  }
+}
+
 test "a held finger gathers every filament, and they scatter when it lifts" {
   seed = each(1..=5)
   var globe = Globe(seed), glass = Glass()

@@ -116,6 +116,21 @@ test "there's no thread where no branch is lit" {
   expect clear.filter(at => still.has_thread_at(at)) == []
 }
 
+fn usual_green(still: Still, strokes: [Stroke]) -> Int {
+  greens = strokes.flat_map(stroke => places_on(stroke)).map(at => still.color_at(at).g)
+  greens.sorted()[greens.size / 2]
+}
+
+test "a thread with more current is brighter" {
+  set_time_limit(180s)
+  still = still_globe(72)
+  strokes = lit_strokes(still.twin)
+  twigs = usual_green(still, strokes.filter(stroke => stroke.units == 1))
+  limbs = usual_green(still, strokes.filter(stroke => 5 <= stroke.units <= 8))
+  trunks = usual_green(still, strokes.filter(stroke => stroke.units >= 20))
+  expect twigs < limbs < trunks and trunks > 2 * twigs
+}
+
 fn points_of(branch: Branch) -> List<Point> {
   branch.points + branch.forks.flat_map(fork => points_of(fork))
 }
@@ -127,6 +142,8 @@ test "the gas that a filament has left is a blur, and dimmer than a usual twig o
   trails = still.twin.filaments.flat_map(filament => filament.trails)
   left = trails.flat_map(trail => points_of(trail.path)).filter(at => is_clear(at, strokes))
   twigs = strokes.filter(stroke => stroke.units == 1).flat_map(stroke => places_on(stroke))
+
+  // If tuning the globe leaves too little to look at, choose another moment.
   expect left.size > 50 and twigs.size > 50
   usual_twig = twigs.map(at => still.light_at(at)).sorted()[twigs.size / 2]
   expect left.filter(at => still.has_thread_at(at) or still.light_at(at) >= usual_twig) == []
