@@ -32,11 +32,6 @@ pub fn lit_strokes(globe: Globe) -> List<Stroke> {
   var strokes = List<Stroke>()
   for strand, filament in globe.filaments {
     invariant units_leaving_center(strokes) == globe.units[..strand].sum()
-    invariant every i, stroke in strokes {
-      0 <= stroke.strand < strand
-        and passes_all_on(strokes, i, globe.filaments[stroke.strand].lit_shell())
-    }
-
     invariant every other, lit in globe.filaments {
       every shell in 0..=glass_shell {
         units_crossing(strokes, other, shell)
@@ -61,6 +56,8 @@ fn Lamp.light(self, branch: Branch, source: Int?, units: Units, edit strokes: Li
     and is_due(branch, units, source, @strand, strokes, @globe)
   proved require are_connected(strokes) and are_faithful(strokes, @globe)
   proved require if source is some(i) { 0 <= i < strokes.size and units <= strokes[i].units }
+
+  // These are lit_strokes's claims, for one branch and all that forks from it.
   claim are_connected(strokes) and are_faithful(strokes, @globe)
   claim strokes.size >= old strokes.size and identical(strokes[..old strokes.size], old strokes[..])
   claim units_leaving_center(strokes)

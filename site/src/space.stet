@@ -24,6 +24,7 @@ pub fn radius_of(shell: Int) -> F64 { electrode_radius + shell_gap * F64(shell) 
 
 // The point of a shell that lies in this direction. The center has no direction, so it goes up.
 pub fn on_shell(direction: Point, shell: Int) -> Point {
+  // The globe's radius is 1, so this limit leaves plenty of room.
   claim if 0 <= shell <= glass_shell and is_within(direction, 1000.0) {
     (result.length() - radius_of(shell)).abs() <= 1e-9
   }
