@@ -129,3 +129,25 @@ test "foil holds a few filaments, brightens them, and leaves the rest free" {
   brightest = globe.units.find_max_by(units => units) else panic("there are no filaments")
   expect distance(globe.filaments[brightest].path.landing(), left) < 0.24
 }
+
+// Whether a filament lands on a finger, and runs beside most of the others on its way there.
+fn is_in_rope(globe: Globe, filament: Filament, finger: Point) -> Bool {
+  shell = 8
+  beside = globe.filaments.count(
+    other => other.path.distance_to(filament.path.points[shell], shell) < 0.15
+  )
+  distance(filament.path.landing(), finger) < 0.24 and beside > filament_count / 2
+}
+
+test "on a slow device, no filament is left frozen beside a rope that's seen head on" {
+  middle = on_near_glass(0.0, 0.0)
+  var globe = Globe(1), glass = Glass()
+  glass.press(1, middle)
+  for _ in 0..80 {
+    glass.hold(0.05)
+    globe.advance(glass.contacts(), 1.0, 0.05)
+  }
+
+  expect globe.filaments.count(filament => filament.last_move == :stayed) == 0
+  expect globe.filaments.all(filament => is_in_rope(globe, filament, middle))
+}
