@@ -1,3 +1,4 @@
+import ./gas { Altitude, thinness_at }
 import ./glass { Glass }
 import ./helpers { shells_along }
 import ./space { Point, distance, on_near_glass }
@@ -150,4 +151,36 @@ test "on a slow device, no filament is left frozen beside a rope that's seen hea
 
   expect globe.filaments.count(filament => filament.last_move == :stayed) == 0
   expect globe.filaments.all(filament => is_in_rope(globe, filament, middle))
+}
+
+// A place in the picture, in hundredths of the globe's radius.
+type Hundredths = Int where -100 <= it <= 100
+data Place { x: Hundredths, y: Hundredths }
+
+fn Place.on_glass(self) -> Point { on_near_glass(F64(@x) / 100.0, F64(@y) / 100.0) }
+
+// The page counts a longer frame as 50 ms.
+type FrameMs = Int where 16 <= it <= 50
+
+// A filament may snap and form again, so it's allowed half a second to rejoin the rest.
+test "a held finger keeps every filament in one rope" (
+  seed: u16,
+  finger: Place,
+  km: Altitude,
+  frame_ms: FrameMs,
+) {
+  set_time_limit(120s)
+  var globe = Globe(seed), glass = Glass(), last_in_rope = List.filled(filament_count, 3000)
+  seconds = F64(frame_ms) / 1000.0
+  glass.press(1, finger.on_glass())
+  for tick in 0..4500 / frame_ms {
+    glass.hold(seconds)
+    globe.advance(glass.contacts(), thinness_at(km), seconds)
+    now = tick * frame_ms
+    if now < 3000 { continue }
+    for strand, filament in globe.filaments {
+      if is_in_rope(globe, filament, finger.on_glass()) { last_in_rope[strand] = now }
+      expect now - last_in_rope[strand] <= 500
+    }
+  }
 }
