@@ -17,6 +17,10 @@ const half_width = 0.015
 // Parallel currents attract, so the gas round a contact is drawn in at this rate.
 const pinching_rate = 26.0
 
+// A rope is longer than a straight path. If one long frame bent a trail too far toward it, the
+// filament would do better to stay where it was, and would be left behind.
+const hardest_pinch = 0.4
+
 pub fn Trail.new(take path: Branch) -> Trail {
   proved require path.first_shell == 0
 
@@ -34,7 +38,7 @@ pub fn Trail.drift(edit self, field: Field, strand: Int, seconds: F64) {
   // Foil only tethers the outer end, so the rest still bows upward until it snaps.
   @path.bend((at, shell) => at + (contact.at - landing) * share * height_of(shell).powi(3))
   if contact.material == :finger {
-    @path.bend((at, shell) => field.pinch(contact, strand, at, shell, share))
+    @path.bend((at, shell) => field.pinch(contact, strand, at, shell, min(share, hardest_pinch)))
   }
 }
 
