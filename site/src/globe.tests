@@ -2,6 +2,7 @@ import ./gas { Altitude, thinness_at }
 import ./glass { Glass }
 import ./helpers { shells_along }
 import ./space { Point, distance, on_near_glass }
+import ./tally { Tally }
 
 const frame = 1.0 / 30.0
 const left = on_near_glass(-0.8, -0.3)
@@ -183,4 +184,15 @@ test "a held finger keeps every filament in one rope" (
       expect now - last_in_rope[strand] <= 500
     }
   }
+}
+
+test "a finger that's held on a piece of foil still gathers one rope, and gets all of the current" {
+  finger = on_near_glass(0.5, 0.3)
+  var globe = Globe(1), glass = Glass()
+  _ = glass.lay_foil(on_near_glass(0.5, 0.31))
+  run(edit globe, edit glass, 2.0)
+  glass.press(1, finger)
+  run(edit globe, edit glass, 4.0)
+  expect Tally.of(globe).units_to(:finger) == 360
+  expect globe.filaments.all(filament => is_in_rope(globe, filament, finger))
 }
