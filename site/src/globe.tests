@@ -1,5 +1,5 @@
 import ./gas { Altitude, thinness_at }
-import ./glass { Glass }
+import ./glass { Glass, most_foils }
 import ./helpers { shells_along }
 import ./space { Point, distance, on_near_glass }
 import ./tally { Tally }
@@ -163,26 +163,52 @@ fn Place.on_glass(self) -> Point { on_near_glass(F64(@x) / 100.0, F64(@y) / 100.
 // The page counts a longer frame as 50 ms.
 type FrameMs = Int where 16 <= it <= 50
 
+// Each piece is placed by how far it is from the finger, so that it's often under it or beside it.
+type Scraps = List<Place> where it.size <= most_foils
+
 // A filament may snap and form again, so it's allowed half a second to rejoin the rest.
-test "a held finger keeps every filament in one rope" (
+test "a held finger keeps every filament in one rope, whatever foil is on the glass" (
   seed: u16,
   finger: Place,
+  scraps: Scraps,
   km: Altitude,
   frame_ms: FrameMs,
 ) {
   set_time_limit(120s)
   var globe = Globe(seed), glass = Glass(), last_in_rope = List.filled(filament_count, 3000)
+  at = finger.on_glass()
+  for scrap in scraps {
+    _ = glass.lay_foil(on_near_glass(at.x + F64(scrap.x) / 100.0, at.y + F64(scrap.y) / 100.0))
+  }
+
+  run(edit globe, edit glass, 0.5)
   seconds = F64(frame_ms) / 1000.0
-  glass.press(1, finger.on_glass())
+  glass.press(1, at)
   for tick in 0..4500 / frame_ms {
     glass.hold(seconds)
     globe.advance(glass.contacts(), thinness_at(km), seconds)
     now = tick * frame_ms
     if now < 3000 { continue }
-    for strand, filament in globe.filaments {
-      if is_in_rope(globe, filament, finger.on_glass()) { last_in_rope[strand] = now }
+    for strand, reading in Tally.of(globe).readings {
+      if reading.outlet == :finger and is_in_rope(globe, globe.filaments[strand], at) {
+        last_in_rope[strand] = now
+      }
+
       expect now - last_in_rope[strand] <= 500
     }
+  }
+}
+
+test "a rope keeps all of the current while it's dragged over foil" {
+  var globe = Globe(each(1..=3)), glass = Glass()
+  for x in [-0.45, -0.15, 0.15, 0.45] { _ = glass.lay_foil(on_near_glass(x, 0.3)) }
+
+  glass.press(1, on_near_glass(-0.8, 0.3))
+  run(edit globe, edit glass, 3.0)
+  for step in -20..=20 {
+    glass.slide_finger(1, on_near_glass(F64(step) * 0.04, 0.3))
+    run(edit globe, edit glass, frame)
+    expect Tally.of(globe).units_to(:finger) == 360
   }
 }
 
