@@ -19,8 +19,8 @@ const holding_distance = 0.24
 const out_of_reach = 0.9
 
 pub fn Field.holder_of(self, landing: Point) -> Contact? {
-  nearest = try @contacts.min_by(contact => distance(contact.at, landing))
-  if distance(nearest.at, landing) < holding_distance { nearest } else { none }
+  near = @contacts.filter(contact => distance(contact.at, landing) < holding_distance)
+  strongest(near, landing)
 }
 
 // The contact that draws a filament's gas in. A firm finger does that from further off than it
@@ -28,7 +28,12 @@ pub fn Field.holder_of(self, landing: Point) -> Contact? {
 pub fn Field.attractor_of(self, landing: Point) -> Contact? {
   near =
     @contacts.filter(contact => distance(contact.at, landing) < holding_distance + contact.grip)
-  near.min_by(contact => distance(contact.at, landing))
+  strongest(near, landing)
+}
+
+// A finger drains the glass far better than foil does, so it wins even where the foil is nearer.
+fn strongest(near: [Contact], landing: Point) -> Contact? {
+  near.min_by(contact => (contact.material != :finger, distance(contact.at, landing)))
 }
 
 // Moves a point of filament number `strand` toward its line of force to a contact, by `share` of

@@ -110,10 +110,11 @@ fn Filament.propose(
   landing = @path.landing()
   attractor = field.attractor_of(landing)
 
-  // A strand that kept striking at the finger that it already has would only fray the rope.
+  // A strand that has a finger would only fray the rope by striking at it again, or at foil.
+  has_finger = attractor?.material == :finger
   in_reach = field.contacts.filter(contact => {
-    distance(contact.at, landing) < contact.reach()
-      and (contact.material == :foil or contact != attractor)
+    would_fray = has_finger and (contact == attractor or contact.material == :foil)
+    distance(contact.at, landing) < contact.reach() and not would_fray
   })
 
   if rng.chance(strikes_a_second_in_reach * seconds) and rng.choice(in_reach) is some(goal) {
