@@ -1,42 +1,75 @@
 // These read the canvas itself. Each runs a twin of the page's globe, to know where to look.
 import test_tabs { BrowserTab, TestColor, open_blank_tab, wait }
 import ../chance { Chance }
+import ../frame { Spot }
 import ../gas { Altitude, thinness_at }
+import ../glass { Glass }
 import ../helpers { FixedChance, fixed_seed, stripes }
 import ../light { lit_strokes }
 import ../path { Branch }
 import ../space { Point, point }
 import ../stroke { Stroke }
+import ../trail { Trail }
 
 with test_tabs, Chance = FixedChance {}
+
+// A page and its twin, which are given the same frames.
+type Twins {
+  tab: BrowserTab,
+  km: Altitude,
+  globe: Globe = Globe(fixed_seed),
+  glass: Glass = Glass(),
+}
+
+fn Twins.new(km: Altitude, pixel_ratio: F64) -> Twins {
+  tab = open_blank_tab()
+  tab.resize(1000, 640, pixel_ratio: pixel_ratio)
+  tab.set_frame_rate(10)
+  tab.visit("/")
+  tab.type("Thin the gas", "{km}")
+  Twins { tab, km }
+}
+
+// A long frame counts as 50 ms.
+fn Twins.run(edit self, frames: Int) {
+  wait(100ms * frames)
+  for _ in 0..frames {
+    @glass.hold(0.05)
+    @globe.advance(@glass.contacts(), thinness_at(@km), 0.05)
+  }
+}
+
+// The keyboard's finger comes down at a place that's known exactly.
+fn Twins.hold_finger(edit self, frames: Int) {
+  @tab.focus(helpers.globe)
+  @tab.key_down("space")
+  @glass.press(1, Spot { x: 0.55, y: 0.45 }.on_glass())
+  @run(frames)
+  @tab.key_up("space")
+  @glass.lift(1)
+}
 
 // A page whose time has been stopped. The globe's radius is `across` by `down` of the page's
 // pixels.
 data Still { tab: BrowserTab, across: F64, down: F64, twin: Globe }
 
-fn still_globe(km: Altitude) -> Still {
-  tab = open_blank_tab()
-
-  // On a coarser screen, the finest twigs are thinner than a pixel.
-  tab.resize(1000, 640, pixel_ratio: 2.5)
-  tab.set_frame_rate(10)
-  tab.visit("/")
-  tab.type("Thin the gas", "{km}")
-  wait(2s)
-  tab.click("Still")
+fn Twins.stop(self) -> Still {
+  @tab.click("Still")
   wait(300ms)
-
-  // A long frame counts as 50 ms.
-  var twin = Globe(fixed_seed)
-  for _ in 0..20 { twin.advance([], thinness_at(km), 0.05) }
-
-  expect stripes(tab) == twin.units
+  expect stripes(@tab) == @globe.units
 
   // The canvas's height is rounded up, so it's shown a little squashed, by more than a twig's
   // width.
-  box = tab.bounding_box(helpers.globe)
-  squash = size_of(tab, "width") / size_of(tab, "height") * box.height / box.width
-  Still { tab, across: box.width / 2.24, down: box.width / 2.24 * squash, twin }
+  box = @tab.bounding_box(helpers.globe)
+  squash = size_of(@tab, "width") / size_of(@tab, "height") * box.height / box.width
+  Still { tab: @tab, across: box.width / 2.24, down: box.width / 2.24 * squash, twin: @globe }
+}
+
+fn still_globe(km: Altitude) -> Still {
+  // On a coarser screen, the finest twigs are thinner than a pixel.
+  var twins = Twins(km, 2.5)
+  twins.run(20)
+  twins.stop()
 }
 
 fn size_of(tab: BrowserTab, side: Str) -> F64 {
@@ -131,6 +164,8 @@ test "a thread with more current is brighter" {
   expect twigs < limbs < trunks and trunks > 2 * twigs
 }
 
+fn trails_of(globe: Globe) -> List<Trail> { globe.filaments.flat_map(filament => filament.trails) }
+
 fn points_of(branch: Branch) -> List<Point> {
   branch.points + branch.forks.flat_map(fork => points_of(fork))
 }
@@ -139,12 +174,25 @@ test "the gas that a filament has left is a blur, and dimmer than a usual twig o
   set_time_limit(180s)
   still = still_globe(each(40, 90))
   strokes = lit_strokes(still.twin)
-  trails = still.twin.filaments.flat_map(filament => filament.trails)
-  left = trails.flat_map(trail => points_of(trail.path)).filter(at => is_clear(at, strokes))
+  warm = trails_of(still.twin).flat_map(trail => points_of(trail.path))
+  left = warm.filter(at => is_clear(at, strokes))
   twigs = strokes.filter(stroke => stroke.units == 1).flat_map(stroke => places_on(stroke))
 
   // If tuning the globe leaves too little to look at, choose another moment.
   expect left.size > 50 and twigs.size > 50
   usual_twig = twigs.map(at => still.light_at(at)).sorted()[twigs.size / 2]
   expect left.filter(at => still.has_thread_at(at) or still.light_at(at) >= usual_twig) == []
+}
+
+test "a rope that has been let go leaves no blaze where no branch is lit" {
+  set_time_limit(180s)
+  var twins = Twins(90, 1.0)
+  twins.hold_finger(46)
+  twins.run(8)
+  still = twins.stop()
+  strokes = lit_strokes(still.twin)
+  left = trails_of(still.twin).flat_map(trail => trail.path.feet())
+  clear = left.filter(at => is_clear(at, strokes))
+  expect clear.size > 50
+  expect clear.count(at => still.color_at(at).r > 230) == 0
 }
