@@ -40,10 +40,12 @@ fn Twins.run(edit self, frames: Int) {
 }
 
 // The keyboard's finger comes down at a place that's known exactly.
+const keyboard_place = Spot { x: 0.55, y: 0.45 }.on_glass()
+
 fn Twins.hold_finger(edit self, frames: Int) {
   @tab.focus(helpers.globe)
   @tab.key_down("space")
-  @glass.press(1, Spot { x: 0.55, y: 0.45 }.on_glass())
+  @glass.press(1, keyboard_place)
   @run(frames)
   @tab.key_up("space")
   @glass.lift(1)
@@ -195,4 +197,47 @@ test "a rope that has been let go leaves no blaze where no branch is lit" {
   clear = left.filter(at => is_clear(at, strokes))
   expect clear.size > 50
   expect clear.count(at => still.color_at(at).r > 230) == 0
+}
+
+// How many trails end near a place, counting each for less as it cools.
+fn pile_at(at: Point, trails: [Trail]) -> F64 {
+  trails.sum(trail => if trail.path.distance_to(at, 24) < 0.04 { trail.warmth } else { 0.0 })
+}
+
+// A place in the clear gas, `waited` frames after a finger that was `held` for so many has lifted.
+data Pile { held: Int, waited: Int, at: Point, depth: F64 }
+
+// Tries many moments after a rope is let go, for the one where the most trails lie together.
+fn deepest_pile(km: Altitude) -> Pile {
+  var globe = Globe(fixed_seed), glass = Glass(), piles = List<Pile>()
+  glass.press(1, keyboard_place)
+  for held in 1..=70 {
+    glass.hold(0.05)
+    globe.advance(glass.contacts(), thinness_at(km), 0.05)
+    if held < 40 { continue }
+    var let_go = copy globe
+    for waited in 1..=10 {
+      let_go.advance([], thinness_at(km), 0.05)
+      (strokes, trails) = (lit_strokes(let_go), trails_of(let_go))
+      for at in trails.map(trail => trail.path.landing()) {
+        if is_clear(at, strokes) {
+          piles.push(Pile { held, waited, at, depth: pile_at(at, trails) })
+        }
+      }
+    }
+  }
+
+  piles.max_by(pile => pile.depth) else panic("no trail ends in the clear gas")
+}
+
+test "however many trails lie together, their gas has under half of the full light" {
+  set_time_limit(180s)
+  km = each(40, 90)
+  pile = deepest_pile(km)
+  expect pile.depth > 4.0
+  var twins = Twins(km, 1.0)
+  twins.hold_finger(pile.held)
+  twins.run(pile.waited)
+  color = twins.stop().color_at(pile.at)
+  expect max(color.r, color.b) < 128
 }
