@@ -2,19 +2,22 @@
 import browser
 import math { tau }
 import ../current { supply }
-import ../filament { Filament }
 import ../globe { Globe }
 import ../light { lit_strokes }
 import ../path { Branch }
 import ../space { Point, center, glass_shell, height_of, mix }
 import ../stroke { Stroke }
+import ../trail { Trail }
 import ./bloom { Bloom }
-import ./brush { Color, Pen, fill_disc, glow, rgb }
+import ./brush { Color, Pen, fill_disc, glow, rgb, white }
 
 // Nitrogen glows red where the gas is thin, and blue where it's dense and the field is strong.
 const sprite_red = rgb(255.0, 20.0, 30.0)
 const tendril_blue = rgb(70.0, 48.0, 255.0)
 const white_heat = rgb(255.0, 236.0, 226.0)
+
+// A trail that's warmer than this still has its filament in it, or has only just lost it.
+const warmest_afterglow = 0.85
 
 pub fn paint_plasma(pen: Pen, bloom: Bloom, globe: Globe) {
   // Every lit stroke gets its core and its halo, and nothing else does.
@@ -23,10 +26,13 @@ pub fn paint_plasma(pen: Pen, bloom: Bloom, globe: Globe) {
   claim before paint_core(_, stroke, _) { identical(lit.get(paint_core.calls.size), some(stroke)) }
   claim before paint_halo(_, stroke, _) { identical(lit.get(paint_halo.calls.size), some(stroke)) }
 
+  // The afterglow is faded on the halo's layer, so it has to come first.
+  claim before paint_afterglow(_, _) { paint_halo never called }
+
   thinness = globe.field.thinness
   strokes = lit_strokes(globe)
   (halo, aura) = bloom.begin()
-  for filament in globe.filaments { paint_afterglow(halo, filament, thinness) }
+  paint_afterglow(halo, globe)
   for stroke in strokes {
     paint_halo(halo, stroke, thinness)
     paint_aura(aura, stroke, thinness)
@@ -110,19 +116,38 @@ fn paint_flush(pen: Pen, globe: Globe) {
   glow(pen, 0.7 * focus.x, 0.7 * focus.y, 1.1, color, 0.3 * focus.length())
 }
 
-// The trails that a filament has left carry no current, so they're only a blur.
-fn paint_afterglow(pen: Pen, filament: Filament, thinness: F64) {
-  // The faintest lit stroke is more than twice as opaque as this.
-  claim before Color.css(_, opacity) { not (opacity > 0.12) }
+// The trails that the filaments have left carry no current, so they're only a blur. A rope leaves
+// many in one place, so they're all painted first, on a blank layer, and then faded together.
+fn paint_afterglow(pen: Pen, globe: Globe) {
+  claim after paint_trail(_, _, _) returned _ { fade(_, _) returned _ }
 
-  pen.line_width = mix(0.016, 0.03, thinness)
-  for trail in filament.trails {
-    if trail.warmth > 0.85 { continue }
-    pen.stroke_style = color_at(glass_shell / 2, thinness).css(0.16 * trail.warmth * trail.warmth)
-    pen.begin_path()
-    trace_tree(pen, trail.path.points[0], trail.path)
-    pen.stroke()
+  // The faintest lit stroke is more than twice as opaque as this.
+  claim before fade(_, opacity) { opacity <= 0.12 }
+
+  for filament in globe.filaments {
+    for trail in filament.trails { paint_trail(pen, trail, globe.field.thinness) }
   }
+
+  fade(pen, 0.115)
+}
+
+fn paint_trail(pen: Pen, trail: Trail, thinness: F64) {
+  if trail.warmth > warmest_afterglow { return }
+  opacity = (trail.warmth / warmest_afterglow).powi(2)
+  pen.line_width = mix(0.016, 0.03, thinness)
+  pen.stroke_style = color_at(glass_shell / 2, thinness).css(opacity)
+  pen.begin_path()
+  trace_tree(pen, trail.path.points[0], trail.path)
+  pen.stroke()
+}
+
+// Leaves all that has been painted inside the globe with this share of its opacity.
+fn fade(pen: Pen, opacity: F64) {
+  pen.save()
+  pen.global_composite_operation = :destination_in
+  pen.fill_style = white.css(opacity)
+  fill_disc(pen, 0.0, 0.0, 1.0)
+  pen.restore()
 }
 
 fn trace_tree(pen: Pen, start: Point, branch: Branch) {
