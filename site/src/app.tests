@@ -1,4 +1,4 @@
-import test_tabs { css, wait }
+import test_tabs { css, open_blank_tab, wait }
 import ./helpers { color_at, figures, globe, open_globe, stripes }
 
 with test_tabs
@@ -41,4 +41,13 @@ test "each visit has a globe of its own" {
   first = stripes(tab)
   tab.reload()
   expect first.sum() == 360 and stripes(tab) != first
+}
+
+test "the globe is painted whole in a window that makes it 300 pixels wide" {
+  tab = open_blank_tab()
+  tab.resize(644, 500)
+  tab.visit("/")
+  wait(100ms)
+  expect tab.bounding_box(globe).width == 300.0
+  expect color_at(tab, 0.0, 0.0).b > 200
 }
