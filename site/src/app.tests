@@ -1,4 +1,4 @@
-import test_tabs { css, open_blank_tab, wait }
+import test_tabs { BrowserTab, css, open_blank_tab, wait }
 import ./helpers { color_at, figures, globe, open_globe, stripes }
 
 with test_tabs
@@ -50,4 +50,26 @@ test "the globe is painted whole in a window that makes it 300 pixels wide" {
   wait(100ms)
   expect tab.bounding_box(globe).width == 300.0
   expect color_at(tab, 0.0, 0.0).b > 200
+}
+
+// Whether the electrode is in the middle, and the glass ends where it should on three sides. The
+// stand is on the fourth.
+fn is_painted_in_place(tab: BrowserTab) -> Bool {
+  color_at(tab, 0.0, 0.0).b > 200 and [(-1.0, 0.0), (1.0, 0.0), (0.0, 1.0)].all(((x, y)) => {
+    color_at(tab, 0.97 * x, 0.97 * y).a == 255 and color_at(tab, 1.03 * x, 1.03 * y).a == 0
+  })
+}
+
+test "the picture fits its canvas on whatever screen it opens, and after that's turned" {
+  set_time_limit(120s)
+  (width, pixel_ratio) = (each(200, 240, 300, 390), each(1.0, 1.25, 1.5))
+  tab = open_blank_tab()
+  tab.set_frame_rate(10)
+  tab.resize(width, 2 * width, pixel_ratio: pixel_ratio)
+  tab.visit("/")
+  wait(200ms)
+  expect is_painted_in_place(tab)
+  tab.resize(2 * width, width, pixel_ratio: pixel_ratio)
+  wait(200ms)
+  expect is_painted_in_place(tab)
 }
