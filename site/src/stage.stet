@@ -31,9 +31,10 @@ fn animate(canvas: HTMLCanvasElement) {
 fn fit_to_screen(canvas: HTMLCanvasElement) {
   wanted = F64(canvas.client_width) * window.device_pixel_ratio
   width = wanted.to_int_clamped(1, most_pixels_across)
-  if canvas.width == width { return }
+  height = (F64(width) * frame.height / frame.width).ceil().to_int_clamped()
+  if canvas.width == width and canvas.height == height { return }
   canvas.width = width
-  canvas.height = (F64(width) * frame.height / frame.width).ceil()
+  canvas.height = height
 }
 
 fn spot_of(event: PointerEvent) -> Spot { spot_at(event.x, event.y, event.width) }
