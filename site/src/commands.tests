@@ -62,3 +62,11 @@ test "a finger isn't left on the glass if the explanation opens over it" {
   wait(400ms)
   expect figures(tab) == [0, 0, 360]
 }
+
+test "time stays stopped if its key is held a little too long" {
+  tab = open_globe()
+  tab.key_down("p")
+  tab.key_repeat("p")
+  tab.key_up("p")
+  expect pressed(tab) == ["Finger", "Still"]
+}
