@@ -70,3 +70,26 @@ test "time stays stopped if its key is held a little too long" {
   tab.key_up("p")
   expect pressed(tab) == ["Finger", "Still"]
 }
+
+fn settings(tab: BrowserTab) -> (List<Text>, Text?, Text, Int) {
+  (
+    pressed(tab),
+    tab.attribute(css("[aria-label=Sound]"), "aria-pressed"),
+    tab.texts(css(".gas strong")).join(""),
+    tab.count(role(:dialog)),
+  )
+}
+
+test "a key that's held does its job once, except that the gas keeps changing" {
+  set_time_limit(120s)
+  command = each(commands)
+  tab = open_globe()
+  tab.press(command.keys)
+  if command.id is :thin_gas | :thicken_gas { tab.press(command.keys) }
+  expected = settings(tab)
+  tab.reload()
+  tab.key_down(command.keys)
+  tab.key_repeat(command.keys)
+  tab.key_up(command.keys)
+  expect settings(tab) == expected
+}
