@@ -5,7 +5,16 @@ import ./gas { highest_km, lowest_km }
 import ./pace { Pace }
 import ./sound
 
-pub type Order = swap_tool | thin_gas | thicken_gas | slow | still | sound | about
+// A switch that repeated while its key was held would flutter, and might be left either way.
+pub table Order | repeats: Bool {
+  swap_tool     | false
+  thin_gas      | true
+  thicken_gas   | true
+  slow          | false
+  still         | false
+  sound         | false
+  about         | false
+}
 
 pub const commands: List<Command<Order>> = [
   Command { id: Order.swap_tool, label: "Swap finger and foil", keys: "f" },
@@ -23,7 +32,8 @@ pub var is_about_open = false
 var listener = shortcuts.Listener()
 
 pub fn hear(event: KeyEvent) {
-  if @listener.press(event, commands) is some(order) { obey(order) }
+  order = @listener.press(event, commands) else return
+  if order.repeats or not event.repeat { obey(order) }
 }
 
 pub fn obey(order: Order) {
