@@ -1,4 +1,4 @@
-import test_tabs { BrowserTab, css, role, wait }
+import test_tabs { BrowserTab, css, open_blank_tab, role, wait }
 import ./helpers { figures, open_globe, press_at }
 
 with test_tabs
@@ -92,4 +92,13 @@ test "a key that's held does its job once, except that the gas keeps changing" {
   tab.key_repeat(command.keys)
   tab.key_up(command.keys)
   expect settings(tab) == expected
+}
+
+test "someone who has asked for less motion is still in slow motion after a pause" {
+  tab = open_blank_tab()
+  tab.set_reduced_motion(true)
+  tab.visit("/")
+  tab.press("p")
+  tab.press("p")
+  expect pressed(tab) == ["Finger", "Slow"]
 }
