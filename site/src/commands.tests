@@ -102,3 +102,16 @@ test "someone who has asked for less motion is still in slow motion after a paus
   tab.press("p")
   expect pressed(tab) == ["Finger", "Slow"]
 }
+
+test "time goes on at whatever pace it had, whether a key or a button stopped it" {
+  set_time_limit(120s)
+  tab = open_globe()
+  for pace in Pace.all.filter(pace => pace != :still) {
+    for is_by_key in [false, true] {
+      tab.click(pace.label)
+      if is_by_key { tab.press("p") } else { tab.double_click("Still") }
+      tab.press("p")
+      expect pressed(tab) == ["Finger", pace.label]
+    }
+  }
+}
