@@ -2,7 +2,6 @@
 import widgets/shortcuts { Command }
 import ./desk
 import ./gas { highest_km, lowest_km }
-import ./pace { Pace }
 import ./sound
 
 // A switch that repeated while its key was held would flutter, and might be left either way.
@@ -41,13 +40,9 @@ pub fn obey(order: Order) {
     :swap_tool => desk.choose_tool(if desk.tool == :finger { :foil } else { :finger })
     :thin_gas => desk.set_altitude(min(desk.altitude + km_a_press, highest_km))
     :thicken_gas => desk.set_altitude(max(desk.altitude - km_a_press, lowest_km))
-    :slow => toggle_pace(:slow)
-    :still => toggle_pace(:still)
+    :slow => desk.set_pace(if desk.pace == :slow { :full } else { :slow })
+    :still => desk.set_pace(if desk.pace == :still { desk.moving_pace } else { :still })
     :sound => sound.toggle()
     :about => @is_about_open = not @is_about_open
   }
-}
-
-fn toggle_pace(pace: Pace) {
-  desk.set_pace(if desk.pace == pace { :full } else { pace })
 }

@@ -1,5 +1,6 @@
 import test_tabs { BrowserTab, css, open_blank_tab, role, wait }
 import ./helpers { figures, open_globe, press_at }
+import ./pace { Pace }
 
 with test_tabs
 
@@ -15,6 +16,8 @@ test "the keys do what the help says, and undo it when pressed again" {
   tab.press("p")
   expect pressed(tab) == ["Finger", "Still"]
   tab.press("p")
+  expect pressed(tab) == ["Finger", "Slow"]
+  tab.press("s")
   tab.press("m")
   expect pressed(tab) == ["Finger", "Live"] and tab.attribute("Sound", "aria-pressed") == "true"
 }

@@ -23,6 +23,9 @@ pub var pace: Pace = if Window.matches_media("(prefers-reduced-motion: reduce)")
   :full
 }
 
+// The pace that time goes on at, if it has been stopped.
+pub var moving_pace = @pace
+
 pub var tally = Tally.of(@globe)
 
 pub live species = species_of(@hands.glass, @altitude)
@@ -37,7 +40,10 @@ task read_meter {
 
 pub fn set_altitude(km: Altitude) { @altitude = km }
 
-pub fn set_pace(chosen: Pace) { @pace = chosen }
+pub fn set_pace(chosen: Pace) {
+  @pace = chosen
+  if chosen != :still { @moving_pace = chosen }
+}
 
 pub fn choose_tool(material: Material) { @tool = material }
 
