@@ -43,3 +43,13 @@ test "Space lays foil at the cursor, and peels it off again" {
   tab.key_up("space")
   expect foil_count(tab) == "0 of 8 pieces of foil"
 }
+
+test "an arrow key that's pressed and let go between two frames still moves the cursor" {
+  tab = open_globe()
+  tab.click(role(:button, "Foil"))
+  for _ in 0..6 { tab.press_in(globe, "left") }
+
+  tab.press("space")
+  wait(100ms)
+  expect foil_count(tab) == "1 of 8 pieces of foil" and not has_foil_at(tab, 0.55, 0.45)
+}
