@@ -53,3 +53,25 @@ test "an arrow key that's pressed and let go between two frames still moves the 
   wait(100ms)
   expect foil_count(tab) == "1 of 8 pieces of foil" and not has_foil_at(tab, 0.55, 0.45)
 }
+
+test "however briefly an arrow is pressed, it carries foil its own way and doesn't peel it off" {
+  set_time_limit(120s)
+  (arrow, x, y) =
+    each(("left", -1.0, 0.0), ("right", 1.0, 0.0), ("up", 0.0, 1.0), ("down", 0.0, -1.0))
+  tab = open_globe()
+  tab.set_frame_rate(60)
+  tab.click("Still")
+  tab.click(role(:button, "Foil"))
+  tab.press_in(globe, "space")
+  for length in [0ms, 5ms, 20ms, 35ms] {
+    tab.key_down("space")
+    tab.key_down(arrow)
+    wait(length)
+    tab.key_up(arrow)
+    tab.key_up("space")
+    expect foil_count(tab) == "1 of 8 pieces of foil"
+  }
+
+  wait(50ms)
+  expect has_foil_at(tab, 0.55 + 0.25 * x, 0.45 + 0.25 * y) and not has_foil_at(tab, 0.55, 0.45)
+}
