@@ -8,6 +8,10 @@ const pointer = -100
 
 const radii_a_second = 1.1
 
+// An arrow moves the cursor this far at once, since it may be let go before the next frame. That's
+// more than a tap may wobble, so a nudge drags foil and doesn't peel it.
+const nudge = 0.05
+
 var cursor = Spot { x: 0.55, y: 0.45 }
 var held_arrows = Set<Text>()
 var is_in_use = false
@@ -19,7 +23,10 @@ pub live visible_cursor = if @is_in_use { some(@cursor) } else { none }
 pub fn key_down(event: KeyEvent) {
   if event.ctrl or event.alt or event.meta { return }
   match event.key {
-    "ArrowLeft" | "ArrowRight" | "ArrowUp" | "ArrowDown" => @held_arrows.add(event.key)
+    "ArrowLeft" | "ArrowRight" | "ArrowUp" | "ArrowDown" => {
+      @held_arrows.add(event.key)
+      if not event.repeat { move_cursor(Set.of([event.key]), nudge) }
+    }
     " " => if not event.repeat { desk.press(pointer, @cursor) }
     else => return
   }
@@ -42,16 +49,17 @@ pub fn let_go() {
 }
 
 pub fn steer(seconds: F64) {
-  if @held_arrows.is_empty() { return }
-  stride = radii_a_second * seconds
-  x = @cursor.x + stride * axis("ArrowLeft", "ArrowRight")
-  y = @cursor.y + stride * axis("ArrowDown", "ArrowUp")
+  if not @held_arrows.is_empty() { move_cursor(@held_arrows, radii_a_second * seconds) }
+}
+
+fn move_cursor(arrows: Set<Text>, stride: F64) {
+  x = @cursor.x + stride * axis(arrows, "ArrowLeft", "ArrowRight")
+  y = @cursor.y + stride * axis(arrows, "ArrowDown", "ArrowUp")
   at = Spot { x, y }.on_glass()
   @cursor = Spot { x: at.x, y: at.y }
   desk.slide(pointer, @cursor)
 }
 
-fn axis(backward: Str, forward: Str) -> F64 {
-  (if @held_arrows.has(forward) { 1.0 } else { 0.0 })
-    - (if @held_arrows.has(backward) { 1.0 } else { 0.0 })
+fn axis(arrows: Set<Text>, backward: Str, forward: Str) -> F64 {
+  (if arrows.has(forward) { 1.0 } else { 0.0 }) - (if arrows.has(backward) { 1.0 } else { 0.0 })
 }
