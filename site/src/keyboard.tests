@@ -1,5 +1,6 @@
-import test_tabs { css, role, wait }
-import ./helpers { figures, foil_count, globe, has_foil_at, is_blazing, open_globe }
+import test_tabs { BrowserTab, css, role, wait }
+import ./helpers { color_at, figures, foil_count, globe, has_foil_at, is_blazing, open_globe }
+import ./space { across, on_near_glass }
 
 with test_tabs
 
@@ -74,4 +75,26 @@ test "however briefly an arrow is pressed, it carries foil its own way and doesn
 
   wait(50ms)
   expect has_foil_at(tab, 0.55 + 0.25 * x, 0.45 + 0.25 * y) and not has_foil_at(tab, 0.55, 0.45)
+}
+
+// The ring is dashed, and nothing else at the cursor's first place is as pale.
+fn has_ring(tab: BrowserTab) -> Bool {
+  wait(100ms)
+  middle = on_near_glass(0.55, 0.45)
+  (side, other_side) = across(middle)
+  places = List.filled_by(20, step => {
+    angle = F64(step * 18).to_radians()
+    middle + (side * angle.cos() + other_side * angle.sin()) * 0.17
+  })
+
+  places.count(at => color_at(tab, at.x, at.y).g > 130) >= 6
+}
+
+test "the ring is back when the explanation closes" {
+  tab = open_globe()
+  tab.press("tab")
+  expect has_ring(tab)
+  tab.press("?")
+  tab.press("escape")
+  expect tab.is_focused(globe) and has_ring(tab)
 }
