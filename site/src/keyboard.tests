@@ -1,5 +1,7 @@
 import test_tabs { BrowserTab, css, role, wait }
-import ./helpers { color_at, figures, foil_count, globe, has_foil_at, is_blazing, open_globe }
+import ./helpers {
+  click_at, color_at, figures, foil_count, globe, has_foil_at, is_blazing, open_globe,
+}
 import ./space { across, on_near_glass }
 
 with test_tabs
@@ -97,4 +99,20 @@ test "the ring is back when the explanation closes" {
   tab.press("?")
   tab.press("escape")
   expect tab.is_focused(globe) and has_ring(tab)
+}
+
+test "the ring shows whenever keys bring the focus to the globe, and not when a click does" {
+  set_time_limit(120s)
+  tab = open_globe()
+  tab.click("Still")
+  click_at(tab, -0.5, -0.5)
+  expect tab.is_focused(globe) and not has_ring(tab)
+  for (leave, come_back) in [
+    ("tab", "shift+tab"), ("?", "escape"), ("?", "enter"), ("?", "space"),
+  ] {
+    tab.press(leave)
+    expect not tab.is_focused(globe) and not has_ring(tab)
+    tab.press(come_back)
+    expect tab.is_focused(globe) and has_ring(tab)
+  }
 }
