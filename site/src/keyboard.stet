@@ -38,8 +38,10 @@ pub fn key_down(event: KeyEvent) {
 pub fn key_up(event: KeyEvent) {
   @held_arrows.swap_remove(event.key)
   if event.key == " " { desk.release(pointer, @cursor) }
-  if event.key == "Tab" { @is_in_use = true }
 }
+
+// The ring is the globe's only sign of the focus, so it shows whenever the browser would show one.
+pub fn take_focus(is_by_keys: Bool) { @is_in_use = is_by_keys }
 
 // A key that's let go after the focus has left is never reported, so this lets go of them all.
 pub fn let_go() {

@@ -39,6 +39,8 @@ fn fit_to_screen(canvas: HTMLCanvasElement) {
 
 fn spot_of(event: PointerEvent) -> Spot { spot_at(event.x, event.y, event.width) }
 
+fn has_visible_focus() -> Bool { document.active_element?.matches(":focus-visible") else false }
+
 pub view Stage() {
   <canvas
     class="globe"
@@ -47,6 +49,7 @@ pub view Stage() {
     tabindex="0"
     on.keydown={keyboard.key_down(event)}
     on.keyup={keyboard.key_up(event)}
+    on.focus={keyboard.take_focus(has_visible_focus())}
     on.blur={keyboard.let_go()}
     on.pointerdown={if event.button == 0 { desk.press(event.id, spot_of(event)) }}
     on.pointermove={desk.slide(event.id, spot_of(event))}
