@@ -39,7 +39,9 @@ fn fit_to_screen(canvas: HTMLCanvasElement) {
 
 fn spot_of(event: PointerEvent) -> Spot { spot_at(event.x, event.y, event.width) }
 
-fn has_visible_focus() -> Bool { document.active_element?.matches(":focus-visible") else false }
+fn has_visible_focus() -> Bool {
+  document.active_element?.matches(":focus-visible") else false
+}
 
 pub view Stage() {
   <canvas

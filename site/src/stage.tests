@@ -110,3 +110,14 @@ test "the meter's stripes are as wide as their currents, which add up to its fig
   expect tab.count(css(".bar span")) == 14
   expect figures(tab) == totals.list() and totals.sum() == 360 and 0 < totals[0] < 360
 }
+
+test "a finger isn't left on the glass if its button is let go in another tab" {
+  tab = open_globe()
+  press_at(tab, 0.5, 0.5)
+  wait(600ms)
+  expect figures(tab)[0] > 0
+  tab.hide()
+  tab.show()
+  wait(600ms)
+  expect figures(tab) == [0, 0, 360]
+}
