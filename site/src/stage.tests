@@ -1,6 +1,7 @@
-import test_tabs { BrowserTab, css, wait }
+import test_tabs { BrowserTab, css, role, wait }
 import ./helpers {
-  click_at, color_at, figures, globe, is_blazing, open_globe, point_to, press_at, stripes, touch_at,
+  click_at, color_at, figures, globe, has_foil_at, is_blazing, open_globe, point_to, press_at,
+  stripes, touch_at,
 }
 
 with test_tabs
@@ -120,4 +121,31 @@ test "a finger isn't left on the glass if its button is let go in another tab" {
   tab.show()
   wait(600ms)
   expect figures(tab) == [0, 0, 360]
+}
+
+// The ways to lose a pointer that never send its release.
+type Interruption = tab_hidden | capture_lost
+
+test "however a press is interrupted, nothing is left in the pointer's grip" {
+  set_time_limit(120s)
+  (tool, interruption) = (each("Finger", "Foil"), each(Interruption.all))
+  tab = open_globe()
+  tab.click(role(:button, tool))
+  press_at(tab, 0.5, 0.5)
+  wait(400ms)
+  expect figures(tab)[2] < 360
+  match interruption {
+    :tab_hidden => {
+      tab.hide()
+      tab.show()
+    }
+    :capture_lost => tab.fire_event(globe, "lostpointercapture")
+  }
+
+  point_to(tab, -0.5, -0.5)
+  wait(400ms)
+  expect figures(tab)[0] == 0
+  if tool == "Foil" {
+    expect has_foil_at(tab, 0.5, 0.5) and not has_foil_at(tab, -0.5, -0.5)
+  }
 }
