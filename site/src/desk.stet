@@ -38,6 +38,14 @@ task read_meter {
   }
 }
 
+// A button that's let go in another tab or window is never reported.
+task let_go_on_leaving {
+  loop {
+    await Window.wait_for(["blur"])
+    @hands.cancel_all()
+  }
+}
+
 pub fn set_altitude(km: Altitude) { @altitude = km }
 
 pub fn set_pace(chosen: Pace) {

@@ -1,10 +1,18 @@
-import test_tabs { open_blank_tab, wait }
+import test_tabs { BrowserTab, open_blank_tab, wait }
 import ./glass { Contact }
 import ./helpers { FixedChance, fixed_seed, stripes }
 
 with test_tabs, Chance = FixedChance {}
 
 // At ten frames a second, each frame is long enough to count as 50 ms.
+fn open_at_ten_frames() -> BrowserTab {
+  tab = open_blank_tab()
+  tab.resize(1000, 640)
+  tab.set_frame_rate(10)
+  tab.visit("/")
+  tab
+}
+
 fn run_for_a_second(edit twin: Globe, contacts: [Contact], thinness: F64, rate: F64) {
   wait(1s)
   for _ in 0..10 { twin.advance(contacts, thinness, 0.05 * rate) }
@@ -13,10 +21,7 @@ fn run_for_a_second(edit twin: Globe, contacts: [Contact], thinness: F64, rate: 
 // The proofs are about a step. A control that swapped in a new globe would get round them all.
 test "the controls never move a filament, except by letting time pass" {
   set_time_limit(120s)
-  tab = open_blank_tab()
-  tab.resize(1000, 640)
-  tab.set_frame_rate(10)
-  tab.visit("/")
+  tab = open_at_ten_frames()
   var twin = Globe(fixed_seed)
   run_for_a_second(edit twin, [], 0.64, 1.0)
 
@@ -33,6 +38,23 @@ test "the controls never move a filament, except by letting time pass" {
   tab.press("f")
   run_for_a_second(edit twin, [], 0.1, 1.0)
 
+  tab.click("Still")
+  wait(1s)
+  expect stripes(tab) == twin.units
+}
+
+test "a tab that's hidden for a minute carries on where it was" {
+  set_time_limit(120s)
+  tab = open_at_ten_frames()
+  var twin = Globe(fixed_seed)
+  run_for_a_second(edit twin, [], 0.64, 1.0)
+  tab.hide()
+  wait(1m)
+
+  // A frame comes as soon as the tab is shown, and it counts as 50 ms like any other long one.
+  tab.show()
+  twin.advance([], 0.64, 0.05)
+  run_for_a_second(edit twin, [], 0.64, 1.0)
   tab.click("Still")
   wait(1s)
   expect stripes(tab) == twin.units

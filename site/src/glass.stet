@@ -38,6 +38,8 @@ pub fn Glass.slide_finger(edit self, pointer: Int, to: Point) {
 
 pub fn Glass.lift(edit self, pointer: Int) { @fingers.retain(finger => finger.pointer != pointer) }
 
+pub fn Glass.lift_all(edit self) { @fingers.clear() }
+
 pub fn Glass.hold(edit self, seconds: F64) {
   for edit finger in @fingers { finger.seconds_held += seconds }
 }

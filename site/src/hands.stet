@@ -62,6 +62,15 @@ pub fn Hands.cancel(edit self, pointer: Int) {
   @carries.retain(carry => carry.pointer != pointer)
 }
 
+// The same for every pointer.
+pub fn Hands.cancel_all(edit self) {
+  claim @glass.fingers.is_empty() and @carries.is_empty()
+  claim identical(@glass.foils, old @glass.foils)
+
+  @glass.lift_all()
+  @carries.clear()
+}
+
 pub fn Hands.hold(edit self, seconds: F64) { @glass.hold(seconds) }
 
 // Takes off all the foil that's there, and lays a piece at each of these spots.

@@ -57,6 +57,7 @@ pub view Stage() {
     on.pointermove={desk.slide(event.id, spot_of(event))}
     on.pointerup={desk.release(event.id, spot_of(event))}
     on.pointercancel={desk.cancel(event.id)}
+    on.lostpointercapture={desk.cancel(event.id)}
     on.contextmenu={event.prevent_default()}
     on.mount={await animate(element)}
   ></canvas>

@@ -86,17 +86,6 @@ test "a touch that's interrupted leaves no finger behind" {
   expect figures(tab) == [0, 0, 360]
 }
 
-test "a tab that's hidden for a minute carries on where it was" {
-  set_time_limit(120s)
-  tab = open_globe()
-  press_at(tab, 0.5, 0.5)
-  tab.hide()
-  wait(1m)
-  tab.show()
-  wait(300ms)
-  expect figures(tab)[2] > 0 and figures(tab).sum() == 360
-}
-
 test "the meter's stripes are as wide as their currents, which add up to its figures" {
   tab = open_globe()
   press_at(tab, 0.5, 0.5)
