@@ -41,6 +41,9 @@ pub fn Globe.advance(edit self, contacts: [Contact], thinness: F64, seconds: F64
   claim never panics except ["deep recursion"]
   claim terminates
 
+  // The claims below go by this field, so it has to be the one that the player has set up.
+  claim identical(@field.contacts[..], contacts) and identical(@field.thinness, thinness)
+
   // A filament that has moved conducts better than it would if it had stayed.
   claim every strand, now in @filaments {
     before = (old @filaments)[strand].path
