@@ -67,9 +67,11 @@ fn Twins.stop(self) -> Still {
   Still { tab: @tab, across: box.width / 2.24, down: box.width / 2.24 * squash, twin: @globe }
 }
 
+// On a coarser screen, the finest twigs are thinner than a pixel.
+const fine_screen = 2.5
+
 fn still_globe(km: Altitude) -> Still {
-  // On a coarser screen, the finest twigs are thinner than a pixel.
-  var twins = Twins(km, 2.5)
+  var twins = Twins(km, fine_screen)
   twins.run(20)
   twins.stop()
 }
@@ -141,14 +143,31 @@ test "every lit branch is painted, from its source to its end" {
   expect places.filter(at => not still.has_thread_at(at)) == []
 }
 
+fn clear_places(strokes: [Stroke]) -> List<Point> {
+  grid = List.filled_by(25 * 25, i => point(F64(i % 25 - 12) * 0.07, F64(i / 25 - 12) * 0.07, 0.0))
+  grid.filter(at => is_clear(at, strokes))
+}
+
 test "there's no thread where no branch is lit" {
   set_time_limit(180s)
   still = still_globe(each(40, 90))
   strokes = lit_strokes(still.twin)
-  grid = List.filled_by(25 * 25, i => point(F64(i % 25 - 12) * 0.07, F64(i / 25 - 12) * 0.07, 0.0))
-  clear = grid.filter(at => is_clear(at, strokes))
+  clear = clear_places(strokes)
   expect clear.size > 80
   expect clear.filter(at => still.has_thread_at(at)) == []
+}
+
+// A rope's threads run together, so this looks for their pale light and not for their edges.
+test "a rope is painted along every one of its branches, and there's no thread anywhere else" {
+  set_time_limit(180s)
+  var twins = Twins(each(40, 90), fine_screen)
+  twins.hold_finger(60)
+  still = twins.stop()
+  strokes = lit_strokes(still.twin)
+  places = strokes.flat_map(stroke => places_on(stroke))
+  expect places.size > 100 and places.filter(at => still.color_at(at).g < 60) == []
+  clear = clear_places(strokes)
+  expect clear.size > 300 and clear.filter(at => still.color_at(at).g >= 60) == []
 }
 
 fn usual_green(still: Still, strokes: [Stroke]) -> Int {
