@@ -1,17 +1,8 @@
-import test_tabs { BrowserTab, open_blank_tab, wait }
+import test_tabs { wait }
 import ./glass { Contact }
-import ./helpers { FixedChance, fixed_seed, stripes }
+import ./helpers { FixedChance, fixed_seed, open_at_ten_frames, stripes }
 
 with test_tabs, Chance = FixedChance {}
-
-// At ten frames a second, each frame is long enough to count as 50 ms.
-fn open_at_ten_frames() -> BrowserTab {
-  tab = open_blank_tab()
-  tab.resize(1000, 640)
-  tab.set_frame_rate(10)
-  tab.visit("/")
-  tab
-}
 
 fn run_for_a_second(edit twin: Globe, contacts: [Contact], thinness: F64, rate: F64) {
   wait(1s)

@@ -24,6 +24,15 @@ pub fn open_globe() -> BrowserTab {
   tab
 }
 
+// At ten frames a second, each frame is long enough to count as 50 ms.
+pub fn open_at_ten_frames() -> BrowserTab {
+  tab = open_blank_tab()
+  tab.resize(1000, 640)
+  tab.set_frame_rate(10)
+  tab.visit("/")
+  tab
+}
+
 // The canvas's pixel for a place that's given in radii from the globe's center, with y going up.
 pub fn pixel(tab: BrowserTab, x: F64, y: F64) -> (F64, F64) {
   radius = tab.bounding_box(globe).width / 2.24

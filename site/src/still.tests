@@ -1,7 +1,18 @@
 // What the page shows, and leaves alone, while time is stopped.
+import random { Rng }
 import test_tabs { BrowserTab, css, role, wait }
 import ./chance { Chance }
-import ./helpers { FixedChance, click_at, figures, is_blazing, open_globe, press_at, stripes }
+import ./frame { Spot }
+import ./gas { thinness_at }
+import ./glass { Glass, Material }
+import ./globe { Globe }
+import ./hands { Hands }
+import ./helpers {
+  FixedChance, click_at, figures, fixed_seed, is_blazing, open_at_ten_frames, open_globe, pixel,
+  point_to, press_at, stripes, touch_at,
+}
+import ./space { Point, distance }
+import ./species { Species }
 
 with test_tabs, Chance = FixedChance {}
 
@@ -57,4 +68,101 @@ test "a still rope's current goes to whatever is at its end now" {
   tab.pointer_up()
   wait(500ms)
   expect figures(tab) == [0, 360, 0] and stripes(tab) == widths
+}
+
+// The owner's rule, for a filament that ends at a point.
+fn tint_at(end: Point, glass: Glass) -> Text {
+  if glass.fingers.any(finger => distance(finger.at, end) < 0.24) { return "finger" }
+  if glass.foils.any(foil => distance(foil.at, end) < 0.24) { "foil" } else { "glass" }
+}
+
+fn expect_true_meter(tab: BrowserTab, twin: Globe, glass: Glass) {
+  wait(500ms)
+  expected = twin.filaments.map(filament => tint_at(filament.path.landing(), glass))
+  expect tints(tab) == expected and stripes(tab) == twin.units
+  var totals = Map<Text, Int>()
+  for strand, tint in expected { totals.get_or_insert(tint, 0) += twin.units[strand] }
+
+  expect figures(tab) == ["finger", "foil", "glass"].map(tint => totals.get(tint) else 0)
+}
+
+// Somewhere near a filament's end, as a viewer sees it, so that it's often just in or out of reach.
+fn near_an_end(twin: Globe, edit rng: Rng) -> Spot {
+  end = twin.filaments[rng.below(twin.filaments.size)].path.landing()
+  at = Spot { x: end.x + 0.3 * rng.float() - 0.15, y: end.y + 0.3 * rng.float() - 0.15 }.on_glass()
+  Spot { x: at.x, y: at.y }
+}
+
+type Device = mouse | touch | keys
+
+// The keys can only come down at their cursor.
+const cursor = Spot { x: 0.55, y: 0.45 }
+
+fn Device.press(self, tab: BrowserTab, at: Spot) {
+  match self {
+    :mouse => press_at(tab, at.x, at.y)
+    :touch => touch_at(tab, at.x, at.y, 1)
+    :keys => {
+      tab.focus(helpers.globe)
+      tab.key_down("space")
+    }
+  }
+}
+
+fn Device.slide(self, tab: BrowserTab, to: Spot) {
+  (left, top) = pixel(tab, to.x, to.y)
+  if self == :mouse { point_to(tab, to.x, to.y) }
+  if self == :touch { tab.finger_move(helpers.globe, left, top) }
+}
+
+fn Device.release(self, tab: BrowserTab) {
+  match self {
+    :mouse => tab.pointer_up()
+    :touch => tab.finger_up()
+    :keys => tab.key_up("space")
+  }
+}
+
+test "however a still globe's glass is changed, the meter follows it and no current changes" {
+  set_time_limit(180s)
+  device = each(Device.all)
+  tab = open_at_ten_frames()
+  var twin = Globe(fixed_seed), hands = Hands(), rng = random.new(Int(device))
+  tab.click("Angel")
+  hands.replace_foil(Species.angel.foil())
+  wait(2s)
+  for _ in 0..20 { twin.advance(hands.glass.contacts(), thinness_at(78), 0.05) }
+
+  tab.click("Still")
+  for species in Species.all {
+    tab.click(species.title)
+    hands.replace_foil(species.foil())
+    expect_true_meter(tab, twin, hands.glass)
+    for (label, tool) in [("Foil", Material.foil), ("Finger", Material.finger)] {
+      from = if device == :keys { cursor } else { near_an_end(twin, edit rng) }
+      to = if device == :keys { cursor } else { near_an_end(twin, edit rng) }
+      tab.click(role(:button, label))
+      device.press(tab, from)
+      hands.press(tool, 1, from)
+      expect_true_meter(tab, twin, hands.glass)
+      device.slide(tab, to)
+      hands.slide(1, to)
+      expect_true_meter(tab, twin, hands.glass)
+
+      // Every other round is ended by leaving the window.
+      if Int(species) % 2 == 0 {
+        tab.hide()
+        tab.show()
+        hands.cancel_all()
+        expect_true_meter(tab, twin, hands.glass)
+      }
+
+      device.release(tab)
+      hands.release(1, to)
+      expect_true_meter(tab, twin, hands.glass)
+    }
+  }
+
+  tab.click("Peel all off")
+  expect_true_meter(tab, twin, Glass())
 }
