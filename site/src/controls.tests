@@ -1,6 +1,6 @@
 import test_tabs { BrowserTab, css, open_blank_tab, role, wait }
 import ./helpers {
-  click_at, color_at, figures, foil_count, has_foil_at, open_globe, point_to, press_at,
+  click_at, color_at, figures, foil_count, has_foil_at, open_globe, point_to, press_at, stripes,
 }
 
 with test_tabs
@@ -74,12 +74,12 @@ test "a still globe doesn't change, even under a finger, until it's let go on" {
   tab = open_globe()
   wait(500ms)
   tab.click("Still")
-  wait(100ms)
+  wait(300ms)
   expect tab.has_text(css(".advice"), "Time has stopped")
-  before = redness(tab)
+  (before, widths) = (redness(tab), stripes(tab))
   press_at(tab, 0.0, 0.9)
   wait(1s)
-  expect redness(tab) == before and figures(tab) == [0, 0, 360]
+  expect redness(tab) == before and stripes(tab) == widths
   tab.pointer_up()
   tab.click("Live")
   wait(500ms)

@@ -26,7 +26,7 @@ pub var pace: Pace = if Window.matches_media("(prefers-reduced-motion: reduce)")
 // The pace that time goes on at, if it has been stopped.
 pub var moving_pace = @pace
 
-pub var tally = Tally.of(@globe)
+pub var tally = Tally.of(@globe, @hands.glass)
 
 pub live species = species_of(@hands.glass, @altitude)
 
@@ -34,7 +34,7 @@ pub live species = species_of(@hands.glass, @altitude)
 task read_meter {
   loop {
     await sleep(200ms)
-    @tally = Tally.of(@globe)
+    @tally = Tally.of(@globe, @hands.glass)
   }
 }
 

@@ -13,13 +13,13 @@ pub data Field {
 }
 
 // A filament that lands within this distance of a contact is held by it.
-const holding_distance = 0.24
+pub const holding_distance = 0.24
 
 // A contact drains nothing from glass that's further from it than this.
 const out_of_reach = 0.9
 
-pub fn Field.holder_of(self, landing: Point) -> Contact? {
-  near = @contacts.filter(contact => distance(contact.at, landing) < holding_distance)
+pub fn holder_of(contacts: [Contact], landing: Point) -> Contact? {
+  near = contacts.filter(contact => distance(contact.at, landing) < holding_distance)
   strongest(near, landing)
 }
 

@@ -26,8 +26,8 @@ test "a crowd spoils foil, but a finger is still better than empty glass" {
 
 test "a contact holds only the filaments that land beside it" {
   field = Field { contacts: [Contact { ..foil, at: up }, finger] }
-  expect field.holder_of(on_near_glass(0.99, 0.1)) == finger
-  expect field.holder_of(on_near_glass(0.7, 0.7)) is none
+  expect holder_of(field.contacts, on_near_glass(0.99, 0.1)) == finger
+  expect holder_of(field.contacts, on_near_glass(0.7, 0.7)) is none
 }
 
 test "a full pinch brings any strand into the rope" (strand: u8, time: u16) {

@@ -189,7 +189,7 @@ test "a held finger keeps every filament in one rope, whatever foil is on the gl
     globe.advance(glass.contacts(), thinness_at(km), seconds)
     now = tick * frame_ms
     if now < 3000 { continue }
-    for strand, reading in Tally.of(globe).readings {
+    for strand, reading in Tally.of(globe, glass).readings {
       if reading.outlet == :finger and is_in_rope(globe, globe.filaments[strand], at) {
         last_in_rope[strand] = now
       }
@@ -208,7 +208,7 @@ test "a rope keeps all of the current while it's dragged over foil" {
   for step in -20..=20 {
     glass.slide_finger(1, on_near_glass(F64(step) * 0.04, 0.3))
     run(edit globe, edit glass, frame)
-    expect Tally.of(globe).units_to(:finger) == 360
+    expect Tally.of(globe, glass).units_to(:finger) == 360
   }
 }
 
@@ -219,6 +219,6 @@ test "a finger that's held on a piece of foil still gathers one rope, and gets a
   run(edit globe, edit glass, 2.0)
   glass.press(1, finger)
   run(edit globe, edit glass, 4.0)
-  expect Tally.of(globe).units_to(:finger) == 360
+  expect Tally.of(globe, glass).units_to(:finger) == 360
   expect globe.filaments.all(filament => is_in_rope(globe, filament, finger))
 }

@@ -59,7 +59,7 @@ pub fn play_frame(globe: Globe) {
   if not @is_on or desk.pace == :still { return }
   Speaker { context, buzz, tone, hum, crackle } = @speaker else return
   now = context.current_time
-  gathered = F64(Tally.of(globe).units_to(:finger)) / F64(supply)
+  gathered = F64(Tally.of(globe, desk.hands.glass).units_to(:finger)) / F64(supply)
   pitch = mix(74.0, 52.0, globe.field.thinness) * mix(1.0, 1.5, gathered)
   buzz.frequency.set_target_at_time(pitch, now, 0.08)
   tone.frequency.set_target_at_time(mix(220.0, 1500.0, gathered), now, 0.08)

@@ -1,6 +1,9 @@
 // Counts where the current goes, for the meter.
 import ./current { Units, supply }
+import ./field { holder_of, holding_distance }
+import ./glass { Contact, Glass }
 import ./globe { Globe }
+import ./space { Point, distance }
 
 pub table Outlet | label: Str {
   finger         | "Fingers"
@@ -13,18 +16,31 @@ pub data Reading { units: Units, outlet: Outlet }
 
 pub data Tally { readings: List<Reading> }
 
-pub fn Tally.of(globe: Globe) -> Tally {
+// This goes by the glass, and not by the globe's field, which is out of date while time is stopped.
+pub fn Tally.of(globe: Globe, glass: Glass) -> Tally {
   claim result.readings.map(reading => Int(reading.units)) == globe.units
+  claim every strand, reading in result.readings {
+    end = globe.filaments[strand].path.landing()
+    has_finger = any finger in glass.fingers { distance(finger.at, end) < holding_distance }
+    has_foil = any foil in glass.foils { distance(foil.at, end) < holding_distance }
+    reading.outlet == if has_finger { :finger } else if has_foil { :foil } else { :glass }
+  }
 
+  // No current goes to something that isn't there.
+  claim if glass.fingers.is_empty() { result.units_to(:finger) == 0 }
+  claim if glass.foils.is_empty() { result.units_to(:foil) == 0 }
+
+  contacts = glass.contacts()
   readings = List.filled_by(globe.units.size, strand => {
-    Reading { units: globe.units[strand], outlet: outlet_of(globe, strand) }
+    outlet = outlet_at(globe.filaments[strand].path.landing(), contacts)
+    Reading { units: globe.units[strand], outlet }
   })
 
   Tally { readings }
 }
 
-fn outlet_of(globe: Globe, strand: Int) -> Outlet {
-  holder = globe.field.holder_of(globe.filaments[strand].path.landing()) else return :glass
+fn outlet_at(landing: Point, contacts: [Contact]) -> Outlet {
+  holder = holder_of(contacts, landing) else return :glass
   match holder.material {
     :finger => :finger
     :foil => :foil
@@ -38,8 +54,8 @@ fn units_to(readings: [Reading], outlet: Outlet) -> Int {
 }
 
 // The meter's three figures account for the whole supply.
-pub proof fn figures_add_up(globe: Globe) {
-  spec tally = Tally.of(globe)
+pub proof fn figures_add_up(globe: Globe, glass: Glass) {
+  spec tally = Tally.of(globe, glass)
   claim tally.units_to(:finger) + tally.units_to(:foil) + tally.units_to(:glass) == supply
 
   outlets_cover(tally.readings)

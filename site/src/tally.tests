@@ -12,5 +12,5 @@ test "each outlet counts its own filaments" {
 }
 
 test "with nothing on it, the bare glass takes it all" {
-  expect Tally.of(Globe(1)).units_to(:glass) == 360
+  expect Tally.of(Globe(1), Glass()).units_to(:glass) == 360
 }
