@@ -260,3 +260,34 @@ test "however many trails lie together, their gas has under half of the full lig
   color = twins.stop().color_at(pile.at)
   expect max(color.r, color.b) < 128
 }
+
+fn Still.set_gas(self, km: Altitude) {
+  @tab.type("Thin the gas", "{km}")
+  wait(500ms)
+}
+
+fn Still.colors_at(self, places: [Point]) -> List<TestColor> { places.map(at => @color_at(at)) }
+
+test "a still globe's light takes on the gas that's set, and is as it was when that's set back" {
+  set_time_limit(180s)
+  still = still_globe(90)
+  strokes = lit_strokes(still.twin)
+  (lit, clear) = (strokes.flat_map(stroke => places_on(stroke)), clear_places(strokes))
+  trunks = strokes.filter(stroke => stroke.source is none).flat_map(stroke => places_on(stroke))
+  picture = still.colors_at(lit + clear)
+  expect still.colors_at(trunks).count(color => color.b > color.r) < trunks.size / 2
+
+  still.set_gas(40)
+  expect still.colors_at(trunks).count(color => color.b > color.r) > trunks.size * 9 / 10
+  expect lit.filter(at => not still.has_thread_at(at)) == []
+  expect clear.filter(at => still.has_thread_at(at)) == []
+  expect stripes(still.tab) == still.twin.units
+
+  still.set_gas(90)
+  expect still.colors_at(lit + clear) == picture
+
+  var twins = Twins { tab: still.tab, km: 90, globe: still.twin }
+  twins.tab.click("Live")
+  twins.run(10)
+  _ = twins.stop()
+}
