@@ -2,6 +2,7 @@
 import browser
 import ./desk
 import ./frame { Spot, spot_at }
+import ./gas { thinness_at }
 import ./keyboard
 import ./paint/bloom { Bloom }
 import ./paint/picture
@@ -24,7 +25,8 @@ fn animate(canvas: HTMLCanvasElement) {
     desk.pass_time(seconds)
     sound.play_frame(desk.globe)
     fit_to_screen(canvas)
-    picture.paint(pen, bloom, desk.globe, desk.hands.glass, keyboard.visible_cursor)
+    thinness = thinness_at(desk.altitude)
+    picture.paint(pen, bloom, desk.globe, thinness, desk.hands.glass, keyboard.visible_cursor)
   }
 }
 

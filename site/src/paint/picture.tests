@@ -291,3 +291,30 @@ test "a still globe's light takes on the gas that's set, and is as it was when t
   twins.run(10)
   _ = twins.stop()
 }
+
+// Places that are too far from any stroke for a fine halo to reach, but not for a soft one.
+fn places_beside(strokes: [Stroke]) -> List<Point> {
+  grid = List.filled_by(61 * 61, i => point(F64(i % 61 - 30) * 0.03, F64(i / 61 - 30) * 0.03, 0.0))
+  grid.filter(at => {
+    gap = strokes.map(stroke => gap_to(stroke, at)).min() else F64.infinity()
+    0.3 < at.x.hypot(at.y) < 0.82 and 0.015 < gap < 0.02
+  })
+}
+
+test "whatever gas time stopped in, each thinner one is redder and softer than the last" {
+  set_time_limit(180s)
+  still = still_globe(each(40, 90))
+  beside = places_beside(lit_strokes(still.twin))
+  expect beside.size > 30
+  var redness = List<Int>(), spill = List<Int>()
+  for km in [40, 55, 70, 90] {
+    still.set_gas(km)
+    colors = still.colors_at(beside)
+    redness.push(colors.sum(color => color.r - color.b))
+    spill.push(colors.sum(color => max(color.r, color.b)))
+  }
+
+  for i in 1..redness.size {
+    expect redness[i - 1] < redness[i] and spill[i - 1] < spill[i]
+  }
+}

@@ -19,7 +19,7 @@ const white_heat = rgb(255.0, 236.0, 226.0)
 // A trail that's warmer than this still has its filament in it, or has only just lost it.
 const warmest_afterglow = 0.85
 
-pub fn paint_plasma(pen: Pen, bloom: Bloom, globe: Globe) {
+pub fn paint_plasma(pen: Pen, bloom: Bloom, globe: Globe, thinness: F64) {
   // Every lit stroke gets its core and its halo, and nothing else does.
   spec lit = lit_strokes(globe)
   claim paint_core.calls.size == lit.size and paint_halo.calls.size == lit.size
@@ -29,13 +29,20 @@ pub fn paint_plasma(pen: Pen, bloom: Bloom, globe: Globe) {
   // The afterglow is faded on the halo's layer, so it has to come first.
   claim before paint_afterglow(_, _) { paint_halo never called }
 
-  thinness = globe.field.thinness
+  // All of the light has the color and the softness of the gas that's set. The globe's own field
+  // has the gas that it last moved in, which is out of date while time is stopped.
+  claim before color_at(_, gas) { identical(gas, thinness) }
+  claim before paint_core(_, _, gas) { identical(gas, thinness) }
+  claim before paint_halo(_, _, gas) { identical(gas, thinness) }
+  claim before paint_aura(_, _, gas) { identical(gas, thinness) }
+  claim before paint_trail(_, _, gas) { identical(gas, thinness) }
+
   strokes = lit_strokes(globe)
   (halo, aura) = bloom.begin()
   paint_afterglow(halo, globe)
   for stroke in strokes {
-    paint_halo(halo, stroke, thinness)
-    paint_aura(aura, stroke, thinness)
+    paint_halo(halo, stroke, globe.field.thinness)
+    paint_aura(aura, stroke, globe.field.thinness)
   }
 
   pen.save()
@@ -43,13 +50,13 @@ pub fn paint_plasma(pen: Pen, bloom: Bloom, globe: Globe) {
   pen.arc(0, 0, 1, 0, tau)
   pen.clip()
   paint_flush(pen, globe)
-  bloom.shine_on(pen, mix(0.65, 0.9, thinness))
+  bloom.shine_on(pen, mix(0.65, 0.9, globe.field.thinness))
 
   // Added light would burn a rope out to plain white, and hide its strands.
   pen.global_composite_operation = :screen
   pen.line_cap = :round
   pen.line_join = :round
-  for stroke in strokes { paint_core(pen, stroke, thinness) }
+  for stroke in strokes { paint_core(pen, stroke, globe.field.thinness) }
 
   pen.restore()
 }
