@@ -27,7 +27,7 @@ pub fn paint_plasma(pen: Pen, bloom: Bloom, globe: Globe, thinness: F64) {
   claim before paint_halo(_, stroke, _) { identical(lit.get(paint_halo.calls.size), some(stroke)) }
 
   // The afterglow is faded on the halo's layer, so it has to come first.
-  claim before paint_afterglow(_, _) { paint_halo never called }
+  claim before paint_afterglow(_, _, _) { paint_halo never called }
 
   // All of the light has the color and the softness of the gas that's set. The globe's own field
   // has the gas that it last moved in, which is out of date while time is stopped.
@@ -39,24 +39,24 @@ pub fn paint_plasma(pen: Pen, bloom: Bloom, globe: Globe, thinness: F64) {
 
   strokes = lit_strokes(globe)
   (halo, aura) = bloom.begin()
-  paint_afterglow(halo, globe)
+  paint_afterglow(halo, globe, thinness)
   for stroke in strokes {
-    paint_halo(halo, stroke, globe.field.thinness)
-    paint_aura(aura, stroke, globe.field.thinness)
+    paint_halo(halo, stroke, thinness)
+    paint_aura(aura, stroke, thinness)
   }
 
   pen.save()
   pen.begin_path()
   pen.arc(0, 0, 1, 0, tau)
   pen.clip()
-  paint_flush(pen, globe)
-  bloom.shine_on(pen, mix(0.65, 0.9, globe.field.thinness))
+  paint_flush(pen, globe, thinness)
+  bloom.shine_on(pen, mix(0.65, 0.9, thinness))
 
   // Added light would burn a rope out to plain white, and hide its strands.
   pen.global_composite_operation = :screen
   pen.line_cap = :round
   pen.line_join = :round
-  for stroke in strokes { paint_core(pen, stroke, globe.field.thinness) }
+  for stroke in strokes { paint_core(pen, stroke, thinness) }
 
   pen.restore()
 }
@@ -113,26 +113,26 @@ fn paint_aura(pen: Pen, stroke: Stroke, thinness: F64) {
 }
 
 // The more of the current goes one way, the more it lights up that side of the globe.
-fn paint_flush(pen: Pen, globe: Globe) {
+fn paint_flush(pen: Pen, globe: Globe, thinness: F64) {
   var focus = center
   for strand, filament in globe.filaments {
     focus += filament.path.landing() * (F64(globe.units[strand]) / F64(supply))
   }
 
-  color = color_at(glass_shell * 2 / 3, globe.field.thinness)
+  color = color_at(glass_shell * 2 / 3, thinness)
   glow(pen, 0.7 * focus.x, 0.7 * focus.y, 1.1, color, 0.3 * focus.length())
 }
 
 // The trails that the filaments have left carry no current, so they're only a blur. A rope leaves
 // many in one place, so they're all painted first, on a blank layer, and then faded together.
-fn paint_afterglow(pen: Pen, globe: Globe) {
+fn paint_afterglow(pen: Pen, globe: Globe, thinness: F64) {
   claim after paint_trail(_, _, _) returned _ { fade(_, _) returned _ }
 
   // The faintest lit stroke is more than twice as opaque as this.
   claim before fade(_, opacity) { opacity <= 0.12 }
 
   for filament in globe.filaments {
-    for trail in filament.trails { paint_trail(pen, trail, globe.field.thinness) }
+    for trail in filament.trails { paint_trail(pen, trail, thinness) }
   }
 
   fade(pen, 0.115)
