@@ -166,3 +166,33 @@ test "however a still globe's glass is changed, the meter follows it and no curr
   tab.click("Peel all off")
   expect_true_meter(tab, twin, Glass())
 }
+
+// Lets a still globe go on for half a second, and gives each filament's current then.
+fn go_on(tab: BrowserTab) -> List<Int> {
+  tab.press("p")
+  wait(500ms)
+  tab.press("p")
+  wait(300ms)
+  stripes(tab)
+}
+
+fn stop_while_gathering() -> BrowserTab {
+  tab = open_globe()
+  press_at(tab, 0.6, 0.4)
+  wait(800ms)
+  tab.press("p")
+  tab
+}
+
+test "a finger goes on gathering as it would have, if it's lifted and put back in Still" {
+  set_time_limit(120s)
+  undisturbed = stop_while_gathering()
+  expected = go_on(undisturbed)
+  undisturbed.close()
+
+  tab = stop_while_gathering()
+  tab.pointer_up()
+  wait(500ms)
+  tab.pointer_down()
+  expect go_on(tab) == expected
+}
