@@ -196,3 +196,87 @@ test "a finger goes on gathering as it would have, if it's lifted and put back i
   tab.pointer_down()
   expect go_on(tab) == expected
 }
+
+// What's on the glass when time stops. A finger would keep the filaments from choosing among foil.
+type Scene = blue_jet | foil | two_fingers
+
+// Changes that end with the glass and the gas as they were.
+table Detour        | scene: Scene {
+  gas               | :foil
+  guide             | :blue_jet
+  extra_finger      | :two_fingers
+  extra_foil        | :foil
+  finger_slid_back  | :two_fingers
+  fingers_put_back  | :two_fingers
+  finger_put_beside | :two_fingers
+  foil_dragged_back | :foil
+  foil_put_back     | :foil
+}
+
+// These are close together, so that a filament often has a choice of them.
+const scraps = [(-0.3, 0.6), (0.0, 0.7), (0.3, 0.6)]
+
+fn tap_foil(tab: BrowserTab, places: [(F64, F64)]) {
+  tab.press("f")
+  for (x, y) in places { click_at(tab, x, y) }
+
+  tab.press("f")
+}
+
+fn stop_with(scene: Scene) -> BrowserTab {
+  tab = open_at_ten_frames()
+  match scene {
+    :blue_jet => tab.click("Blue jet")
+    :foil => tap_foil(tab, scraps)
+    :two_fingers => {
+      touch_at(tab, -0.4, -0.4, 1)
+      wait(300ms)
+      touch_at(tab, 0.4, -0.4, 2)
+    }
+  }
+
+  // The filaments are still finding their way to the contacts.
+  wait(100ms)
+  tab.press("p")
+  tab
+}
+
+fn Detour.follow(self, tab: BrowserTab) {
+  match self {
+    :gas => for key in ["[", "]"] { tab.press(key) }
+    :guide => for title in ["Jellyfish", "Peel all off", "Blue jet"] { tab.click(title) }
+    :extra_finger => click_at(tab, 0.0, 0.0)
+    :extra_foil => tap_foil(tab, [(0.0, 0.0), (0.0, 0.0)])
+    :finger_slid_back => for x in [-0.8, -0.4] { Device.touch.slide(tab, Spot { x, y: -0.4 }) }
+    :fingers_put_back => {
+      for finger in [1, 2] { tab.finger_up(finger: finger) }
+      touch_at(tab, 0.4, -0.4, 3)
+      touch_at(tab, -0.4, -0.4, 4)
+    }
+    :finger_put_beside => {
+      tab.finger_up()
+      touch_at(tab, -0.8, -0.4, 1)
+      Device.touch.slide(tab, Spot { x: -0.4, y: -0.4 })
+    }
+    :foil_dragged_back => {
+      tab.press("f")
+      press_at(tab, -0.3, 0.6)
+      for x in [-0.7, -0.3] { point_to(tab, x, 0.6) }
+      tab.pointer_up()
+    }
+    :foil_put_back => tap_foil(tab, scraps + scraps.reversed())
+  }
+}
+
+test "no change that's undone in Still makes a difference to what the filaments do next" {
+  set_time_limit(120s)
+  detour = each(Detour.all)
+  undisturbed = stop_with(detour.scene)
+  expected = go_on(undisturbed)
+  undisturbed.close()
+
+  tab = stop_with(detour.scene)
+  detour.follow(tab)
+  wait(100ms)
+  expect go_on(tab) == expected
+}
