@@ -3,7 +3,7 @@ import widgets/toasts
 import ./chance { Chance }
 import ./frame { Spot }
 import ./gas { Altitude, thinness_at }
-import ./glass { Material, most_foils }
+import ./glass { Glass, Material, most_foils }
 import ./globe { Globe }
 import ./hands { Hands, OutOfFoil }
 import ./pace { Pace }
@@ -25,6 +25,9 @@ pub var pace: Pace = if Window.matches_media("(prefers-reduced-motion: reduce)")
 
 // The pace that time goes on at, if it has been stopped.
 pub var moving_pace = @pace
+
+// In Still, this is the glass as it was when time stopped.
+var stopped_glass = Glass()
 
 pub var tally = Tally.of(@globe, @hands.glass)
 
@@ -49,6 +52,7 @@ task let_go_on_leaving {
 pub fn set_altitude(km: Altitude) { @altitude = km }
 
 pub fn set_pace(chosen: Pace) {
+  if @pace == :still { @hands.restore(@stopped_glass) } else { @stopped_glass = @hands.glass }
   @pace = chosen
   if chosen != :still { @moving_pace = chosen }
 }
@@ -58,6 +62,9 @@ pub fn choose_tool(material: Material) { @tool = material }
 pub fn press(pointer: Int, at: Spot) {
   if at.is_on_globe() { @has_been_touched = true }
   @hands.press(@tool, pointer, at) catch OutOfFoil(_) { say_out_of_foil() }
+
+  // A finger that's put back may be slid elsewhere before time goes on.
+  if @pace == :still { @hands.restore(@stopped_glass) }
 }
 
 // One notice is enough, however often someone taps.

@@ -15,9 +15,11 @@ pub data Contact { material: Material, at: Point, grip: F64 = 0.0 }
 pub data Finger { pointer: Int, at: Point, seconds_held: F64 = 0.0 }
 pub data Foil { id: Int, at: Point }
 
+// `lifted` has the fingers that have come off since time last passed.
 pub type Glass {
   pub readonly fingers: List<Finger> = [],
   pub readonly foils: List<Foil> = [],
+  lifted: List<Finger> = [],
   foils_laid: Int = 0,
 }
   claim @foils.size <= most_foils
@@ -36,11 +38,15 @@ pub fn Glass.slide_finger(edit self, pointer: Int, to: Point) {
   }
 }
 
-pub fn Glass.lift(edit self, pointer: Int) { @fingers.retain(finger => finger.pointer != pointer) }
+pub fn Glass.lift(edit self, pointer: Int) {
+  @lifted += @fingers.filter(finger => finger.pointer == pointer)
+  @fingers.retain(finger => finger.pointer != pointer)
+}
 
-pub fn Glass.lift_all(edit self) { @fingers.clear() }
+pub fn Glass.lift_all(edit self) { @lifted += replace(edit @fingers, []) }
 
 pub fn Glass.hold(edit self, seconds: F64) {
+  @lifted.clear()
   for edit finger in @fingers { finger.seconds_held += seconds }
 }
 
@@ -61,6 +67,29 @@ pub fn Glass.slide_foil(edit self, id: Int, to: Point) {
 pub fn Glass.peel(edit self, id: Int) { @foils.retain(foil => foil.id != id) }
 
 pub fn Glass.peel_all(edit self) { @foils.clear() }
+
+// Treats what has been put back since time stopped as if it had never come off. A finger gets its
+// grip back, and each contact its place in the order, which a filament's random choices go by.
+pub fn Glass.restore(edit self, stopped: Glass) {
+  earlier_fingers = stopped.fingers + @lifted
+  for edit finger in @fingers {
+    if finger.seconds_held > 0.0 { continue }
+    here = earlier_fingers.filter(earlier => earlier.at == finger.at)
+    finger.seconds_held = here.map(earlier => earlier.seconds_held).max() else continue
+  }
+
+  @fingers.sort_by(finger => {
+    stopped.fingers.find_where(earlier => earlier.pointer == finger.pointer)
+      else stopped.fingers.find_where(earlier => earlier.at == finger.at)
+      else stopped.fingers.size
+  })
+
+  @foils.sort_by(foil => {
+    stopped.foils.find_where(earlier => earlier.id == foil.id)
+      else stopped.foils.find_where(earlier => earlier.at == foil.at)
+      else stopped.foils.size
+  })
+}
 
 // The piece that the viewer sees nearest to a point, if one is close enough to pick up.
 pub fn Glass.foil_near(self, at: Point) -> Int? {

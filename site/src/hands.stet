@@ -73,6 +73,8 @@ pub fn Hands.cancel_all(edit self) {
 
 pub fn Hands.hold(edit self, seconds: F64) { @glass.hold(seconds) }
 
+pub fn Hands.restore(edit self, stopped: Glass) { @glass.restore(stopped) }
+
 // Takes off all the foil that's there, and lays a piece at each of these spots.
 pub fn Hands.replace_foil(edit self, spots: [Spot]) {
   @glass.peel_all()

@@ -186,7 +186,9 @@ fn stop_while_gathering() -> BrowserTab {
 
 test "a finger goes on gathering as it would have, if it's lifted and put back in Still" {
   set_time_limit(120s)
+  last_x = each(0.6, 0.3)
   undisturbed = stop_while_gathering()
+  point_to(undisturbed, last_x, 0.4)
   expected = go_on(undisturbed)
   undisturbed.close()
 
@@ -194,6 +196,7 @@ test "a finger goes on gathering as it would have, if it's lifted and put back i
   tab.pointer_up()
   wait(500ms)
   tab.pointer_down()
+  point_to(tab, last_x, 0.4)
   expect go_on(tab) == expected
 }
 
