@@ -7,9 +7,14 @@ import ./controls { GasControl, PaceControl, SoundButton, ToolControl }
 import ./guide { Guide }
 import ./meter { Meter }
 import ./scenery { Scenery }
+import ./sound { Audio, BrowserAudio }
 import ./stage { Stage }
 
-with Chance = FreshChance {}
+with Chance = FreshChance {}, Audio = BrowserAudio {}
+
+// Every sound starts in `play_frame`, whose own claim says when.
+claim never uses Audio except [sound.play_frame]
+claim never uses sound.swell except [Audio]
 
 view Page() {
   <main class="dark room" on.keydown={commands.hear(event)}>

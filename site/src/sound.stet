@@ -56,17 +56,35 @@ fn noise_buffer(context: AudioContext) -> AudioBuffer {
 // Makes the sound of one frame. It dies away unless another follows, so a globe that's still, muted
 // or in a hidden tab falls silent by itself.
 pub fn play_frame(globe: Globe) {
+  claim Audio.play.calls.size == if old @is_on and old desk.pace != :still { 1 } else { 0 }
+
   if not @is_on or desk.pace == :still { return }
+  gathered = F64(Tally.of(globe, desk.hands.glass).units_to(:finger)) / F64(supply)
+  has_snapped = globe.filaments.any(filament => filament.last_move == :snapped)
+  Audio.play(globe.field.thinness, gathered, has_snapped)
+}
+
+// Starts a frame's hum, and perhaps a crackle. It's a port so that a test can listen.
+pub port Audio {
+  play(thinness: F64, gathered: F64, is_crackling: Bool)
+}
+
+pub data BrowserAudio {}
+
+pub BrowserAudio is Audio {
+  fn play(self, thinness: F64, gathered: F64, is_crackling: Bool) {
+    drive_speaker(thinness, gathered, is_crackling)
+  }
+}
+
+fn drive_speaker(thinness: F64, gathered: F64, is_crackling: Bool) {
   Speaker { context, buzz, tone, hum, crackle } = @speaker else return
   now = context.current_time
-  gathered = F64(Tally.of(globe, desk.hands.glass).units_to(:finger)) / F64(supply)
-  pitch = mix(74.0, 52.0, globe.field.thinness) * mix(1.0, 1.5, gathered)
+  pitch = mix(74.0, 52.0, thinness) * mix(1.0, 1.5, gathered)
   buzz.frequency.set_target_at_time(pitch, now, 0.08)
   tone.frequency.set_target_at_time(mix(220.0, 1500.0, gathered), now, 0.08)
   swell(hum, mix(0.04, 0.09, gathered), now, 0.05, 0.2)
-  if globe.filaments.any(filament => filament.last_move == :snapped) {
-    swell(crackle, 0.16, now, 0.002, 0.02)
-  }
+  if is_crackling { swell(crackle, 0.16, now, 0.002, 0.02) }
 }
 
 // Raises a volume to `level` over about `rise` seconds, and lets it fall after `length` seconds.
