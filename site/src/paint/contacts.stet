@@ -12,6 +12,12 @@ const tarnish = rgb(70.0, 22.0, 44.0)
 const ridge = rgb(255.0, 214.0, 200.0)
 
 pub fn paint_contacts(pen: Pen, glass: Glass) {
+  // Every finger gets its fingerprint, and nothing else does.
+  claim paint_finger.calls.size == glass.fingers.size
+  claim before paint_finger(_, finger) {
+    identical(glass.fingers.get(paint_finger.calls.size), some(finger))
+  }
+
   for foil in glass.foils { paint_foil(pen, foil) }
   for finger in glass.fingers { paint_finger(pen, finger) }
 }

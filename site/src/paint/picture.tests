@@ -4,7 +4,7 @@ import ../chance { Chance }
 import ../frame { Spot }
 import ../gas { Altitude, thinness_at }
 import ../glass { Glass }
-import ../helpers { FixedChance, fixed_seed, stripes }
+import ../helpers { FixedChance, fixed_seed, point_to, press_at, stripes }
 import ../light { lit_strokes }
 import ../path { Branch }
 import ../space { Point, point }
@@ -317,4 +317,36 @@ test "whatever gas time stopped in, each thinner one is redder and softer than t
   for i in 1..redness.size {
     expect redness[i - 1] < redness[i] and spill[i - 1] < spill[i]
   }
+}
+
+// A row of places across the middle of a fingerprint, close enough together to meet its ridges.
+fn row_at(x: F64, y: F64) -> List<Point> {
+  List.filled_by(21, i => point(x + 0.004 * F64(i - 10), y, 0.0))
+}
+
+// A fingerprint reddens all of the row, and only its ridges add much green.
+fn is_fingerprint(colors: [TestColor], bare: [TestColor]) -> Bool {
+  gains = List.filled_by(bare.size, i => (colors[i].r - bare[i].r, colors[i].g - bare[i].g))
+  gains.all(((red, _)) => red > 0) and gains.count(((_, green)) => green > 40) >= 2
+}
+
+test "a finger on a still globe is shown where it is, and leaves no mark" {
+  set_time_limit(180s)
+  still = still_globe(72)
+  (left, right) = (row_at(-0.5, -0.5), row_at(0.5, -0.5))
+  (bare_left, bare_right) = (still.colors_at(left), still.colors_at(right))
+  everywhere = clear_places([])
+  picture = still.colors_at(everywhere)
+
+  press_at(still.tab, -0.5, -0.5)
+  wait(500ms)
+  expect is_fingerprint(still.colors_at(left), bare_left) and still.colors_at(right) == bare_right
+
+  point_to(still.tab, 0.5, -0.5)
+  wait(500ms)
+  expect is_fingerprint(still.colors_at(right), bare_right) and still.colors_at(left) == bare_left
+
+  still.tab.pointer_up()
+  wait(500ms)
+  expect still.colors_at(right) == bare_right and still.colors_at(everywhere) == picture
 }
