@@ -12,6 +12,9 @@ pub data Surroundings { field: read Field, strand: Int, trails: [Trail] }
 // The warmest gas has this much of the resistance of cold gas.
 const warm_resistance = 0.5
 
+// The gas in a sprite's channel has this much of the resistance of the rest.
+const channel_resistance = 0.4
+
 // The rules compare conductances as whole numbers, in millionths.
 const resolution = 1_000_000.0
 
@@ -66,6 +69,14 @@ fn Surroundings.resistance(self, start: Point, branch: Branch) -> F64 {
 fn Surroundings.step_resistance(self, from: Point, to: Point, shell: Int) -> F64 {
   proved require 0 <= shell <= glass_shell
 
-  stretch = (to - from).length_squared() / (shell_gap * shell_gap)
+  var stretch = (to - from).length_squared() / (shell_gap * shell_gap)
+
+  // The field runs along a channel, so a step there is judged by the channel's own.
+  if shell > 0 and @field.channel(@strand) is some(channel) {
+    guided =
+      channel_resistance * (to - from).length_squared() / channel.stride(shell).length_squared()
+    stretch = mix(stretch, guided, channel.ease_at(to, shell) * @field.pull())
+  }
+
   stretch / F64(glass_shell) * mix(1.0, warm_resistance, warmth_at(@trails, to, shell))
 }

@@ -92,5 +92,5 @@ pub fn pass_time(elapsed: F64) {
   seconds = elapsed * @pace.rate
   if seconds == 0.0 { return }
   @hands.hold(seconds)
-  @globe.advance(@hands.glass.contacts(), thinness_at(@altitude), seconds)
+  @globe.advance(@hands.glass.contacts(), thinness_at(@altitude), seconds, shape: @species)
 }

@@ -4,9 +4,15 @@ import ./helpers { FixedChance, fixed_seed, open_at_ten_frames, stripes }
 
 with test_tabs, Chance = FixedChance {}
 
-fn run_for_a_second(edit twin: Globe, contacts: [Contact], thinness: F64, rate: F64) {
+fn run_for_a_second(
+  edit twin: Globe,
+  contacts: [Contact],
+  thinness: F64,
+  rate: F64,
+  shape: Species? = none,
+) {
   wait(1s)
-  for _ in 0..10 { twin.advance(contacts, thinness, 0.05 * rate) }
+  for _ in 0..10 { twin.advance(contacts, thinness, 0.05 * rate, shape: shape) }
 }
 
 // The proofs are about a step. A control that swapped in a new globe would get round them all.
@@ -18,7 +24,7 @@ test "the controls never move a filament, except by letting time pass" {
 
   tab.click("Carrot")
   foil = Species.carrot.foil().map(spot => Contact { material: :foil, at: spot.on_glass() })
-  run_for_a_second(edit twin, foil, 0.6, 1.0)
+  run_for_a_second(edit twin, foil, 0.6, 1.0, shape: :carrot)
 
   tab.type("Thin the gas", "45")
   tab.click("Slow")

@@ -1,12 +1,16 @@
-// The electric field. It points straight out from the electrode, except where a contact bends it.
+// The electric field. It points straight out from the electrode, except where a contact or a
+// sprite's shape bends it.
 import math { pi, tau }
 import vectors { Vec2, vec2 }
+import ./channel { Channel, channel_of }
 import ./glass { Contact, foil_radius }
 import ./space { Point, across, distance, glass_shell, height_of, mix, on_shell }
+import ./species { Species }
 
 // All that the filaments feel at one moment. `charges` has the place where each of them lands.
 pub data Field {
   contacts: List<Contact> = [],
+  shape: Species? = none,
   charges: List<Point> = [],
   thinness: F64 = 0.5,
   time: F64 = 0.0,
@@ -35,6 +39,16 @@ pub fn Field.attractor_of(self, landing: Point) -> Contact? {
 fn strongest(near: [Contact], landing: Point) -> Contact? {
   near.min_by(contact => (contact.material != :finger, distance(contact.at, landing)))
 }
+
+// The channel that the field's shape has for filament number `strand`. A finger smooths the shape
+// away as its grip grows.
+pub fn Field.channel(self, strand: Int) -> read Channel? {
+  species = try @shape
+  if @grip() < 1.0 { channel_of(species, strand) } else { none }
+}
+
+// How much of the shape is left, from 0 to 1.
+pub fn Field.pull(self) -> F64 { 1.0 - @grip() }
 
 // Moves a point of filament number `strand` toward its line of force to a contact, by `share` of
 // the way. Each point is left some slack, so that forks can spread.
@@ -103,15 +117,20 @@ pub fn Field.landing_resistance(self, strand: Int, foot: Point) -> F64 {
     least = min(least, mix(bare, drained, nearness(foot, contact.at, range)))
   }
 
-  least
+  // A sprite drains the end of each channel, however many of them are near.
+  channel = @channel(strand) else return least
+  min(least, mix(bare, 0.3 + starving, channel.ease_at(foot, glass_shell) * @pull()))
 }
 
 // A firm finger takes the field away from the rest of the glass, which adds this resistance there.
-fn Field.starving(self) -> F64 {
+fn Field.starving(self) -> F64 { 6.0 * @grip() * @grip() }
+
+// The grip of the firmest finger.
+fn Field.grip(self) -> F64 {
   var grip = 0.0
   for contact in @contacts { grip = max(grip, contact.grip) }
 
-  6.0 * grip * grip
+  grip
 }
 
 // Roughly how many other filaments land near a point.

@@ -28,7 +28,8 @@ pub type Filament {
 const most_trails = 3
 const shells_lit_a_second = 200.0
 
-// How many new paths a filament tries in a second. It tries more while it's in reach of a contact.
+// How many new paths a filament tries in a second. It tries more while it's in reach of a contact
+// or a channel.
 const strikes_a_second = 7.0
 const strikes_a_second_in_reach = 12.0
 
@@ -112,9 +113,17 @@ fn Filament.propose(
 
   // A strand that has a finger would only fray the rope by striking at it again, or at foil.
   has_finger = attractor?.material == :finger
+  if not has_finger and field.channel(strand) is some(channel) {
+    if rng.chance(strikes_a_second_in_reach * seconds) {
+      return (Grower { field, strand, goal: none, channel }.strike(channel.mouth(), edit rng), 0)
+    }
+  }
+
+  // Foil can't beat a sprite's shape, so a strike at it would be one less at a finger.
   in_reach = field.contacts.filter(contact => {
     would_fray = has_finger and (contact == attractor or contact.material == :foil)
-    distance(contact.at, landing) < contact.reach() and not would_fray
+    is_outshone = field.shape is not none and contact.material == :foil
+    distance(contact.at, landing) < contact.reach() and not would_fray and not is_outshone
   })
 
   if rng.chance(strikes_a_second_in_reach * seconds) and rng.choice(in_reach) is some(goal) {

@@ -5,6 +5,7 @@ import ./field { Field }
 import ./filament { Filament }
 import ./glass { Contact }
 import ./growth { Grower, scatter }
+import ./species { Species }
 
 pub const filament_count = 14
 
@@ -35,14 +36,22 @@ pub fn Globe.new(seed: Int) -> Globe {
   Globe { units: share(supply, conductances(filaments, field)), filaments, field, rng }
 }
 
-// Lets a moment pass. This is the only code that changes a globe.
-pub fn Globe.advance(edit self, contacts: [Contact], thinness: F64, seconds: F64) {
+// Lets a moment pass. This is the only code that changes a globe. `shape` is the sprite that
+// bends the field, if one does.
+pub fn Globe.advance(
+  edit self,
+  contacts: [Contact],
+  thinness: F64,
+  seconds: F64,
+  shape: Species? = none,
+) {
   // A panic here would stop the animation for good.
   claim never panics except ["deep recursion"]
   claim terminates
 
   // The claims below go by this field, so it has to be the one that the player has set up.
   claim identical(@field.contacts[..], contacts) and identical(@field.thinness, thinness)
+  claim @field.shape == shape
 
   // A filament that has moved conducts better than it would if it had stayed.
   claim every strand, now in @filaments {
@@ -65,7 +74,14 @@ pub fn Globe.advance(edit self, contacts: [Contact], thinness: F64, seconds: F64
   }
 
   charges = @filaments.map(filament => filament.path.landing())
-  @field = Field { contacts: contacts.list(), charges, thinness, time: @field.time + seconds }
+  @field = Field {
+    contacts: contacts.list(),
+    shape,
+    charges,
+    thinness,
+    time: @field.time + seconds,
+  }
+
   for strand in 0..filament_count {
     @filaments[strand].warm_the_gas(@field, strand, seconds)
     @filaments[strand].seek(@field, strand, seconds, edit @rng)

@@ -1,12 +1,13 @@
 // Grows new paths, a shell at a time. These are only proposals, which a filament may turn down.
 import random { Rng }
+import ./channel { Channel }
 import ./field { Field }
 import ./glass { Contact }
 import ./path { Branch, are_on_shells, go_on_from }
 import ./space { Point, glass_shell, height_of, is_on_shell, mix, on_shell, point, shell_gap }
 
-// Grows paths for filament number `strand`, toward `goal` if it has one.
-pub data Grower { field: read Field, strand: Int, goal: Contact? }
+// Grows paths for filament number `strand`, toward `goal` or along `channel` if it has either.
+pub data Grower { field: read Field, strand: Int, goal: Contact?, channel: read Channel? = none }
 
 // The tip of a growing branch. `slant` is how far it goes sideways for each step outward.
 data Tip { at: Point, shell: Int, slant: Point, forks_left: Size }
@@ -114,7 +115,14 @@ fn Grower.step(self, edit tip: Tip, edit rng: Rng) {
   tip.shell += 1
   tip.slant = tip.slant * 0.82 + scatter(edit rng) * mix(0.2, 0.09, @field.thinness)
   kink = scatter(edit rng) * mix(0.3, 0.1, @field.thinness)
-  tip.at = on_shell(on_shell(tip.at, tip.shell) + (tip.slant + kink) * shell_gap, tip.shell)
+  swerve = (tip.slant + kink) * shell_gap
+  if @channel is some(channel) {
+    ahead = tip.at + channel.stride(tip.shell) + swerve
+    tip.at = on_shell(channel.pinch(ahead, tip.shell, 0.8), tip.shell)
+    return
+  }
+
+  tip.at = on_shell(on_shell(tip.at, tip.shell) + swerve, tip.shell)
   if @goal is some(goal) {
     tip.at = on_shell(@field.pinch(goal, @strand, tip.at, tip.shell, 0.6), tip.shell)
   }

@@ -1,6 +1,7 @@
 import random
 import ./glass { Glass }
 import ./space { Point, distance, on_near_glass, radius_of }
+import ./species { Species }
 
 // What a person can do to the globe between two frames.
 type Deed =
@@ -9,6 +10,7 @@ type Deed =
   | lay_foil(x: i8, y: i8)
   | set_gas(u8)
   | wait(milliseconds: u8)
+  | set_shape(Species?)
 
 fn units_from(strokes: [Stroke], source: Int) -> Int {
   strokes.filter(stroke => stroke.source == source).sum(stroke => Int(stroke.units))
@@ -56,7 +58,13 @@ fn expect_sound_light(globe: Globe) {
   }
 }
 
-type Session { globe: Globe, glass: Glass = Glass(), thinness: F64 = 0.5, seconds: F64 = 0.03 }
+type Session {
+  globe: Globe,
+  glass: Glass = Glass(),
+  thinness: F64 = 0.5,
+  seconds: F64 = 0.03,
+  shape: Species? = none,
+}
 
 fn Session.obey(edit self, deed: Deed) {
   @seconds = 0.03
@@ -66,10 +74,13 @@ fn Session.obey(edit self, deed: Deed) {
     :lay_foil(x, y) => _ = @glass.lay_foil(place(x, y))
     :set_gas(level) => @thinness = F64(level) / 255.0
     :wait(milliseconds) => @seconds = F64(milliseconds % 50) / 1000.0
+    :set_shape(shape) => @shape = shape
   }
 }
 
-fn Session.advance(edit self) { @globe.advance(@glass.contacts(), @thinness, @seconds) }
+fn Session.advance(edit self) {
+  @globe.advance(@glass.contacts(), @thinness, @seconds, shape: @shape)
+}
 
 fn place(x: i8, y: i8) -> Point { on_near_glass(F64(x) / 100.0, F64(y) / 100.0) }
 
@@ -93,11 +104,13 @@ test "the same holds through a minute of play" {
   var session = Session { globe: Globe(seed) }, rng = random.new(seed)
   for _ in 0..40 {
     (pointer, x, y) = (rng.chance(0.5), i8(rng.between(-110, 110)), i8(rng.between(-110, 110)))
-    session.obey(match rng.below(8) {
+    session.obey(match rng.below(11) {
       0 | 1 => :press(pointer, x, y)
       2 | 3 | 4 => :lift(pointer)
       5 => :lay_foil(x, y)
       6 => :set_gas(u8(rng.below(256)))
+      7 | 8 => :set_shape(rng.choice(Species.all))
+      9 => :set_shape(none)
       else => :wait(49)
     })
 

@@ -10,15 +10,14 @@ pub table Species | title: Str  | altitude: Altitude | fact: Str {
   blue_jet        | "Blue jet"  | 40                 | "A blue jet is a sprite's cousin. It sprays up from the cloud top, through thicker air."
 }
 
+// The pieces lie where the shape's channels end.
 pub fn Species.foil(self) -> List<Spot> {
-  bearings: List<F64> = match self {
-    :jellyfish => [18.0, 54.0, 90.0, 126.0, 162.0, 252.0, 288.0]
-    :carrot => [64.0, 90.0, 116.0, 270.0]
-    :angel => [20.0, 46.0, 134.0, 160.0, 270.0]
-    :blue_jet => [54.0, 78.0, 102.0, 126.0]
+  match self {
+    :jellyfish => [Spot { x: 0.0, y: 0.78 }] + near_rim([232.0, 247.0, 262.0, 278.0, 293.0, 308.0])
+    :carrot => near_rim([62.0, 90.0, 118.0, 270.0])
+    :angel => near_rim([26.0, 42.0, 138.0, 154.0, 270.0])
+    :blue_jet => near_rim([69.0, 83.0, 97.0, 111.0])
   }
-
-  bearings.map(degrees => near_rim(degrees))
 }
 
 // The species that this foil and gas are set up for, if any.
@@ -29,6 +28,8 @@ pub fn species_of(glass: Glass, altitude: Altitude) -> Species? {
   })
 }
 
-fn near_rim(degrees: F64) -> Spot {
-  Spot { x: 0.92 * degrees.to_radians().cos(), y: 0.92 * degrees.to_radians().sin() }
+fn near_rim(bearings: [F64]) -> List<Spot> {
+  bearings.map(degrees => {
+    Spot { x: 0.92 * degrees.to_radians().cos(), y: 0.92 * degrees.to_radians().sin() }
+  })
 }

@@ -131,7 +131,9 @@ test "however a still globe's glass is changed, the meter follows it and no curr
   tab.click("Angel")
   hands.replace_foil(Species.angel.foil())
   wait(2s)
-  for _ in 0..20 { twin.advance(hands.glass.contacts(), thinness_at(78), 0.05) }
+  for _ in 0..20 {
+    twin.advance(hands.glass.contacts(), thinness_at(78), 0.05, shape: :angel)
+  }
 
   tab.click("Still")
   for species in Species.all {

@@ -21,6 +21,9 @@ const pinching_rate = 26.0
 // filament would do better to stay where it was, and would be left behind.
 const hardest_pinch = 0.4
 
+// The gas in a sprite's channel moves at this share of its usual speed.
+const channel_flow = 0.3
+
 pub fn Trail.new(take path: Branch) -> Trail {
   proved require path.first_shell == 0
 
@@ -30,9 +33,14 @@ pub fn Trail.new(take path: Branch) -> Trail {
 // Lets the trail of filament number `strand` rise with the gas, and cool.
 pub fn Trail.drift(edit self, field: Field, strand: Int, seconds: F64) {
   @warmth *= 1.0 - closed_in(seconds, cooling_rate)
-  @path.bend((at, shell) => at + gas.flow(at, shell, field.thinness, field.time) * seconds)
+  is_channeled = field.channel(strand)?.holds(@path) else false
+  lapse = if is_channeled { seconds * channel_flow } else { seconds }
+  @path.bend((at, shell) => at + gas.flow(at, shell, field.thinness, field.time) * lapse)
   landing = @path.landing()
   contact = field.attractor_of(landing) else return
+
+  // A channel keeps its gas from foil, but not from a finger.
+  if is_channeled and contact.material == :foil { return }
   share = closed_in(seconds, pinching_rate)
 
   // Foil only tethers the outer end, so the rest still bows upward until it snaps.
