@@ -29,6 +29,10 @@ pub var moving_pace = @pace
 // In Still, this is the glass as it was when time stopped.
 var stopped_glass = Glass()
 
+// The glass and the gas as they were before the guide replaced them.
+var own_glass = Glass()
+var own_altitude: Altitude = @altitude
+
 pub var tally = Tally.of(@globe, @hands.glass)
 
 pub live species = species_of(@hands.glass, @altitude)
@@ -83,7 +87,15 @@ pub fn cancel(pointer: Int) { @hands.cancel(pointer) }
 
 pub fn peel_all() { @hands.replace_foil([]) }
 
+// Choosing the shape that's already chosen takes the guide's foil and gas away again.
 pub fn coax(wanted: Species) {
+  if @species == wanted {
+    @hands.bring_back_foil(@own_glass)
+    @altitude = @own_altitude
+    return
+  }
+
+  if @species is none { (@own_glass, @own_altitude) = (@hands.glass, @altitude) }
   @hands.replace_foil(wanted.foil())
   @altitude = wanted.altitude
 }

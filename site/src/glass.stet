@@ -68,6 +68,13 @@ pub fn Glass.peel(edit self, id: Int) { @foils.retain(foil => foil.id != id) }
 
 pub fn Glass.peel_all(edit self) { @foils.clear() }
 
+// Takes off the foil that's here, and lays the very pieces that this glass had earlier.
+pub fn Glass.bring_back_foil(edit self, earlier: Glass) {
+  claim identical(self, Glass { ..old self, foils: earlier.foils })
+
+  @foils = earlier.foils
+}
+
 // Treats what has been put back since time stopped as if it had never come off. A finger gets its
 // grip back, and each contact its place in the order, which a filament's random choices go by.
 pub fn Glass.restore(edit self, stopped: Glass) {

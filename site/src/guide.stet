@@ -15,7 +15,7 @@ pub view Guide() {
     <p class="note fact" role="status">
       {
         desk.species?.fact
-          else "Each of these lays the foil and sets the gas for a shape from the real sky."
+          else "Each lays the foil and sets the gas for a real shape. Press it again to get yours back."
       }
     </p>
   </section>

@@ -1,5 +1,5 @@
 import test_tabs { css, role, wait }
-import ./helpers { click_at, figures, foil_count, has_foil_at, open_globe }
+import ./helpers { click_at, figures, foil_count, has_foil_at, open_globe, point_to, press_at }
 
 with test_tabs
 
@@ -11,7 +11,6 @@ test "a shape from the guide replaces the foil, sets the gas, and draws most of 
   expect tab.texts(chosen) == []
   tab.click("Jellyfish")
   expect foil_count(tab) == "7 of 8 pieces of foil" and tab.value("Thin the gas") == "88"
-  tab.click("Carrot")
   tab.click("Carrot")
   wait(2s)
   expect foil_count(tab) == "4 of 8 pieces of foil" and tab.value("Thin the gas") == "70"
@@ -30,4 +29,43 @@ test "the guide stops naming a shape once its gas or its foil is changed" {
   tab.click(role(:button, "Foil"))
   click_at(tab, 0.0, -0.92)
   expect tab.texts(chosen) == [] and foil_count(tab) == "4 of 8 pieces of foil"
+}
+
+test "pressing the chosen shape again brings back the foil and gas from before the guide" {
+  tab = open_globe()
+  tab.type("Thin the gas", "60")
+  tab.click(role(:button, "Foil"))
+  click_at(tab, -0.5, 0.2)
+  click_at(tab, 0.3, -0.6)
+  for title in ["Angel", "Jellyfish"] { tab.click(title) }
+
+  wait(100ms)
+  expect not has_foil_at(tab, -0.5, 0.2) and not has_foil_at(tab, 0.3, -0.6)
+  tab.click("Jellyfish")
+  wait(100ms)
+  expect has_foil_at(tab, -0.5, 0.2) and has_foil_at(tab, 0.3, -0.6)
+  expect foil_count(tab) == "2 of 8 pieces of foil" and tab.value("Thin the gas") == "60"
+  expect tab.texts(chosen) == []
+}
+
+test "a shape whose foil has been moved is the player's own, and comes back as it was left" {
+  tab = open_globe()
+  tab.click("Angel")
+  tab.click(role(:button, "Foil"))
+  press_at(tab, 0.0, -0.92)
+  point_to(tab, -0.5, -0.4)
+  tab.pointer_up()
+  for title in ["Carrot", "Carrot"] { tab.click(title) }
+
+  wait(100ms)
+  expect foil_count(tab) == "5 of 8 pieces of foil" and tab.value("Thin the gas") == "78"
+  expect has_foil_at(tab, -0.5, -0.4) and not has_foil_at(tab, 0.02, -0.94)
+  expect tab.texts(chosen) == []
+}
+
+test "on a bare globe, the chosen shape's button takes its foil off again" {
+  tab = open_globe()
+  for title in ["Blue jet", "Blue jet"] { tab.click(title) }
+
+  expect foil_count(tab) == "0 of 8 pieces of foil" and tab.value("Thin the gas") == "72"
 }

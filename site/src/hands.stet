@@ -80,3 +80,5 @@ pub fn Hands.replace_foil(edit self, spots: [Spot]) {
   @glass.peel_all()
   for spot in spots { _ = @glass.lay_foil(spot.on_glass()) }
 }
+
+pub fn Hands.bring_back_foil(edit self, earlier: Glass) { @glass.bring_back_foil(earlier) }
