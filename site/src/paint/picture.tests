@@ -42,10 +42,10 @@ fn Twins.run(edit self, frames: Int) {
 // The keyboard's finger comes down at a place that's known exactly.
 const keyboard_place = Spot { x: 0.55, y: 0.45 }.on_glass()
 
-fn Twins.hold_finger(edit self, frames: Int) {
+fn Twins.hold_finger(edit self, frames: Int, at: Point = keyboard_place) {
   @tab.focus(helpers.globe)
   @tab.key_down("space")
-  @glass.press(1, keyboard_place)
+  @glass.press(1, at)
   @run(frames)
   @tab.key_up("space")
   @glass.lift(1)
@@ -349,4 +349,38 @@ test "a finger on a still globe is shown where it is, and leaves no mark" {
   still.tab.pointer_up()
   wait(500ms)
   expect still.colors_at(right) == bare_right and still.colors_at(everywhere) == picture
+}
+
+// Nudges the keyboard's cursor to the middle, and gives the place where that leaves it.
+fn Twins.aim_at_middle(self) -> Point {
+  @tab.focus(helpers.globe)
+  var x = 0.55, y = 0.45
+  for (key, presses, dx, dy) in [("left", 11, -0.05, 0.0), ("down", 9, 0.0, -0.05)] {
+    for _ in 0..presses {
+      @tab.press(key)
+      at = Spot { x: x + dx, y: y + dy }.on_glass()
+      (x, y) = (at.x, at.y)
+    }
+  }
+
+  Spot { x, y }.on_glass()
+}
+
+test "a rope to the very middle shows in front of the electrode, all the way to the finger" {
+  set_time_limit(180s)
+  var twins = Twins(each(40, 90), fine_screen)
+  middle = twins.aim_at_middle()
+  expect middle.x.hypot(middle.y) < 0.001
+  twins.hold_finger(60, at: middle)
+
+  // The finger has lifted, so that its own light can't pass for the rope's.
+  still = twins.stop()
+  near = lit_strokes(still.twin).flat_map(stroke => places_on(stroke)).filter(at => at.z > 0.5)
+  for (inner, outer) in [(0.0, 0.04), (0.04, 0.08), (0.08, 0.12)] {
+    ring = near.filter(at => inner <= at.x.hypot(at.y) < outer)
+    greens = ring.map(at => still.color_at(at).g).sorted()
+
+    // Behind the electrode's smoked glass, a rope has at most about 180.
+    expect greens.size >= 10 and greens[greens.size / 2] > 210
+  }
 }

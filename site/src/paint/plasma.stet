@@ -5,7 +5,7 @@ import ../current { supply }
 import ../globe { Globe }
 import ../light { lit_strokes }
 import ../path { Branch }
-import ../space { Point, center, glass_shell, height_of, mix }
+import ../space { Point, center, electrode_radius, glass_shell, height_of, mix }
 import ../stroke { Stroke }
 import ../trail { Trail }
 import ./bloom { Bloom }
@@ -19,9 +19,11 @@ const white_heat = rgb(255.0, 236.0, 226.0)
 // A trail that's warmer than this still has its filament in it, or has only just lost it.
 const warmest_afterglow = 0.85
 
-pub fn paint_plasma(pen: Pen, bloom: Bloom, globe: Globe, thinness: F64) {
+// Returns the strokes that it painted.
+pub fn paint_plasma(pen: Pen, bloom: Bloom, globe: Globe, thinness: F64) -> List<Stroke> {
   // Every lit stroke gets its core and its halo, and nothing else does.
   spec lit = lit_strokes(globe)
+  claim identical(result, lit)
   claim paint_core.calls.size == lit.size and paint_halo.calls.size == lit.size
   claim before paint_core(_, stroke, _) { identical(lit.get(paint_core.calls.size), some(stroke)) }
   claim before paint_halo(_, stroke, _) { identical(lit.get(paint_halo.calls.size), some(stroke)) }
@@ -59,6 +61,39 @@ pub fn paint_plasma(pen: Pen, bloom: Bloom, globe: Globe, thinness: F64) {
   for stroke in strokes { paint_core(pen, stroke, thinness) }
 
   pen.restore()
+  strokes
+}
+
+// The electrode has dimmed all of the light, so this paints again what passes in front of it.
+pub fn paint_near_light(pen: Pen, strokes: [Stroke], thinness: F64) {
+  claim before paint_core(_, _, gas) { identical(gas, thinness) }
+  claim before paint_halo(_, _, gas) { identical(gas, thinness) }
+
+  near = strokes.filter_map(stroke => part_before_electrode(stroke))
+  pen.save()
+  pen.begin_path()
+  pen.arc(0, 0, electrode_radius, 0, tau)
+  pen.clip()
+  pen.global_composite_operation = :screen
+  pen.line_cap = :round
+  pen.line_join = :round
+  for stroke in near { paint_halo(pen, stroke, thinness) }
+  for stroke in near { paint_core(pen, stroke, thinness) }
+
+  pen.restore()
+}
+
+// The stretch of a stroke that's between the electrode and the viewer, if any is.
+fn part_before_electrode(stroke: Stroke) -> Stroke? {
+  first = try stroke.points.find_where(is_before_electrode)
+  points = stroke.points[first..].list()
+  start = if first == 0 { stroke.start } else { stroke.points[first - 1] }
+  Stroke { ..stroke, start, points, first_shell: stroke.first_shell + first }
+}
+
+// The margin takes in a point whose halo laps the electrode's edge.
+fn is_before_electrode(at: Point) -> Bool {
+  at.z > 2.0 * electrode_radius and at.x.hypot(at.y) < electrode_radius + 0.06
 }
 
 // As in a sprite, the blue is lowest down, and it gives way to red sooner in thin gas.
