@@ -4,11 +4,12 @@ test "each outlet counts its own filaments" {
       Reading { units: 200, outlet: :finger },
       Reading { units: 9, outlet: :glass },
       Reading { units: 51, outlet: :foil },
-      Reading { units: 100, outlet: :finger },
+      Reading { units: 70, outlet: :finger },
+      Reading { units: 30, outlet: :storm },
     ],
   }
 
-  expect Outlet.all.map(outlet => tally.units_to(outlet)) == [300, 51, 9]
+  expect Outlet.all.map(outlet => tally.units_to(outlet)) == [270, 51, 30, 9]
 }
 
 test "with nothing on it, the bare glass takes it all" {

@@ -1,0 +1,130 @@
+import ./gas { thinness_at }
+import ./glass { Glass }
+import ./globe { Globe }
+import ./space { on_near_glass }
+import ./tally { Tally }
+
+fn started(seed: Int) -> Watch {
+  var watch = Watch(seed)
+  watch.toggle()
+  watch
+}
+
+test kind_at {
+  40 => :blue_jet
+  54 => :blue_jet
+  55 => :carrot
+  74 => :carrot
+  75 => :angel
+  84 => :angel
+  85 => :jellyfish
+  90 => :jellyfish
+}
+
+// The page counts a longer frame as 50 ms.
+type FrameMs = Int where 7 <= it <= 50
+
+test "lightning comes after 3 s, and then at uneven gaps of 8 to 12 s, with a sprite for 3 s" (
+  seed: u16,
+  frame_ms: FrameMs,
+) {
+  var watch = started(seed), times = List<Int>()
+  for frame in 1..=100_000 / frame_ms {
+    now = frame * frame_ms
+    watch.pass(u32(frame_ms * 1000), 72)
+    if watch.strokes > times.size { times.push(now) }
+    expect (watch.sprite() is not none) == (times.last() is some(last) and now - last < 3000)
+  }
+
+  gaps = List.filled_by(times.size - 1, i => times[i + 1] - times[i])
+  expect 3000 <= times[0] < 3000 + frame_ms and 11_000 <= times[1] <= 15_000
+  expect gaps.size >= 8 and gaps.all(gap => 8000 <= gap <= 12_000) and Set.of(gaps).size > 3
+}
+
+test "a sprite keeps its kind when the gas changes, and the next one has the new kind" {
+  var watch = started(1)
+  watch.pass(3_000_000, 88)
+  watch.pass(2_000_000, 40)
+  expect watch.sprite() == Sprite { stroke: 1, kind: :jellyfish }
+  watch.pass(10_000_000, 40)
+  expect watch.sprite() == Sprite { stroke: 2, kind: :blue_jet }
+}
+
+test "a watch that has settled while off starts afresh, with a sprite that's told from the last" {
+  var watch = started(1)
+  watch.pass(3_000_000, 72)
+  watch.toggle()
+  watch.settle()
+  watch.toggle()
+  watch.pass(2_999_999, 72)
+  expect watch.sprite() is none
+  watch.pass(1, 72)
+  expect watch.sprite() == Sprite { stroke: 2, kind: :carrot }
+}
+
+// A globe under a watch that has just been turned on.
+type Night { globe: Globe, watch: Watch, glass: Glass = Glass(), km: Altitude }
+
+fn Night.new(seed: Int, km: Altitude) -> Night {
+  Night { globe: Globe(seed), watch: started(seed), km }
+}
+
+fn Night.pass(edit self, ms: Int) {
+  seconds = F64(ms) / 1000.0
+  @watch.pass(u32(ms * 1000), @km)
+  @glass.hold(seconds)
+  @globe.advance(@glass.contacts(), thinness_at(@km), seconds, shape: @watch.sprite()?.kind)
+}
+
+fn Night.tally(self) -> Tally { Tally.of(@globe, @glass, sprite: @watch.sprite()?.kind) }
+
+test "on an untouched globe a sprite holds 240 units after a second, whatever the gas becomes" (
+  seed: u16,
+  km: Altitude,
+  later_km: Altitude,
+  frame_ms: FrameMs,
+) {
+  set_time_limit(120s)
+  var night = Night(seed, km)
+  for _ in 0..60 { night.pass(50) }
+
+  night.km = later_km
+  for frame in 1..=2999 / frame_ms {
+    night.pass(frame_ms)
+    if (frame + 1) * frame_ms > 1000 { expect night.tally().units_to(:storm) >= 240 }
+  }
+}
+
+test "a sprite lets its filaments go when it ends" {
+  (km, seed) = (each(40, 72, 78, 88), each(1..=2))
+  var night = Night(seed, km)
+  for _ in 0..150 { night.pass(50) }
+
+  expect night.tally().units_to(:glass) == 360
+  expect Tally.of(night.globe, Glass(), sprite: kind_at(km)).units_to(:storm) < 120
+}
+
+test "a held finger keeps all 360 units through a sprite" {
+  var night = Night(each(1..=2), each(40, 72, 78, 88))
+  night.glass.press(1, on_near_glass(0.6, -0.4))
+  for _ in 0..70 { night.pass(50) }
+
+  for _ in 0..49 {
+    night.pass(50)
+    expect night.watch.sprite() is not none and night.tally().units_to(:finger) == 360
+  }
+}
+
+test "a filament in a sprite counts for a finger at its end, else for foil, else for the storm" {
+  var night = Night(1, 72)
+  for _ in 0..90 { night.pass(50) }
+
+  // Six of the fourteen make the root.
+  tip = on_near_glass(0.0, -0.92)
+  root = night.globe.units[8..].sum()
+  expect night.tally().units_to(:storm) == 360
+  _ = night.glass.lay_foil(tip)
+  expect (night.tally().units_to(:foil), night.tally().units_to(:storm)) == (root, 360 - root)
+  night.glass.press(1, tip)
+  expect (night.tally().units_to(:finger), night.tally().units_to(:foil)) == (root, 0)
+}
