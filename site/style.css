@@ -97,13 +97,13 @@ h1 em {
   background: none;
 }
 
-.panel footer {
+.panel .strip {
   display: flex;
   align-items: center;
   gap: 0.4rem;
 }
 
-.panel footer .icon { flex: none }
+.panel .strip .icon { flex: none }
 
 /* A notice would cover the panel in its usual corner. */
 .toasts { --toasts-inset: auto auto 1rem 1rem }

@@ -3,7 +3,7 @@ import widgets/tooltips
 import ./about { About, AboutButton }
 import ./chance { Chance, FreshChance }
 import ./commands
-import ./controls { GasControl, PaceControl, SoundButton, ToolControl }
+import ./controls { GasControl, PaceControl, SoundButton, ToolControl, WatchSwitch }
 import ./guide { Guide }
 import ./meter { Meter }
 import ./scenery { Scenery }
@@ -27,15 +27,18 @@ view Page() {
     </header>
     <Stage/>
     <div class="panel">
+      <section aria-label="Time and the storm">
+        <div class="strip">
+          <PaceControl/>
+          <SoundButton/>
+          <AboutButton/>
+        </div>
+        <div class="strip"><WatchSwitch/></div>
+      </section>
       <ToolControl/>
       <GasControl/>
       <Guide/>
       <Meter/>
-      <footer>
-        <PaceControl/>
-        <SoundButton/>
-        <AboutButton/>
-      </footer>
     </div>
     <About/>
     <toasts.ToastList/>

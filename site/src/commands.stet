@@ -11,6 +11,7 @@ pub table Order | repeats: Bool {
   thicken_gas   | true
   slow          | false
   still         | false
+  watch         | false
   sound         | false
   about         | false
 }
@@ -21,6 +22,7 @@ pub const commands: List<Command<Order>> = [
   Command { id: Order.thicken_gas, label: "Let gas back in", keys: "[" },
   Command { id: Order.slow, label: "Slow motion", keys: "s" },
   Command { id: Order.still, label: "Stop time", keys: "p" },
+  Command { id: Order.watch, label: "Storm watch", keys: "w" },
   Command { id: Order.sound, label: "Sound", keys: "m" },
   Command { id: Order.about, label: "How it works", keys: "?" },
 ]
@@ -42,6 +44,7 @@ pub fn obey(order: Order) {
     :thicken_gas => desk.set_altitude(max(desk.altitude - km_a_press, lowest_km))
     :slow => desk.set_pace(if desk.pace == :slow { :full } else { :slow })
     :still => desk.set_pace(if desk.pace == :still { desk.moving_pace } else { :still })
+    :watch => desk.toggle_watch()
     :sound => sound.toggle()
     :about => @is_about_open = not @is_about_open
   }

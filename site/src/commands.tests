@@ -4,7 +4,11 @@ import ./pace { Pace }
 
 with test_tabs
 
-fn pressed(tab: BrowserTab) -> List<Text> { tab.texts(css(".segmented [aria-pressed=true]")) }
+// The tool, and then the pace.
+fn pressed(tab: BrowserTab) -> List<Text> {
+  tab.texts(css("[aria-labelledby=tool-title] [aria-pressed=true]"))
+    + tab.texts(css("[aria-label=Speed] [aria-pressed=true]"))
+}
 
 test "the keys do what the help says, and undo it when pressed again" {
   tab = open_globe()
@@ -74,12 +78,13 @@ test "time stays stopped if its key is held a little too long" {
   expect pressed(tab) == ["Finger", "Still"]
 }
 
-fn settings(tab: BrowserTab) -> (List<Text>, Text?, Text, Int) {
+fn settings(tab: BrowserTab) -> (List<Text>, Text?, Text, Int, Int) {
   (
     pressed(tab),
     tab.attribute(css("[aria-label=Sound]"), "aria-pressed"),
     tab.texts(css(".gas strong")).join(""),
     tab.count(role(:dialog)),
+    tab.count(css("[role=switch]:checked")),
   )
 }
 

@@ -26,3 +26,9 @@ input[type="range"] { width: 100% }
 }
 
 .gas strong { color: var(--foreground) }
+
+.watch {
+  flex: 1;
+  color: #d9d3e8;
+  white-space: nowrap;
+}

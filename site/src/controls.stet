@@ -66,6 +66,13 @@ pub view PaceControl() {
   </div>
 }
 
+pub view WatchSwitch() {
+  <label class="watch">
+    <input type="checkbox" role="switch" checked={desk.watch.is_on} on.change={desk.toggle_watch()}/>
+    "Storm watch"
+  </label>
+}
+
 pub view SoundButton() {
   <button
     class="icon"

@@ -9,8 +9,10 @@ import ./hands { Hands, OutOfFoil }
 import ./pace { Pace }
 import ./species { Species, species_of }
 import ./tally { Tally }
+import ./watch { Watch, second }
 
 pub var globe = Globe(Chance.seed())
+pub var watch = Watch(Chance.seed())
 pub var hands = Hands()
 pub var has_been_touched = false
 pub var tool = Material.finger
@@ -36,14 +38,17 @@ var own_altitude: Altitude = @altitude
 pub var tally = Tally.of(@globe, @hands.glass)
 
 pub live species = species_of(@hands.glass, @altitude)
+pub live sprite = @watch.sprite()
 
 // The figures would be a blur if they changed at every frame.
 task read_meter {
   loop {
     await sleep(200ms)
-    @tally = Tally.of(@globe, @hands.glass)
+    @tally = tally_now()
   }
 }
+
+pub fn tally_now() -> Tally { Tally.of(@globe, @hands.glass, sprite: @sprite?.kind) }
 
 // A button that's let go in another tab or window is never reported.
 task let_go_on_leaving {
@@ -58,7 +63,18 @@ pub fn set_altitude(km: Altitude) { @altitude = km }
 pub fn set_pace(chosen: Pace) {
   if @pace == :still { @hands.restore(@stopped_glass) } else { @stopped_glass = @hands.glass }
   @pace = chosen
-  if chosen != :still { @moving_pace = chosen }
+  if chosen == :still { return }
+  @moving_pace = chosen
+  @watch.settle()
+}
+
+// In Still, turning the watch off can be undone until time goes on.
+pub fn toggle_watch() {
+  @watch.toggle()
+  if @pace != :still { @watch.settle() }
+
+  // The meter has just gained or lost a figure, and those that it shows have to add up.
+  @tally = tally_now()
 }
 
 pub fn choose_tool(material: Material) { @tool = material }
@@ -104,5 +120,9 @@ pub fn pass_time(elapsed: F64) {
   seconds = elapsed * @pace.rate
   if seconds == 0.0 { return }
   @hands.hold(seconds)
-  @globe.advance(@hands.glass.contacts(), thinness_at(@altitude), seconds, shape: @species)
+  @watch.pass(u32((seconds * F64(second)).round().to_int() else panic("a frame has no length")), @altitude)
+
+  // The storm's sprite takes over from the guide's shape while it lasts.
+  shape = @sprite?.kind else @species
+  @globe.advance(@hands.glass.contacts(), thinness_at(@altitude), seconds, shape: shape)
 }

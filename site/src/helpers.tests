@@ -24,6 +24,15 @@ pub fn open_globe() -> BrowserTab {
   tab
 }
 
+// A small globe is quicker to paint, for a test that waits for the storm.
+pub fn open_small() -> BrowserTab {
+  tab = open_blank_tab()
+  tab.resize(600, 400)
+  tab.set_frame_rate(20)
+  tab.visit("/")
+  tab
+}
+
 // At ten frames a second, each frame is long enough to count as 50 ms.
 pub fn open_at_ten_frames() -> BrowserTab {
   tab = open_blank_tab()
@@ -98,3 +107,5 @@ pub fn shells_along(path: Branch, trail: Trail) -> Int {
 
   path.points.size
 }
+
+pub fn sprite_name(tab: BrowserTab) -> Text { tab.texts(css(".sprite-name")).join("") }

@@ -1,5 +1,6 @@
 .outlet-finger { --tint: #ffd9d2 }
 .outlet-foil { --tint: #9fb4ff }
+.outlet-storm { --tint: #ffc247 }
 .outlet-glass { --tint: #f0384e }
 
 .bar {
@@ -18,7 +19,8 @@
 
 dl {
   display: grid;
-  grid-template-columns: repeat(3, 1fr);
+  grid-auto-columns: 1fr;
+  grid-auto-flow: column;
   gap: 0.5rem;
   margin: 0;
 }
@@ -26,6 +28,7 @@ dl {
 dt {
   color: var(--muted-foreground);
   font-size: 0.8rem;
+  white-space: nowrap;
 }
 
 dd {

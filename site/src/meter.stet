@@ -13,7 +13,7 @@ pub view Meter() {
     </div>
     <dl>
       for outlet in Outlet.all {
-        if outlet == :storm { continue }
+        if outlet == :storm and not desk.watch.is_on { continue }
         <div class="outlet-{outlet.name}">
           <dt>{outlet.label}</dt>
           <dd>{desk.tally.units_to(outlet)}</dd>

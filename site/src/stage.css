@@ -12,8 +12,9 @@
 /* The globe paints a ring of its own where the keyboard will touch it. */
 .globe:focus-visible { outline: none }
 
-/* This is written on the globe's stand. */
-.invitation {
+/* These are written on the globe's stand. */
+.invitation,
+.sprite-name {
   grid-area: globe;
   place-self: end center;
   margin: 0 0 calc(var(--globe-width) * 0.1);
@@ -21,4 +22,10 @@
   font: italic calc(var(--globe-width) * 0.022 + 0.3rem) var(--font-heading);
   text-shadow: 0 0 0.8em #ff223c;
   pointer-events: none;
+}
+
+.sprite-name {
+  margin-bottom: calc(var(--globe-width) * 0.085);
+  color: #ffc247;
+  font-size: calc(var(--globe-width) * 0.036 + 0.4rem);
 }

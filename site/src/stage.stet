@@ -63,7 +63,8 @@ pub view Stage() {
     on.contextmenu={event.prevent_default()}
     on.mount={await animate(element)}
   ></canvas>
-  if not desk.has_been_touched {
+  <p class="sprite-name" role="status">{desk.sprite?.kind.title else ""}</p>
+  if not desk.has_been_touched and desk.sprite is none {
     <p class="invitation">
       if desk.tool == :finger { "Press and hold the glass" } else { "Tap the glass to lay foil" }
     </p>

@@ -1,0 +1,103 @@
+// The storm watch, on the page.
+import test_tabs { BrowserTab, css, wait }
+import ./chance { Chance }
+import ./helpers { FixedChance, figures, foil_count, open_small, press_at, sprite_name, stripes }
+
+with test_tabs, Chance = FixedChance {}
+
+const three_labels: List<Text> = ["Fingers", "Foil", "Bare glass"]
+
+fn labels(tab: BrowserTab) -> List<Text> { tab.texts(css(".meter dt")) }
+
+test "the watch raises a sprite from 3 s to 6 s, and the next between 11 and 15 s" {
+  set_time_limit(180s)
+  tab = open_small()
+  expect not tab.is_checked("Storm watch") and labels(tab) == three_labels
+  tab.click("Storm watch")
+  wait(2500ms)
+  expect labels(tab) == ["Fingers", "Foil", "Storm", "Bare glass"]
+  expect figures(tab) == [0, 0, 0, 360] and sprite_name(tab) == ""
+  wait(2s)
+  expect sprite_name(tab) == "Carrot" and figures(tab)[2] >= 240 and figures(tab).sum() == 360
+  expect tab.count(css(".bar .outlet-storm")) >= 10 and foil_count(tab) == "0 of 8 pieces of foil"
+  wait(2500ms)
+  expect figures(tab) == [0, 0, 0, 360] and sprite_name(tab) == ""
+  wait(3900ms)
+  expect sprite_name(tab) == ""
+  expect test_tabs.becomes_true(4100ms, () => sprite_name(tab) == "Carrot")
+}
+
+test "in Slow the first stroke comes at 24 s" {
+  set_time_limit(180s)
+  tab = open_small()
+  tab.click("Slow")
+  tab.press("w")
+  wait(23_800ms)
+  expect sprite_name(tab) == ""
+  wait(400ms)
+  expect sprite_name(tab) == "Carrot"
+}
+
+test "a finger that's held keeps all of the current from a sprite" {
+  set_time_limit(120s)
+  tab = open_small()
+  press_at(tab, 0.6, -0.4)
+  tab.press("w")
+  wait(4500ms)
+  expect sprite_name(tab) == "Carrot" and figures(tab) == [360, 0, 0, 0]
+}
+
+fn stop_in_a_sprite() -> BrowserTab {
+  tab = open_small()
+  tab.press("w")
+  wait(4500ms)
+  tab.click("Still")
+  wait(500ms)
+  tab
+}
+
+// What the page shows in each half second, until after the next stroke.
+fn go_on(tab: BrowserTab) -> List<(Text, List<Int>)> {
+  tab.click("Live")
+  List.filled_by(22, _ => {
+    wait(500ms)
+    (sprite_name(tab), stripes(tab))
+  })
+}
+
+test "in Still, turning the watch off ends the sprite, and turning it on again undoes that" {
+  set_time_limit(240s)
+  undisturbed = stop_in_a_sprite()
+  wait(1s)
+  expected = go_on(undisturbed)
+  expect expected[0].0 == "Carrot" and expected[5].0 == ""
+  expect expected[6..].any(((name, _)) => name == "Carrot")
+  undisturbed.close()
+
+  tab = stop_in_a_sprite()
+  (first_figures, widths) = (figures(tab), stripes(tab))
+  tab.click("Storm watch")
+  wait(500ms)
+  expect labels(tab) == three_labels and figures(tab) == [0, 0, 360]
+  expect stripes(tab) == widths and sprite_name(tab) == ""
+
+  // The key works while the switch has the focus, too.
+  tab.press("w")
+  wait(500ms)
+  expect sprite_name(tab) == "Carrot" and figures(tab) == first_figures and first_figures[2] >= 240
+  expect go_on(tab) == expected
+}
+
+test "a watch that was off while time went on has lost its sprite, and strikes 3 s later" {
+  set_time_limit(120s)
+  tab = open_small()
+  tab.press("w")
+  wait(4500ms)
+  for key in each("w w", "p w p w").words() { tab.press(key) }
+
+  expect sprite_name(tab) == "" and figures(tab) == [0, 0, 0, 360]
+  wait(2900ms)
+  expect sprite_name(tab) == ""
+  wait(200ms)
+  expect sprite_name(tab) == "Carrot"
+}
