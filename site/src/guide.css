@@ -4,8 +4,16 @@
 }
 
 button {
-  flex: auto;
-  padding-inline: 0.3rem;
+  flex: 1;
+  flex-direction: column;
+  gap: 0.1rem;
+  height: auto;
+  padding: 0.25rem 0;
+}
+
+canvas {
+  width: 2.5rem;
+  height: 2.5rem;
 }
 
 .fact { min-height: 2.8em }

@@ -1,5 +1,7 @@
 // A field guide, whose buttons set the globe up like something from the real sky.
+import browser
 import ./desk
+import ./paint/sprites { paint_portrait }
 import ./species { Species }
 
 pub view Guide() {
@@ -8,6 +10,12 @@ pub view Guide() {
     <div role="group" aria-labelledby="guide-title">
       for species in Species.all {
         <button class="small" aria-pressed={desk.species == species} on.click={desk.coax(species)}>
+          <canvas
+            width="80"
+            height="80"
+            aria-hidden="true"
+            on.mount={if element.get_context("2d") is some(pen) { paint_portrait(pen, species, 1) }}
+          ></canvas>
           {species.title}
         </button>
       }

@@ -1,4 +1,4 @@
-import test_tabs { css, role, wait }
+import test_tabs { BrowserTab, css, role, wait }
 import ./helpers { click_at, figures, foil_count, has_foil_at, open_globe, point_to, press_at }
 
 with test_tabs
@@ -68,4 +68,25 @@ test "on a bare globe, the chosen shape's button takes its foil off again" {
   for title in ["Blue jet", "Blue jet"] { tab.click(title) }
 
   expect foil_count(tab) == "0 of 8 pieces of foil" and tab.value("Thin the gas") == "72"
+}
+
+// Which ninths of a drawing have any strong light in them, row by row from the top.
+fn drawn_ninths(tab: BrowserTab, species: Species) -> Text {
+  drawing = css(".guide [role=group] > :nth-child({Int(species) + 1}) canvas")
+  cell = tab.bounding_box(drawing).width / 3.0
+  marks = List.filled_by(9, i => {
+    is_lit = List.filled_by(13, step => 0.2 + 0.05 * F64(step)).any(across => {
+      tab.color_at(drawing, (F64(i % 3) + across) * cell, (F64(i / 3) + 0.5) * cell).a > 60
+    })
+
+    if is_lit { "#" } else { "." }
+  })
+
+  marks.join("")
+}
+
+test "the guide has a drawing of each kind" {
+  tab = open_globe()
+  expect Species.all.map(species => drawn_ninths(tab, species))
+    == ["#########", "###.#..#.", "#.#.#..#.", ".#..#..#."]
 }
