@@ -1,19 +1,55 @@
 // The room behind the globe: a desk, and a window on a distant storm.
 import browser
 import ./desk
+import ./paint/sprites { paint_portrait }
 import ./paint/storm
+import ./watch { Sprite, sprite_life }
 
 const time_between_flashes = 8s
+
+// Each change of the sky may be seen as a flash, however it was caused.
+const time_between_changes = 500ms
+
+// What lights the sky: one of the flashes that are only scenery, a stroke that's watched, or
+// nothing.
+type Sky = distant(flash: Int, is_fading: Bool) | stroke(Sprite) | dark
 
 // This counts the flashes, and seeds each one's shape.
 var flash = 0
 
+// If the last flash came back when the watch was turned off, it would pass for the watch's sprite.
+var is_flash_spent = false
+
+live wanted_sky: Sky = match desk.sprite {
+  some(sprite) => :stroke(sprite)
+  none if desk.watch.is_on or @is_flash_spent => :dark
+  none => :distant(@flash, desk.pace == :full)
+}
+
+var sky = @wanted_sky
+
 task keep_flashing {
-  run while desk.pace == :full
+  run while desk.pace == :full and not desk.watch.is_on
 
   loop {
     await sleep(time_between_flashes)
     @flash += 1
+    @is_flash_spent = false
+  }
+}
+
+task spend_flash {
+  run while desk.watch.is_on and desk.pace != :still
+
+  @is_flash_spent = true
+}
+
+// Someone who rattles the watch's switch or the paces mustn't get a strobe.
+task change_sky {
+  loop {
+    await until @sky != @wanted_sky
+    @sky = @wanted_sky
+    await sleep(time_between_changes)
   }
 }
 
@@ -24,14 +60,40 @@ pub view Scenery() {
       height={storm.height}
       on.mount={if element.get_context("2d") is some(pen) { storm.paint_night(pen) }}
     ></canvas>
-    <canvas
-      class="flash"
-      class.fading={desk.pace == :full}
-      key={@flash}
-      width={storm.width}
-      height={storm.height}
-      on.mount={if element.get_context("2d") is some(pen) { storm.paint_flash(pen, @flash) }}
-    ></canvas>
+    match @sky {
+      :distant(seed, is_fading) => <canvas
+        class="flash"
+        class.fading={is_fading}
+        key={seed}
+        width={storm.width}
+        height={storm.height}
+        on.mount={if element.get_context("2d") is some(pen) { storm.paint_flash(pen, seed) }}
+      ></canvas>
+      :stroke(sprite) => <Stroke sprite={sprite} key={sprite.stroke}/>
+      :dark => {}
+    }
     <div class="desk"></div>
   </div>
+}
+
+// The lit cloud and the sprite above it, which only ever fade, and do so in the globe's time.
+view Stroke(sprite: Sprite) {
+  live age = F64(desk.watch.since_stroke) / F64(sprite_life)
+
+  <canvas
+    class="lightning"
+    style.opacity={(1.0 - @age).powi(2).round_to(2)}
+    width={storm.width}
+    height={storm.height}
+    on.mount={if element.get_context("2d") is some(pen) { storm.paint_lit_cloud(pen) }}
+  ></canvas>
+  <canvas
+    class="sprite sprite-{sprite.kind.name}"
+    style.opacity={(1.0 - @age.powi(6)).round_to(2)}
+    width="360"
+    height="360"
+    on.mount={
+      if element.get_context("2d") is some(pen) { paint_portrait(pen, sprite.kind, sprite.stroke) }
+    }
+  ></canvas>
 }

@@ -1,5 +1,5 @@
 import test_tabs { BrowserTab, css, wait }
-import ./helpers { open_globe }
+import ./helpers { open_globe, open_small }
 
 with test_tabs
 
@@ -24,4 +24,66 @@ test "the distant storm flashes anew, but not while the globe is still" {
   tab.click("Still")
   wait(9s)
   expect flash_print(tab) == second
+}
+
+fn opacity(tab: BrowserTab, canvas: Str) -> F64 {
+  if tab.count(css(canvas)) == 0 { return 0.0 }
+  style = tab.attribute(css(canvas), "style") else ""
+  style.replace("opacity:", "").replace(";", "").trim().to_float() else panic("{style}")
+}
+
+test "a watched stroke lights the cloud and shows its sprite, in place of the distant flashes" {
+  set_time_limit(120s)
+  tab = open_small()
+  tab.type("Thin the gas", "80")
+  tab.press("w")
+  wait(2900ms)
+  expect tab.count(css(".scenery canvas")) == 1
+  wait(300ms)
+  expect opacity(tab, ".lightning") > 0.8 and opacity(tab, ".sprite-angel") == 1.0
+  (cloud, sprite) = (tab.bounding_box(css(".lightning")), tab.bounding_box(css(".sprite")))
+  expect tab.color_at(css(".lightning"), 0.2 * cloud.height, 0.78 * cloud.height).a > 100
+  expect tab.color_at(css(".sprite"), 0.5 * sprite.width, 0.25 * sprite.height).r > 200
+
+  tab.click("Still")
+  lit = opacity(tab, ".lightning")
+  wait(1s)
+  expect opacity(tab, ".lightning") == lit
+  tab.click("Live")
+  wait(3s)
+  expect tab.count(css(".scenery canvas")) == 1
+
+  tab.press("w")
+  tab.set_frame_rate(1)
+  wait(7s)
+  expect tab.count(css(".scenery canvas")) == 1
+  wait(2s)
+  expect flash_print(tab).sum() > 0
+}
+
+// All that decides whether the sky is lit, apart from a fade.
+fn sky_print(tab: BrowserTab) -> List<Int> {
+  [".flash", ".fading", ".lightning", ".sprite"].map(part => tab.count(css(part)))
+}
+
+test "however fast the watch or the pace is switched, the sky changes at most 3 times a second" {
+  set_time_limit(120s)
+  (key, has_sprite) = each(("w", true), ("w", false), ("p", false), ("s", false))
+  tab = open_small()
+  if has_sprite {
+    tab.press("w")
+    wait(3200ms)
+  }
+
+  if key == "w" { tab.press("p") }
+  var last = sky_print(tab), changes = List<Int>()
+  for tick in 0..30 {
+    tab.press(key)
+    wait(70ms)
+    if sky_print(tab) != last { changes.push(70 * tick) }
+    last = sky_print(tab)
+  }
+
+  expect changes.size >= 3
+  for i in 3..changes.size { expect changes[i] - changes[i - 3] > 1000 }
 }

@@ -14,6 +14,7 @@ const anvil_y = 628.0
 
 const moonlit_cloud = rgb(62.0, 68.0, 108.0)
 const dark_cloud = rgb(13.0, 15.0, 34.0)
+const lightning = rgb(170.0, 180.0, 255.0)
 const sprite_red = rgb(255.0, 44.0, 58.0)
 const tendril_blue = rgb(120.0, 80.0, 255.0)
 
@@ -78,13 +79,20 @@ fn paint_hills(pen: Pen) {
   pen.fill()
 }
 
+// A stroke that lights the whole cloud, so that it shows even where the globe hides the middle.
+pub fn paint_lit_cloud(pen: Pen) {
+  pen.global_composite_operation = :lighter
+  flat_glow(pen, storm_x, anvil_y + 12.0, 330.0, 0.16, lightning, 0.7)
+  flat_glow(pen, storm_x - 40.0, anvil_y + 80.0, 260.0, 0.42, lightning, 0.8)
+}
+
 // Lightning inside the cloud, and a cluster of sprites far above it.
 pub fn paint_flash(pen: Pen, seed: Int) {
   var rng = random.new(seed)
   x = storm_x + 70.0 * (rng.float() - 0.5)
   pen.clear_rect(0, 0, width, height)
   pen.global_composite_operation = :lighter
-  flat_glow(pen, x, anvil_y + 62.0, 130.0, 0.55, rgb(170.0, 180.0, 255.0), 0.3)
+  flat_glow(pen, x, anvil_y + 62.0, 130.0, 0.55, lightning, 0.3)
   flat_glow(pen, x, 385.0, 190.0, 0.42, sprite_red, 0.22)
   count = rng.between(4, 7)
   for i in 0..count {
