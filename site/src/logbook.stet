@@ -1,0 +1,54 @@
+// The logbook's rules: what a catch records, when one is refused, and the order that they show in.
+import json { Json }
+import ./current { Units }
+import ./gas { Altitude }
+import ./species { Species }
+
+pub const most_catches = 12
+pub const least_units = 180
+
+// `altitude` is the gas when it was caught, which may not be the gas that raised it.
+pub data Catch { kind: Species, units: Units, altitude: Altitude, at: Moment }
+Catch is Json { is_saved = true }
+
+// What's kept for one sprite, which `key` tells from every other. It has no record if it's damaged.
+pub data Entry { key key: Text, record: Catch? }
+
+pub type Refusal = no_sprite | already_caught | too_faint | full | not_saved
+
+// Why a sprite can't be added to these entries, if it can't. A damaged one takes up no room.
+pub fn refusal(key: Str, units: Units, entries: [Entry]) -> Refusal? {
+  spec is_there = any entry in entries { entry.key == key }
+  spec is_full = entries.count(entry => entry.record is not none) >= 12
+  claim (result == some(:already_caught)) == is_there
+  claim (result == some(:too_faint)) == (not is_there and units < 180)
+  claim (result == some(:full)) == (not is_there and units >= 180 and is_full)
+  claim (result is none) == (not is_there and units >= 180 and not is_full)
+
+  if entries.any(entry => entry.key == key) { return :already_caught }
+  if units < least_units { return :too_faint }
+  if count_catches(entries) >= most_catches { return :full }
+  none
+}
+
+pub fn count_catches(entries: [Entry]) -> Int { entries.count(entry => entry.record is not none) }
+
+// The damaged ones go last.
+pub fn newest_first(entries: [Entry]) -> List<Entry> {
+  claim is_permutation(result, entries)
+  claim every i in 1..result.size {
+    if result[i].record is some(below) {
+      result[i - 1].record is some(above) and above.at >= below.at
+    }
+  }
+
+  oldest_first = entries.sorted_by(entry => {
+    (entry.record is not none, entry.record?.at else Moment.from_ms(0))
+  })
+
+  oldest_first.reversed()
+}
+
+pub fn has_kind(entries: [Entry], species: Species) -> Bool {
+  entries.any(entry => entry.record?.kind == species)
+}
