@@ -1,9 +1,10 @@
 import widgets/toasts
 import widgets/tooltips
 import ./about { About, AboutButton }
+import ./album { Album }
 import ./chance { Chance, FreshChance }
 import ./commands
-import ./controls { GasControl, PaceControl, SoundButton, ToolControl, WatchSwitch }
+import ./controls { CatchAnswer, CatchButton, GasControl, PaceControl, SoundButton, ToolControl, WatchSwitch }
 import ./guide { Guide }
 import ./meter { Meter }
 import ./scenery { Scenery }
@@ -33,12 +34,14 @@ view Page() {
           <SoundButton/>
           <AboutButton/>
         </div>
-        <div class="strip"><WatchSwitch/></div>
+        <div class="strip"><WatchSwitch/><CatchButton/></div>
+        <CatchAnswer/>
       </section>
       <ToolControl/>
       <GasControl/>
       <Guide/>
       <Meter/>
+      <Album/>
     </div>
     <About/>
     <toasts.ToastList/>

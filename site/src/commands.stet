@@ -1,5 +1,6 @@
 // The keyboard's shortcuts for the panel.
 import widgets/shortcuts { Command }
+import ./catcher
 import ./desk
 import ./gas { highest_km, lowest_km }
 import ./sound
@@ -12,6 +13,7 @@ pub table Order | repeats: Bool {
   slow          | false
   still         | false
   watch         | false
+  catch_sprite  | false
   sound         | false
   about         | false
 }
@@ -23,6 +25,7 @@ pub const commands: List<Command<Order>> = [
   Command { id: Order.slow, label: "Slow motion", keys: "s" },
   Command { id: Order.still, label: "Stop time", keys: "p" },
   Command { id: Order.watch, label: "Storm watch", keys: "w" },
+  Command { id: Order.catch_sprite, label: "Catch the sprite", keys: "c" },
   Command { id: Order.sound, label: "Sound", keys: "m" },
   Command { id: Order.about, label: "How it works", keys: "?" },
 ]
@@ -45,6 +48,7 @@ pub fn obey(order: Order) {
     :slow => desk.set_pace(if desk.pace == :slow { :full } else { :slow })
     :still => desk.set_pace(if desk.pace == :still { desk.moving_pace } else { :still })
     :watch => desk.toggle_watch()
+    :catch_sprite => catcher.catch_sprite()
     :sound => sound.toggle()
     :about => @is_about_open = not @is_about_open
   }

@@ -32,3 +32,13 @@ input[type="range"] { width: 100% }
   color: #d9d3e8;
   white-space: nowrap;
 }
+
+.catch { flex: 1 }
+
+button.catch.ready { box-shadow: inset 0 0 0 1px #ffc247 }
+
+/* This keeps its room too. */
+.answer {
+  min-height: 1.4em;
+  color: #ffc247;
+}

@@ -1,5 +1,6 @@
 // The controls in the panel.
 import icons { Icon }
+import ./catcher
 import ./desk
 import ./gas { highest_km, lowest_km, pressure_text }
 import ./glass { most_foils }
@@ -71,6 +72,17 @@ pub view WatchSwitch() {
     <input type="checkbox" role="switch" checked={desk.watch.is_on} on.change={desk.toggle_watch()}/>
     "Storm watch"
   </label>
+}
+
+pub view CatchButton() {
+  <button class="catch" class.ready={desk.sprite is not none} on.click={catcher.catch_sprite()}>
+    <Icon name={icons.camera}/>
+    "Catch"
+  </button>
+}
+
+pub view CatchAnswer() {
+  <p class="note answer" role="status">{catcher.answer}</p>
 }
 
 pub view SoundButton() {

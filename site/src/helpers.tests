@@ -1,6 +1,9 @@
 // What the tests share.
-import test_tabs { BrowserTab, TestColor, css, open_blank_tab }
+import codec
+import test_tabs { BrowserTab, TestColor, css, open_blank_tab, wait }
+import ./catch_file
 import ./chance { Chance }
+import ./logbook { Catch }
 import ./path { Branch }
 import ./trail { Trail }
 
@@ -109,3 +112,30 @@ pub fn shells_along(path: Branch, trail: Trail) -> Int {
 }
 
 pub fn sprite_name(tab: BrowserTab) -> Text { tab.texts(css(".sprite-name")).join("") }
+
+// What Catch said last.
+pub fn answer(tab: BrowserTab) -> Text { tab.texts(css(".answer")).join("") }
+
+pub fn catches(tab: BrowserTab) -> List<Text> { tab.texts(css(".album .facts")) }
+
+pub fn stop_in_a_sprite() -> BrowserTab {
+  tab = open_small()
+  tab.press("w")
+  wait(4500ms)
+  tab.click("Still")
+  wait(500ms)
+  tab
+}
+
+const dot = "iVBORw0KGgoAAAANSUhEUgAAAAEAAAABCAYAAAAfFcSJAAAADUlEQVR42mP8z8DwHwAFBQIAX8jx0gAAAABJRU5ErkJggg=="
+
+// The file of an Angel that was caught on this day of January 2020.
+pub fn old_catch(day: Int) -> List<u8> {
+  at = Moment.from_ms(1_577_880_000_000) + 24h * (day - 1)
+  png = codec.from_base64(dot) else panic("that isn't base64")
+  catch_file.write(Catch { kind: :angel, units: 200, altitude: 80, at }, png)
+}
+
+pub fn store_old_catches(tab: BrowserTab, count: Int) {
+  for day in 1..=count { tab.store_file("catch/old-{day}", old_catch(day)) }
+}

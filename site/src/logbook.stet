@@ -11,6 +11,8 @@ pub const least_units = 180
 pub data Catch { kind: Species, units: Units, altitude: Altitude, at: Moment }
 Catch is Json { is_saved = true }
 
+pub fn Catch.file_name(self) -> Text { "sprite-{@kind.name}-{@at}.png".replace(":", "-") }
+
 // What's kept for one sprite, which `key` tells from every other. It has no record if it's damaged.
 pub data Entry { key key: Text, record: Catch? }
 

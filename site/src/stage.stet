@@ -5,6 +5,7 @@ import ./frame { Spot, spot_at }
 import ./gas { thinness_at }
 import ./keyboard
 import ./paint/bloom { Bloom }
+import ./paint/brush { Pen, spare_pen }
 import ./paint/picture
 import ./sound
 
@@ -25,9 +26,21 @@ fn animate(canvas: HTMLCanvasElement) {
     desk.pass_time(seconds)
     sound.play_frame(desk.globe)
     fit_to_screen(canvas)
-    thinness = thinness_at(desk.altitude)
-    picture.paint(pen, bloom, desk.globe, thinness, desk.hands.glass, keyboard.visible_cursor)
+    paint(pen, bloom, keyboard.visible_cursor)
   }
+}
+
+fn paint(pen: Pen, bloom: Bloom, cursor: Spot?) {
+  picture.paint(pen, bloom, desk.globe, thinness_at(desk.altitude), desk.hands.glass, cursor)
+}
+
+// The globe as it is now, at the size that it's shown. It's painted afresh, since the gas or the
+// glass may have changed since the last frame.
+pub fn snapshot() -> HTMLCanvasElement? {
+  shown = document.element("canvas.globe")
+  pen = try spare_pen(shown.width, shown.height)
+  paint(pen, try Bloom(), none)
+  pen.canvas
 }
 
 fn fit_to_screen(canvas: HTMLCanvasElement) {

@@ -1,7 +1,7 @@
 // The storm watch, on the page.
 import test_tabs { BrowserTab, css, wait }
 import ./chance { Chance }
-import ./helpers { FixedChance, figures, foil_count, open_small, press_at, sprite_name, stripes }
+import ./helpers { FixedChance, figures, foil_count, open_small, press_at, sprite_name, stop_in_a_sprite, stripes }
 
 with test_tabs, Chance = FixedChance {}
 
@@ -45,15 +45,6 @@ test "a finger that's held keeps all of the current from a sprite" {
   tab.press("w")
   wait(4500ms)
   expect sprite_name(tab) == "Carrot" and figures(tab) == [360, 0, 0, 0]
-}
-
-fn stop_in_a_sprite() -> BrowserTab {
-  tab = open_small()
-  tab.press("w")
-  wait(4500ms)
-  tab.click("Still")
-  wait(500ms)
-  tab
 }
 
 // What the page shows in each half second, until after the next stroke.

@@ -1,0 +1,115 @@
+// Catches sprites, and keeps the logbook in the browser, where all tabs share it. Each catch is a
+// file of its own, so saving or losing one can't touch another.
+import browser
+import page
+import storage
+import ./catch_file
+import ./desk
+import ./logbook { Catch, Entry, Refusal, least_units, most_catches, newest_first, refusal }
+import ./stage
+
+const folder = "catch/"
+
+// The strokes of every visit are numbered from 1, so this tells their sprites apart.
+var visit = page.uuid()
+
+// `pictures` has one for each entry that isn't damaged.
+pub data Contents { entries: List<Entry> = [], pictures: Map<Text, File> = Map() }
+
+pub var contents = Contents {}
+
+// What became of the last press of Catch, for as long as that's news.
+pub var answer = ""
+
+live other_tabs = storage.watch(folder, on.outside_change: refresh())
+
+task open_logbook { refresh() }
+
+action refresh() {
+  restart if running
+
+  @contents = await load() else return
+}
+
+// Gives none if the browser refuses.
+fn load() -> Contents? {
+  var entries = List<Entry>(), pictures = Map<Text, File>()
+  for (key, file) in try await Storage.files(folder) {
+    if await Files.read_bytes(file) is some(bytes)
+        and catch_file.read(bytes) is some((record, png)) {
+      entries.push(Entry { key, record })
+      pictures[key] = Files.from_bytes(record.file_name(), "image/png", png)
+    } else {
+      entries.push(Entry { key, record: none })
+    }
+  }
+
+  Contents { entries: newest_first(entries), pictures }
+}
+
+// All that the catch records is taken now, since the globe goes on while it's being saved.
+pub fn catch_sprite() {
+  sprite = desk.sprite else return say(words_for(:no_sprite))
+  units = desk.tally_now().units_to(:storm)
+  record = Catch { kind: sprite.kind, units, altitude: desk.altitude, at: Clock.now() }
+  keep("{folder}{@visit}-{sprite.stroke}", record, stage.snapshot())
+}
+
+action keep(key: Text, record: Catch, picture: HTMLCanvasElement?) {
+  queue if running
+
+  png = await png_of(picture)
+  await in_turn(() => {
+    refused = await add(key, record, png)
+    refresh()
+    say(match refused {
+      some(reason) => words_for(reason)
+      none => "Caught! The {record.kind.title} is in the logbook, below."
+    })
+  })
+}
+
+fn png_of(picture: HTMLCanvasElement?) -> List<u8>? {
+  blob = try await (try picture).blob("image/png")
+  await Files.read_bytes(File([blob], "picture"))
+}
+
+// Keeps other tabs waiting, so that two can't both take the last place. A page that isn't served
+// securely has no locks, and one that's denied storage is refused them.
+fn in_turn(work: fn()) {
+  if not navigator.supports("locks") { return await work() }
+  _ = await navigator.locks.request("logbook", _ => await work()) catch BrowserError(_) {
+    return await work()
+  }
+}
+
+// This goes by what's saved, since another tab may have changed that a moment ago.
+fn add(key: Str, record: Catch, png: List<u8>?) -> Refusal? {
+  saved = await load()
+  if refusal(key, record.units, saved?.entries else @contents.entries) is some(reason) {
+    return reason
+  }
+
+  if saved is none { return :not_saved }
+  bytes = catch_file.write(record, png else return :not_saved)
+  file = Files.from_bytes("catch", "application/octet-stream", bytes)
+  if await Storage.set_file(key, file) { none } else { :not_saved }
+}
+
+fn words_for(reason: Refusal) -> Text {
+  match reason {
+    :no_sprite => "There's no sprite to catch."
+    :already_caught => "This sprite is in the logbook already."
+    :too_faint => "This sprite is too faint. Storm needs {least_units} units."
+    :full => "The logbook is full. Delete one of its {most_catches} first."
+    :not_saved => "The browser wouldn't save this catch."
+  }
+}
+
+action say(words: Text) {
+  restart if running
+
+  @answer = words
+  await sleep(6s)
+  @answer = ""
+}
