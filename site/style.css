@@ -105,6 +105,11 @@ h1 em {
 
 .panel .strip .icon { flex: none }
 
+dialog.confirm {
+  border: 1px solid #ffffff1f;
+  background: #0e0b18;
+}
+
 /* A notice would cover the panel in its usual corner. */
 .toasts { --toasts-inset: auto auto 1rem 1rem }
 
@@ -128,6 +133,11 @@ h1 em {
 @media (max-height: 48rem) {
   .panel { gap: 0.85rem; padding-block: 1rem }
   .panel section { gap: 0.4rem }
+}
+
+@media (max-height: 44rem) {
+  .panel { gap: 0.5rem; padding-block: 0.75rem }
+  .panel section { gap: 0.3rem }
 }
 
 @media (max-width: 78rem) and (max-height: 44rem) {
@@ -156,7 +166,7 @@ h1 em {
   .panel {
     grid-template-columns: repeat(auto-fit, minmax(16rem, 1fr));
     align-items: start;
-    column-gap: 2rem;
+    gap: 1.25rem 2rem;
     width: 100%;
     max-height: none;
     margin: 0;

@@ -1,3 +1,5 @@
+.album { scroll-margin: 0.75rem }
+
 .heading {
   display: flex;
   align-items: baseline;
@@ -18,14 +20,42 @@ li {
   margin: 0;
 }
 
-li img {
-  display: block;
-  width: 3.5rem;
+li > button { flex: none }
+
+.thumbnail {
+  width: 3.25rem;
+  padding: 0;
+  border-radius: 0.4rem;
+  cursor: zoom-in;
 }
 
-.facts {
+img {
+  display: block;
+  width: 100%;
+}
+
+.facts .note { font-size: 0.75rem }
+
+.facts,
+.caption {
   display: grid;
   flex: 1;
 }
 
 .damaged { flex: 1 }
+
+/* It's as large as the window allows, with the whole picture in sight. */
+.enlargement {
+  width: min(100vw - 1rem, max(20rem, (100dvh - 7rem) * 224 / 262 + 2rem));
+  max-width: none;
+  max-height: calc(100dvh - 1rem);
+  padding: 1rem;
+  border: 1px solid #ffffff1f;
+  background: #05060f;
+}
+
+header {
+  display: flex;
+  align-items: center;
+  gap: 0.4rem;
+}

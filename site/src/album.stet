@@ -1,12 +1,27 @@
-// Shows the logbook.
+// Shows the logbook, and lets a catch be enlarged, downloaded or deleted.
+import icons { Icon }
 import locale
+import extra/zoomable { Zoomable }
+import widgets/dialog
 import ./catcher
 import ./logbook { Catch, count_catches, most_catches }
+
+// The logbook is at the foot of the panel, which may be out of sight.
+pub view AlbumButton() {
+  <button class="icon" aria-label="Go to the logbook" data-tip="Logbook" on.click={go_to_album()}>
+    <Icon name={icons.book_image}/>
+  </button>
+}
+
+fn go_to_album() {
+  Window.focus("logbook")
+  Window.scroll_to("logbook")
+}
 
 pub view Album() {
   live entries = catcher.contents.entries
 
-  <section class="album" aria-labelledby="album-title" tabindex="-1">
+  <section id="logbook" class="album" aria-labelledby="album-title" tabindex="-1">
     <div class="heading">
       <h2 id="album-title">"Logbook"</h2>
       <span class="note catch-count">"{count_catches(@entries)} of {most_catches} catches"</span>
@@ -16,11 +31,14 @@ pub view Album() {
     }
     <ul>
       for entry in @entries {
+        picture = catcher.contents.pictures.get(entry.key)
         <li>
-          if entry.record is some(record) and catcher.contents.pictures.get(entry.key) is some(picture) {
-            <CatchRow record={record} picture={picture}/>
+          if entry.record is some(record) and picture is some(file) {
+            <CatchRow record={record} picture={file}/>
+            <DeleteButton entry={entry.key} name={name_of(record)}/>
           } else {
             <p class="note damaged">"This catch is damaged, and can't be shown."</p>
+            <DeleteButton entry={entry.key} name="the damaged catch"/>
           }
         </li>
       }
@@ -29,12 +47,71 @@ pub view Album() {
 }
 
 view CatchRow(record: Catch, picture: File) {
-  <img file={picture} alt=""/>
+  var is_enlarged = false
+
+  <button
+    class="plain thumbnail"
+    aria-label="Enlarge {name_of(record)}"
+    on.click={@is_enlarged = true}
+  >
+    <img file={picture} alt=""/>
+  </button>
   <p class="facts">
     <strong>{record.kind.title}</strong>
-    <span class="note">"{record.units} units at {record.altitude} km"</span>
+    <span class="note">{figures_of(record)}</span>
     <span class="note">{date_of(record)}</span>
   </p>
+  <button
+    class="icon"
+    aria-label="Download {name_of(record)}"
+    data-tip="Download"
+    on.click={Files.download(picture)}
+  >
+    <Icon name={icons.download}/>
+  </button>
+  if @is_enlarged {
+    <Enlargement record={record} picture={picture} on.close={@is_enlarged = false}/>
+  }
 }
+
+view Enlargement(record: Catch, picture: File, on.close) {
+  <dialog.Dialog class="enlargement" aria-label={record.kind.title} on.close={on.close()}>
+    <header>
+      <p class="caption">
+        <strong>{record.kind.title}</strong>
+        <span class="note">"{figures_of(record)}, {date_of(record)}"</span>
+      </p>
+      <button
+        class="icon"
+        aria-label="Download"
+        data-tip="Download"
+        on.click={Files.download(picture)}
+      >
+        <Icon name={icons.download}/>
+      </button>
+      <button class="icon" aria-label="Close" autofocus on.click={on.close()}>
+        <Icon name={icons.x}/>
+      </button>
+    </header>
+    <Zoomable label="The picture">
+      <img file={picture} alt="The globe, holding {name_of(record)}"/>
+    </Zoomable>
+  </dialog.Dialog>
+}
+
+view DeleteButton(entry: Str, name: Str) {
+  <button
+    class="icon"
+    aria-label="Delete {name}"
+    data-tip="Delete"
+    on.click={catcher.ask_to_delete(entry, name)}
+  >
+    <Icon name={icons.trash_2}/>
+  </button>
+}
+
+fn name_of(record: Catch) -> Text { "the {record.kind.title} of {date_of(record)}" }
+
+fn figures_of(record: Catch) -> Text { "{record.units} units at {record.altitude} km" }
 
 fn date_of(record: Catch) -> Text { locale.date_time(record.at, time_style: :medium) }

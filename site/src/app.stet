@@ -1,11 +1,16 @@
+import widgets/dialog
 import widgets/toasts
 import widgets/tooltips
 import ./about { About, AboutButton }
-import ./album { Album }
+import ./album { Album, AlbumButton }
+import ./catcher
 import ./chance { Chance, FreshChance }
 import ./commands
-import ./controls { CatchAnswer, CatchButton, GasControl, PaceControl, SoundButton, ToolControl, WatchSwitch }
+import ./controls {
+  CatchAnswer, CatchButton, GasControl, PaceControl, SoundButton, ToolControl, WatchSwitch,
+}
 import ./guide { Guide }
+import ./logbook
 import ./meter { Meter }
 import ./scenery { Scenery }
 import ./sound { Audio, BrowserAudio }
@@ -16,6 +21,15 @@ with Chance = FreshChance {}, Audio = BrowserAudio {}
 // Every sound starts in `play_frame`, whose own claim says when.
 claim never uses Audio except [sound.play_frame]
 claim never uses sound.swell except [Audio]
+
+// A saved file goes only once the player has agreed, and is written only if the logbook's rules
+// allow it.
+claim before Storage.set_file(key, file) {
+  if file is none { dialog.confirm returned true } else { logbook.refusal(key) returned none }
+}
+
+// Nothing else changes what's saved. `in_turn` takes a lock, which counts as storage.
+claim never uses Storage.set except [catcher.add, catcher.delete, catcher.in_turn]
 
 view Page() {
   <main class="dark room" on.keydown={commands.hear(event)}>
@@ -34,7 +48,11 @@ view Page() {
           <SoundButton/>
           <AboutButton/>
         </div>
-        <div class="strip"><WatchSwitch/><CatchButton/></div>
+        <div class="strip">
+          <WatchSwitch/>
+          <CatchButton/>
+          <AlbumButton/>
+        </div>
         <CatchAnswer/>
       </section>
       <ToolControl/>
@@ -44,6 +62,7 @@ view Page() {
       <Album/>
     </div>
     <About/>
+    <dialog.ConfirmDialog/>
     <toasts.ToastList/>
     <tooltips.Tooltips/>
   </main>

@@ -3,6 +3,8 @@
 import browser
 import page
 import storage
+import widgets/dialog
+import widgets/toasts
 import ./catch_file
 import ./desk
 import ./logbook { Catch, Entry, Refusal, least_units, most_catches, newest_first, refusal }
@@ -85,6 +87,14 @@ fn in_turn(work: fn()) {
 
 // This goes by what's saved, since another tab may have changed that a moment ago.
 fn add(key: Str, record: Catch, png: List<u8>?) -> Refusal? {
+  // It saves one file at most, for this sprite, and only if the logbook's rules allow it.
+  claim Storage.set_file.calls.size <= 1
+  claim before Storage.set_file(added, file) {
+    added == key and file is not none and last refusal(key, record.units) returned none
+  }
+
+  claim (result is none) == (Storage.set_file returned true)
+
   saved = await load()
   if refusal(key, record.units, saved?.entries else @contents.entries) is some(reason) {
     return reason
@@ -94,6 +104,30 @@ fn add(key: Str, record: Catch, png: List<u8>?) -> Refusal? {
   bytes = catch_file.write(record, png else return :not_saved)
   file = Files.from_bytes("catch", "application/octet-stream", bytes)
   if await Storage.set_file(key, file) { none } else { :not_saved }
+}
+
+pub action ask_to_delete(key: Text, name: Text) {
+  overlap if running
+
+  detail = "Its picture can't be brought back."
+  if await dialog.confirm(
+    "Delete {name}?",
+    detail: detail,
+    accept: "Delete",
+    is_destructive: true,
+  ) {
+    await delete(key)
+    refresh()
+  }
+}
+
+fn delete(key: Str) {
+  claim Storage.set_file.calls.size == 1
+  claim before Storage.set_file(deleted, _) { deleted == key }
+
+  if not await Storage.set_file(key, none) {
+    toasts.show("The browser wouldn't delete that catch.", kind: :error)
+  }
 }
 
 fn words_for(reason: Refusal) -> Text {

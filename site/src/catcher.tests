@@ -2,7 +2,7 @@ import test_tabs { BrowserTab, css, wait }
 import ./chance { Chance }
 import ./helpers {
   FixedChance, answer, catches, figures, old_catch, open_small, press_at, sprite_name,
-  stop_in_a_sprite, store_old_catches, stripes,
+  stop_in_a_sprite, store_old_catches, stripes, try_catch,
 }
 
 with test_tabs, Chance = FixedChance {}
@@ -11,12 +11,6 @@ const no_sprite = "There's no sprite to catch."
 const already_caught = "This sprite is in the logbook already."
 const full = "The logbook is full. Delete one of its 12 first."
 const caught_carrot = "Caught! The Carrot is in the logbook, below."
-
-fn try_catch(tab: BrowserTab) -> Text {
-  tab.press("c")
-  wait(100ms)
-  answer(tab)
-}
 
 test "a still sprite is caught once, with the meter's units, and is there after a reload" {
   set_time_limit(120s)
@@ -124,6 +118,11 @@ test "tabs share the logbook, and none adds a thirteenth catch or drops one to m
   expect try_catch(second) == full and try_catch(first) == already_caught
   expect catches(first) == logbook and catches(second) == logbook
   expect second.texts(css(".catch-count")) == ["12 of 12 catches"]
+
+  first.click("Delete the Angel of Jan 1, 2020, 12:00:00 PM")
+  first.click("Delete")
+  expect catches(second) == logbook[..11] and try_catch(second) == caught_carrot
+  expect first.texts(css(".album strong")) == ["Carrot", "Carrot"] + List<Text>.filled(10, "Angel")
 }
 
 test "a damaged catch is kept, takes no room, and stops no other" {

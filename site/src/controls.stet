@@ -69,7 +69,12 @@ pub view PaceControl() {
 
 pub view WatchSwitch() {
   <label class="watch">
-    <input type="checkbox" role="switch" checked={desk.watch.is_on} on.change={desk.toggle_watch()}/>
+    <input
+      type="checkbox"
+      role="switch"
+      checked={desk.watch.is_on}
+      on.change={desk.toggle_watch()}
+    />
     "Storm watch"
   </label>
 }

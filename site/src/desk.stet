@@ -120,7 +120,10 @@ pub fn pass_time(elapsed: F64) {
   seconds = elapsed * @pace.rate
   if seconds == 0.0 { return }
   @hands.hold(seconds)
-  @watch.pass(u32((seconds * F64(second)).round().to_int() else panic("a frame has no length")), @altitude)
+  @watch.pass(
+    u32((seconds * F64(second)).round().to_int() else panic("a frame has no length")),
+    @altitude,
+  )
 
   // The storm's sprite takes over from the guide's shape while it lasts.
   shape = @sprite?.kind else @species

@@ -3,8 +3,24 @@
   gap: 0.4rem;
 }
 
-button {
+.entry {
+  position: relative;
   flex: 1;
+}
+
+.mark {
+  position: absolute;
+  inset: -0.25rem -0.2rem auto auto;
+  display: flex;
+  padding: 0.1rem;
+  border-radius: 50%;
+  color: #0a0812;
+  background: #ffc247;
+  pointer-events: none;
+}
+
+button {
+  width: 100%;
   flex-direction: column;
   gap: 0.1rem;
   height: auto;

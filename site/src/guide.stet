@@ -1,6 +1,9 @@
 // A field guide, whose buttons set the globe up like something from the real sky.
 import browser
+import icons { Icon }
+import ./catcher
 import ./desk
+import ./logbook { has_kind }
 import ./paint/sprites { paint_portrait }
 import ./species { Species }
 
@@ -9,15 +12,7 @@ pub view Guide() {
     <h2 id="guide-title">"Field guide"</h2>
     <div role="group" aria-labelledby="guide-title">
       for species in Species.all {
-        <button class="small" aria-pressed={desk.species == species} on.click={desk.coax(species)}>
-          <canvas
-            width="80"
-            height="80"
-            aria-hidden="true"
-            on.mount={if element.get_context("2d") is some(pen) { paint_portrait(pen, species, 1) }}
-          ></canvas>
-          {species.title}
-        </button>
+        <GuideEntry species={species}/>
       }
     </div>
     <p class="note fact" role="status">
@@ -27,4 +22,23 @@ pub view Guide() {
       }
     </p>
   </section>
+}
+
+view GuideEntry(species: Species) {
+  <div class="entry">
+    <button class="small" aria-pressed={desk.species == species} on.click={desk.coax(species)}>
+      <canvas
+        width="80"
+        height="80"
+        aria-hidden="true"
+        on.mount={if element.get_context("2d") is some(pen) { paint_portrait(pen, species, 1) }}
+      ></canvas>
+      {species.title}
+    </button>
+    if has_kind(catcher.contents.entries, species) {
+      <span class="mark" role="img" aria-label="{species.title} is in the logbook">
+        <Icon name={icons.check}/>
+      </span>
+    }
+  </div>
 }

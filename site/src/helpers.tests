@@ -116,6 +116,12 @@ pub fn sprite_name(tab: BrowserTab) -> Text { tab.texts(css(".sprite-name")).joi
 // What Catch said last.
 pub fn answer(tab: BrowserTab) -> Text { tab.texts(css(".answer")).join("") }
 
+pub fn try_catch(tab: BrowserTab) -> Text {
+  tab.press("c")
+  wait(100ms)
+  answer(tab)
+}
+
 pub fn catches(tab: BrowserTab) -> List<Text> { tab.texts(css(".album .facts")) }
 
 pub fn stop_in_a_sprite() -> BrowserTab {
@@ -127,7 +133,8 @@ pub fn stop_in_a_sprite() -> BrowserTab {
   tab
 }
 
-const dot = "iVBORw0KGgoAAAANSUhEUgAAAAEAAAABCAYAAAAfFcSJAAAADUlEQVR42mP8z8DwHwAFBQIAX8jx0gAAAABJRU5ErkJggg=="
+const dot =
+  "iVBORw0KGgoAAAANSUhEUgAAAAEAAAABCAYAAAAfFcSJAAAADUlEQVR42mP8z8DwHwAFBQIAX8jx0gAAAABJRU5ErkJggg=="
 
 // The file of an Angel that was caught on this day of January 2020.
 pub fn old_catch(day: Int) -> List<u8> {

@@ -1,7 +1,9 @@
 // The storm watch, on the page.
 import test_tabs { BrowserTab, css, wait }
 import ./chance { Chance }
-import ./helpers { FixedChance, figures, foil_count, open_small, press_at, sprite_name, stop_in_a_sprite, stripes }
+import ./helpers {
+  FixedChance, figures, foil_count, open_small, press_at, sprite_name, stop_in_a_sprite, stripes,
+}
 
 with test_tabs, Chance = FixedChance {}
 

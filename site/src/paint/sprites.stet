@@ -25,19 +25,31 @@ pub fn paint_portrait(pen: Pen, species: Species, seed: Int) {
 }
 
 // This many numbers, evenly spaced from -1 to 1.
-fn spread(count: Size) -> List<F64> { List.filled_by(count, i => 2.0 * F64(i) / F64(count - 1) - 1.0) }
+fn spread(count: Size) -> List<F64> {
+  List.filled_by(count, i => 2.0 * F64(i) / F64(count - 1) - 1.0)
+}
 
 fn paint_jellyfish(pen: Pen, edit rng: Rng) {
   flat_glow(pen, 0.0, 0.48, 1.0, 0.5, sprite_red, 0.8)
   for side in spread(31) {
     (x, y) = ((side * pi / 2.0).sin(), (side * pi / 2.0).cos())
-    rib = [vec2(0.85 * side, 0.22), vec2(0.85 * side, 0.4 + 0.3 * y), vec2(0.6 * x, 0.55 + 0.35 * y)]
+    rib = [
+      vec2(0.85 * side, 0.22),
+      vec2(0.85 * side, 0.4 + 0.3 * y),
+      vec2(0.6 * x, 0.55 + 0.35 * y),
+    ]
     paint_wisp(pen, rib, sprite_red, sprite_red, edit rng)
   }
 
   for side in spread(11) {
     tip = vec2(0.62 * side, -0.8 - 0.2 * rng.float())
-    paint_wisp(pen, [vec2(0.72 * side, 0.28), vec2(0.72 * side, -0.3), tip], sprite_red, tendril_blue, edit rng)
+    paint_wisp(
+      pen,
+      [vec2(0.72 * side, 0.28), vec2(0.72 * side, -0.3), tip],
+      sprite_red,
+      tendril_blue,
+      edit rng,
+    )
   }
 }
 
@@ -45,7 +57,13 @@ fn paint_carrot(pen: Pen, edit rng: Rng) {
   flat_glow(pen, 0.0, 0.15, 0.33, 2.0, sprite_red, 0.8)
   for side in spread(13) {
     tip = vec2(0.55 * side, 1.0 - 0.2 * side * side - 0.15 * rng.float())
-    paint_wisp(pen, [vec2(0.1 * side, 0.2), vec2(0.2 * side, 0.6), tip], sprite_red, sprite_red, edit rng)
+    paint_wisp(
+      pen,
+      [vec2(0.1 * side, 0.2), vec2(0.2 * side, 0.6), tip],
+      sprite_red,
+      sprite_red,
+      edit rng,
+    )
   }
 
   for side in spread(9) {

@@ -1,0 +1,63 @@
+import test_tabs { BrowserTab, css, role, wait }
+import ./chance { Chance }
+import ./helpers {
+  FixedChance, catches, open_globe, stop_in_a_sprite, store_old_catches, try_catch,
+}
+
+with test_tabs, Chance = FixedChance {}
+
+fn marks(tab: BrowserTab) -> List<Text> {
+  titles: List<Text> = ["Jellyfish", "Carrot", "Angel", "Blue jet"]
+  titles.filter(title => tab.count(role(:img, "{title} is in the logbook")) == 1)
+}
+
+const delete_button = css(".album [data-tip=Delete]")
+
+test "a catch goes only once that's confirmed, takes its mark along, and can be caught again" {
+  set_time_limit(120s)
+  tab = stop_in_a_sprite()
+  expect marks(tab) == [] and try_catch(tab).starts_with("Caught!") and marks(tab) == ["Carrot"]
+  for refuse in ["enter", "escape"] {
+    tab.press_in(delete_button, "enter")
+    expect tab.is_visible("Delete the Carrot of Mar 1, 2027, 9:00:05 AM?")
+    tab.press(refuse)
+    expect catches(tab).size == 1 and marks(tab) == ["Carrot"]
+  }
+
+  tab.click(delete_button)
+  tab.click("Delete")
+  expect catches(tab) == [] and marks(tab) == []
+  expect try_catch(tab).starts_with("Caught!") and catches(tab).size == 1
+  tab.reload()
+  expect marks(tab) == ["Carrot"]
+  tab.click(css(".thumbnail"))
+  wait(300ms)
+  expect tab.bounding_box(css("dialog img")).width > 4.0 * tab.bounding_box(css(".thumbnail")).width
+}
+
+test "a catch can be reached, enlarged, downloaded and deleted by the keys alone" {
+  tab = open_globe()
+  store_old_catches(tab, 2)
+  tab.press_in("Go to the logbook", "enter")
+  expect tab.bounding_box(css(".album h2")).y < 600.0
+  for key in ["tab", "enter"] { tab.press(key) }
+
+  wait(300ms)
+  expect tab.has_text(role(:dialog), "200 units at 80 km, Jan 2, 2020, 12:00:00 PM")
+  for key in ["escape", "tab", "enter"] { tab.press(key) }
+
+  expect tab.downloads().map(file => file.name) == ["sprite-angel-2020-01-02T12-00-00.000Z.png"]
+  for key in ["tab", "enter", "tab", "enter"] { tab.press(key) }
+
+  expect catches(tab) == ["Angel 200 units at 80 km Jan 1, 2020, 12:00:00 PM"]
+  expect tab.is_focused(css(".album"))
+}
+
+test "a damaged catch can be deleted" {
+  tab = open_globe()
+  store_old_catches(tab, 1)
+  tab.store_file("catch/torn", "torn")
+  tab.click("Delete the damaged catch")
+  tab.click("Delete")
+  expect tab.stored_file("catch/torn") is none and tab.count(css(".album li")) == 1
+}
