@@ -1,8 +1,10 @@
-import test_tabs { BrowserTab, css, role, wait }
+import test_tabs { BrowserTab, TestColor, css, role, wait }
 import ./chance { Chance }
 import ./helpers {
-  FixedChance, catches, open_globe, stop_in_a_sprite, store_old_catches, try_catch,
+  FixedChance, catches, globe, open_small, open_globe, stop_in_a_sprite, store_old_catches,
+  try_catch,
 }
+import ./png { Png }
 
 with test_tabs, Chance = FixedChance {}
 
@@ -60,4 +62,49 @@ test "a damaged catch can be deleted" {
   tab.click("Delete the damaged catch")
   tab.click("Delete")
   expect tab.stored_file("catch/torn") is none and tab.count(css(".album li")) == 1
+}
+
+// Pixels all over the ball of a small globe, whose canvas has one for each of the page's.
+const samples = List.filled_by(20 * 20, i => (50 + 8 * (i % 20), 50 + 8 * (i / 20)))
+
+fn shown_picture(tab: BrowserTab) -> List<TestColor> {
+  squash = tab.bounding_box(globe).height / 300.0
+  expect tab.attribute(globe, "width") == "256" and tab.attribute(globe, "height") == "300"
+  samples.map(((x, y)) => tab.color_at(globe, F64(x) + 0.5, (F64(y) + 0.5) * squash))
+}
+
+fn downloaded_picture(tab: BrowserTab) -> List<TestColor> {
+  tab.click(css(".album [data-tip=Download]"))
+  png = Png((tab.downloads().last() else panic("nothing was downloaded")).body)
+  expect (png.width, png.height) == (256, 300)
+  samples.map(((x, y)) => png.color_at(x, y))
+}
+
+test "after a reload, a catch's download is the picture that the still globe showed" {
+  set_time_limit(120s)
+  tab = stop_in_a_sprite()
+  shown = shown_picture(tab)
+  expect shown.count(color => color.r > 200) > 20
+  tab.press("c")
+  tab.reload()
+  expect downloaded_picture(tab) == shown
+}
+
+test "a live catch has the picture of that instant, even if the gas was set since the last frame" {
+  set_time_limit(120s)
+  tab = open_small()
+  tab.type("Thin the gas", "88")
+  tab.press("w")
+  wait(5s)
+  tab.type("Thin the gas", "40")
+  tab.press("c")
+  tab.press("p")
+  wait(200ms)
+  shown = shown_picture(tab)
+  lit = shown.filter(color => max(color.r, color.b) > 120)
+  expect lit.size > 20 and lit.count(color => color.b > color.r) > lit.size / 2
+  tab.press("p")
+  wait(2s)
+  expect shown_picture(tab) != shown and downloaded_picture(tab) == shown
+  expect catches(tab)[0].starts_with("Jellyfish") and catches(tab)[0].contains("at 40 km")
 }

@@ -10,26 +10,24 @@ import ./controls {
   CatchAnswer, CatchButton, GasControl, PaceControl, SoundButton, ToolControl, WatchSwitch,
 }
 import ./guide { Guide }
-import ./logbook
 import ./meter { Meter }
 import ./scenery { Scenery }
+import ./shelf { BrowserShelf, Shelf }
 import ./sound { Audio, BrowserAudio }
 import ./stage { Stage }
 
-with Chance = FreshChance {}, Audio = BrowserAudio {}
+with Chance = FreshChance {}, Audio = BrowserAudio {}, Shelf = BrowserShelf {}
 
 // Every sound starts in `play_frame`, whose own claim says when.
 claim never uses Audio except [sound.play_frame]
 claim never uses sound.swell except [Audio]
 
-// A saved file goes only once the player has agreed, and is written only if the logbook's rules
-// allow it.
-claim before Storage.set_file(key, file) {
-  if file is none { dialog.confirm returned true } else { logbook.refusal(key) returned none }
-}
+// A catch goes only once the player has agreed, and one is saved only where `add`'s claims allow.
+claim before Shelf.delete(_) { dialog.confirm returned true }
+claim never uses Shelf.save except [catcher.add]
 
 // Nothing else changes what's saved. `in_turn` takes a lock, which counts as storage.
-claim never uses Storage.set except [catcher.add, catcher.delete, catcher.in_turn]
+claim never uses Storage.set except [Shelf, catcher.in_turn]
 
 view Page() {
   <main class="dark room" on.keydown={commands.hear(event)}>

@@ -73,3 +73,28 @@ test "the picture fits its canvas on whatever screen it opens, and after that's 
   wait(200ms)
   expect is_painted_in_place(tab)
 }
+
+test "the globe, the sprite's name and the storm's controls all show without scrolling" {
+  set_time_limit(180s)
+  (width, height, is_touched) = each((390, 664, true), (390, 664, false), (1000, 640, false))
+  tab = open_blank_tab()
+  if is_touched { tab.add_touch_screen() }
+  tab.resize(width, height)
+  tab.set_frame_rate(20)
+  tab.visit("/")
+  tab.press("w")
+  wait(3200ms)
+  tab.press("c")
+  controls = ["Live", "Slow", "Still", "Storm watch", "Catch"].map(label => copy label)
+  parts = controls + [css(".sprite-name", text: "Carrot"), css(".answer"), css(".sprite"), globe]
+  boxes = parts.map(part => tab.bounding_box(part))
+  for box in boxes {
+    expect box.x >= 0.0 and box.x + box.width <= F64(width) and box.width > 20.0
+    expect box.y >= 0.0 and box.y + box.height <= F64(height) + 0.5 and box.height > 12.0
+  }
+
+  // Pressing one would scroll to it if it had to.
+  for control in controls { tab.click(control) }
+
+  expect controls.map(control => tab.bounding_box(control)) == boxes[..controls.size]
+}

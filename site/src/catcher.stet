@@ -1,6 +1,7 @@
 // Catches sprites, and keeps the logbook in the browser, where all tabs share it. Each catch is a
 // file of its own, so saving or losing one can't touch another.
 import browser
+import codec
 import page
 import storage
 import widgets/dialog
@@ -8,15 +9,18 @@ import widgets/toasts
 import ./catch_file
 import ./desk
 import ./logbook { Catch, Entry, Refusal, least_units, most_catches, newest_first, refusal }
+import ./shelf { Label, Shelf, folder }
 import ./stage
-
-const folder = "catch/"
 
 // The strokes of every visit are numbered from 1, so this tells their sprites apart.
 var visit = page.uuid()
 
-// `pictures` has one for each entry that isn't damaged.
-pub data Contents { entries: List<Entry> = [], pictures: Map<Text, File> = Map() }
+// `pictures` has one for each entry that isn't damaged, and `labels` says which files were read.
+pub data Contents {
+  entries: List<Entry> = [],
+  pictures: Map<Text, File> = Map(),
+  labels: List<Label> = [],
+}
 
 pub var contents = Contents {}
 
@@ -30,15 +34,25 @@ task open_logbook { refresh() }
 action refresh() {
   restart if running
 
-  @contents = await load() else return
+  @contents = await load(@contents) else return
 }
 
-// Gives none if the browser refuses.
-fn load() -> Contents? {
+// The files are large, so those that are `known` and unchanged aren't read again. Gives none if the
+// browser refuses.
+fn load(known: Contents) -> Contents? {
   var entries = List<Entry>(), pictures = Map<Text, File>()
-  for (key, file) in try await Storage.files(folder) {
-    if await Files.read_bytes(file) is some(bytes)
-        and catch_file.read(bytes) is some((record, png)) {
+  :found(labels) = await Shelf.list() else return none
+  for label in labels {
+    key = label.key
+    if known.labels.has(label) and known.pictures.get(key) is some(picture) {
+      entries += known.entries.filter(entry => entry.key == key)
+      pictures[key] = picture
+      continue
+    }
+
+    reading = await Shelf.read(key)
+    if reading is :missing { continue }
+    if reading is :found(bytes) and catch_file.read(bytes) is some((record, png)) {
       entries.push(Entry { key, record })
       pictures[key] = Files.from_bytes(record.file_name(), "image/png", png)
     } else {
@@ -46,7 +60,7 @@ fn load() -> Contents? {
     }
   }
 
-  Contents { entries: newest_first(entries), pictures }
+  Contents { entries: newest_first(entries), pictures, labels }
 }
 
 // All that the catch records is taken now, since the globe goes on while it's being saved.
@@ -60,9 +74,8 @@ pub fn catch_sprite() {
 action keep(key: Text, record: Catch, picture: HTMLCanvasElement?) {
   queue if running
 
-  png = await png_of(picture)
   await in_turn(() => {
-    refused = await add(key, record, png)
+    refused = await add(key, record, picture)
     refresh()
     say(match refused {
       some(reason) => words_for(reason)
@@ -71,9 +84,10 @@ action keep(key: Text, record: Catch, picture: HTMLCanvasElement?) {
   })
 }
 
+// A blob is only made when the page is idle, which it may not be for several seconds.
 fn png_of(picture: HTMLCanvasElement?) -> List<u8>? {
-  blob = try await (try picture).blob("image/png")
-  await Files.read_bytes(File([blob], "picture"))
+  address = try (try picture).to_data_url("image/png").as_text()
+  codec.from_base64(try address.strip_prefix("data:image/png;base64,"))
 }
 
 // Keeps other tabs waiting, so that two can't both take the last place. A page that isn't served
@@ -86,48 +100,37 @@ fn in_turn(work: fn()) {
 }
 
 // This goes by what's saved, since another tab may have changed that a moment ago.
-fn add(key: Str, record: Catch, png: List<u8>?) -> Refusal? {
+fn add(key: Str, record: Catch, picture: HTMLCanvasElement?) -> Refusal? {
   // It saves one file at most, for this sprite, and only if the logbook's rules allow it.
-  claim Storage.set_file.calls.size <= 1
-  claim before Storage.set_file(added, file) {
-    added == key and file is not none and last refusal(key, record.units) returned none
+  claim Shelf.save.calls.size <= 1
+  claim before Shelf.save(added, _) {
+    added == key and last refusal(key, record.units) returned none
   }
 
-  claim (result is none) == (Storage.set_file returned true)
+  claim (result is none) == (Shelf.save returned :done)
 
-  saved = await load()
+  saved = await load(@contents)
   if refusal(key, record.units, saved?.entries else @contents.entries) is some(reason) {
     return reason
   }
 
   if saved is none { return :not_saved }
-  bytes = catch_file.write(record, png else return :not_saved)
-  file = Files.from_bytes("catch", "application/octet-stream", bytes)
-  if await Storage.set_file(key, file) { none } else { :not_saved }
+  bytes = catch_file.write(record, png_of(picture) else return :not_saved)
+  if await Shelf.save(key, bytes) is :done { none } else { :not_saved }
 }
 
 pub action ask_to_delete(key: Text, name: Text) {
   overlap if running
 
   detail = "Its picture can't be brought back."
-  if await dialog.confirm(
-    "Delete {name}?",
-    detail: detail,
-    accept: "Delete",
-    is_destructive: true,
-  ) {
-    await delete(key)
-    refresh()
+  is_sure =
+    await dialog.confirm("Delete {name}?", detail: detail, accept: "Delete", is_destructive: true)
+  if not is_sure { return }
+  if await Shelf.delete(key) is not :done {
+    toasts.show("The browser wouldn't delete it.", kind: :error)
   }
-}
 
-fn delete(key: Str) {
-  claim Storage.set_file.calls.size == 1
-  claim before Storage.set_file(deleted, _) { deleted == key }
-
-  if not await Storage.set_file(key, none) {
-    toasts.show("The browser wouldn't delete that catch.", kind: :error)
-  }
+  refresh()
 }
 
 fn words_for(reason: Refusal) -> Text {

@@ -125,6 +125,14 @@ test "tabs share the logbook, and none adds a thirteenth catch or drops one to m
   expect first.texts(css(".album strong")) == ["Carrot", "Carrot"] + List<Text>.filled(10, "Angel")
 }
 
+test "a tab shows a catch that another has deleted and made again, even if it heard of it once" {
+  tab = open_small()
+  store_old_catches(tab, 1)
+  wait(1s)
+  tab.store_file("catch/old-1", old_catch(2))
+  expect catches(tab) == ["Angel 200 units at 80 km Jan 2, 2020, 12:00:00 PM"]
+}
+
 test "a damaged catch is kept, takes no room, and stops no other" {
   set_time_limit(120s)
   damaged = each(List<u8>(), "nonsense".bytes.list(), old_catch(5)[..120].list())
