@@ -53,7 +53,9 @@ fn Grower.extend(self, take stem: List<Point>, edit rng: Rng) -> Branch {
   claim every i, at in stem { identical(result.points[i], at) }
 
   shell = stem.size - 1
-  forks_left = if rng.chance(@field.thinness) { 3 } else { 4 }
+
+  // A channel has no room to show the finest twigs, which would only cost frames.
+  forks_left = if @channel is not none or rng.chance(@field.thinness) { 3 } else { 4 }
   tip = Tip { at: stem[shell], shell, slant: scatter(edit rng) * 0.15, forks_left }
   @grow(tip, 0, stem, edit rng)
 }
