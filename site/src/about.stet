@@ -5,6 +5,7 @@ import widgets/shortcuts
 import ./commands
 import ./current { supply }
 import ./globe { filament_count }
+import ./logbook { least_units, most_catches }
 
 pub view AboutButton() {
   <button
@@ -47,6 +48,21 @@ pub view About() {
         "Once it's stretched too far, a cold, short path is better, and it snaps."
       </li>
     </ol>
+    <h3>"Watching the storm"</h3>
+    <p>
+      "Turn on Storm watch, and lightning strikes after 3 seconds, and then every 8 to 12. "
+      "Each stroke raises a sprite for 3 seconds, which bends the field until the filaments take its shape. "
+      "Slow stretches those seconds, and Still stops them. "
+      "The gas at the stroke fixes the kind: a Blue jet at 40–54 km, a Carrot at 55–74, an Angel at 75–84 and a Jellyfish at 85–90."
+    </p>
+    <h3>"Catching a sprite"</h3>
+    <p>
+      "Catch puts the globe's picture in the logbook, once for each sprite. "
+      "The meter has to show at least {least_units} units for Storm, so keep fingers and foil out of its way, even the guide's foil. "
+      "The logbook keeps {most_catches} catches in this browser, for all of its tabs. "
+      "Press a picture to enlarge it, or use the buttons beside it to download or delete it. "
+      "The field guide ticks the kinds that you have."
+    </p>
     <h3>"Keys"</h3>
     <p>"Tab to the globe, steer with the arrow keys, and hold Space to touch it."</p>
     <shortcuts.Sheet commands={commands.commands}/>

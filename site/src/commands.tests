@@ -55,6 +55,15 @@ test "the explanation opens by its button or its key, and closes again" {
   expect tab.count(role(:dialog)) == 0
   tab.press("?")
   expect tab.has_text(role(:dialog), "Swap finger and foil")
+  for words in [
+    "Turn on Storm watch",
+    "at least 180 units",
+    "keeps 12 catches",
+    "Catch the sprite",
+  ] {
+    expect tab.has_text(role(:dialog), words)
+  }
+
   tab.press("escape")
   expect tab.count(role(:dialog)) == 0
 }
