@@ -9,7 +9,7 @@ import http from "node:http";
 import os from "node:os";
 import path from "node:path";
 
-const { SITE, PORT, SKIP_FILE, CHROME, CHROME_PATH } = process.env;
+const { SITE, SKIP_FILE, CHROME, CHROME_PATH } = process.env;
 const chromium = [CHROME, CHROME_PATH, "chromium", "chromium-browser", "google-chrome"].find(
   (name) => name && spawnSync(name, ["--version"]).status === 0,
 );
@@ -26,7 +26,8 @@ const server = http.createServer((request, response) => {
   response.writeHead(200, { "content-type": types[path.extname(file)] ?? "image/svg+xml" });
   response.end(fs.readFileSync(file));
 });
-await once(server.listen(PORT, "127.0.0.1"), "listening");
+await once(server.listen(0, "127.0.0.1"), "listening");
+const { port } = server.address();
 
 // Chromium's own sandbox can't start in many containers, and it only opens this site.
 const profile = fs.mkdtempSync(path.join(os.tmpdir(), "globe-"));
@@ -68,7 +69,7 @@ async function open_tab() {
       const screen = { width: 600, height: 400, deviceScaleFactor, mobile: false };
       return send("Emulation.setDeviceMetricsOverride", screen, sessionId);
     },
-    visit: () => send("Page.navigate", { url: `http://127.0.0.1:${PORT}/` }, sessionId),
+    visit: () => send("Page.navigate", { url: `http://127.0.0.1:${port}/` }, sessionId),
     run: async (work, value) => {
       const expression = `(${work})(${tools}, ${JSON.stringify(value)})`;
       const options = { expression, awaitPromise: true, returnByValue: true };
