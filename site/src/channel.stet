@@ -3,7 +3,7 @@
 import math { pi }
 import vectors { Vec2, vec2 }
 import ./path { Branch }
-import ./space { Point, distance, glass_shell, height_of, mix, on_shell, point, radius_of }
+import ./space { Point, distance, glass_shell, height_of, mix, point, radius_of }
 import ./species { Species }
 
 // A channel as the viewer sees it, which is a Bézier curve from the center by way of `bends`. Its
@@ -97,7 +97,10 @@ fn Sketch.dig(self, side: F64) -> Channel {
     Vec2 { x, y } = @place(along)
     depth = (radius * radius - x * x - y * y).sqrt()
     slack = @belly * (pi * height).sin() + @tip * height * height
-    stations.push(Station { at: on_shell(point(side * x, y, depth), shell), slack })
+
+    // These are worked out when the page is built, so every digit has to be downloaded.
+    at = point(side * x, y, depth).map(part => part.round_to(3))
+    stations.push(Station { at, slack: slack.round_to(3) })
   }
 
   Channel { stations }

@@ -24,7 +24,7 @@ test "each shape has a channel for every filament, which goes outward with no le
   (species, strand) = (each(Species.all), each(0..filament_count))
   channel = channel_of(species, strand) else panic("it has no channel")
   for shell in 1..=glass_shell {
-    expect channel.station(shell).at.length().is_near(radius_of(shell), 1e-9)
+    expect channel.station(shell).at.length().is_near(radius_of(shell), 0.001)
     expect channel.stride(shell).length() < 0.25
   }
 }
