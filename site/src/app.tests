@@ -93,6 +93,8 @@ test "the globe, the sprite's name and the storm's controls all show without scr
     expect box.y >= 0.0 and box.y + box.height <= F64(height) + 0.5 and box.height > 12.0
   }
 
+  expect not tab.overflows_horizontally(css(".strip, .watch"))
+
   // Pressing one would scroll to it if it had to.
   for control in controls { tab.click(control) }
 

@@ -28,7 +28,8 @@ input[type="range"] { width: 100% }
 .gas strong { color: var(--foreground) }
 
 .watch {
-  flex: 1;
+  flex: none;
+  margin-right: 0.4rem;
   color: #d9d3e8;
   white-space: nowrap;
 }
