@@ -58,7 +58,7 @@ pub view About() {
     <h3>"Catching a sprite"</h3>
     <p>
       "Catch puts the globe's picture in the logbook, once for each sprite. "
-      "The meter has to show at least {least_units} units for Storm, so keep fingers and foil out of its way, even the guide's foil. "
+      "The meter has to show at least {least_units} units for Storm, so keep your fingers out of its way. Foil takes nothing that the sprite holds. "
       "The logbook keeps {most_catches} catches in this browser, for all of its tabs. "
       "Press a picture to enlarge it, or use the buttons beside it to download or delete it. "
       "The field guide ticks the kinds that you have."

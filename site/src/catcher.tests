@@ -16,9 +16,8 @@ test "a still sprite is caught once, with the meter's units, and is there after 
   set_time_limit(120s)
   tab = stop_in_a_sprite()
 
-  // Foil on the root leaves the sprite less than the whole supply.
-  tab.press("f")
-  helpers.click_at(tab, 0.0, -0.92)
+  // A finger on the root leaves the sprite less than the whole supply.
+  press_at(tab, 0.0, -0.92)
   tab.set_frame_rate(1)
   wait(1m)
   units = figures(tab)[2]

@@ -32,10 +32,10 @@ pub fn Tally.of(globe: Globe, glass: Glass, sprite: Species? = none) -> Tally {
     reading.outlet
       == if has_finger {
         :finger
-      } else if has_foil {
-        :foil
       } else if is_held {
         :storm
+      } else if has_foil {
+        :foil
       } else {
         :glass
       }
@@ -58,8 +58,9 @@ pub fn Tally.of(globe: Globe, glass: Glass, sprite: Species? = none) -> Tally {
 fn outlet_of(path: Branch, strand: Int, contacts: [Contact], sprite: Species?) -> Outlet {
   match holder_of(contacts, path.landing())?.material {
     some(:finger) => :finger
+    _ if is_held_by(sprite, strand, path) => :storm
     some(:foil) => :foil
-    none => if is_held_by(sprite, strand, path) { :storm } else { :glass }
+    none => :glass
   }
 }
 

@@ -1,8 +1,10 @@
 import ./gas { thinness_at }
 import ./glass { Glass }
 import ./globe { Globe }
+import ./hands { Hands }
 import ./space { on_near_glass }
-import ./tally { Tally }
+import ./species { species_of }
+import ./tally { Outlet, Tally }
 
 fn started(seed: Int) -> Watch {
   var watch = Watch(seed)
@@ -73,7 +75,8 @@ fn Night.pass(edit self, ms: Int) {
   seconds = F64(ms) / 1000.0
   @watch.pass(u32(ms * 1000), @km)
   @glass.hold(seconds)
-  @globe.advance(@glass.contacts(), thinness_at(@km), seconds, shape: @watch.sprite()?.kind)
+  shape = @watch.sprite()?.kind else species_of(@glass, @km)
+  @globe.advance(@glass.contacts(), thinness_at(@km), seconds, shape: shape)
 }
 
 fn Night.tally(self) -> Tally { Tally.of(@globe, @glass, sprite: @watch.sprite()?.kind) }
@@ -115,7 +118,7 @@ test "a held finger keeps all 360 units through a sprite" {
   }
 }
 
-test "a filament in a sprite counts for a finger at its end, else for foil, else for the storm" {
+test "a filament in a sprite counts for a finger at its end, else for the storm, else for foil" {
   var night = Night(1, 72)
   for _ in 0..90 { night.pass(50) }
 
@@ -124,7 +127,24 @@ test "a filament in a sprite counts for a finger at its end, else for foil, else
   root = night.globe.units[8..].sum()
   expect night.tally().units_to(:storm) == 360
   _ = night.glass.lay_foil(tip)
-  expect (night.tally().units_to(:foil), night.tally().units_to(:storm)) == (root, 360 - root)
+  expect (night.tally().units_to(:foil), night.tally().units_to(:storm)) == (0, 360)
+  expect Tally.of(night.globe, night.glass).units_to(:foil) == root
   night.glass.press(1, tip)
-  expect (night.tally().units_to(:finger), night.tally().units_to(:foil)) == (root, 0)
+  expect Outlet.all.map(outlet => night.tally().units_to(outlet)) == [root, 0, 360 - root, 0]
+}
+
+test "a sprite holds 240 units on the guide's foil for its kind, which then has them back" (
+  seed: u16,
+  species: Species,
+) {
+  set_time_limit(120s)
+  var night = Night(seed, species.altitude), hands = Hands()
+  hands.replace_foil(species.foil())
+  night.glass = hands.glass
+  for frame in 1..=140 {
+    night.pass(50)
+    if 80 <= frame < 120 { expect night.tally().units_to(:storm) >= 240 }
+  }
+
+  expect night.tally().units_to(:storm) == 0 and night.tally().units_to(:foil) >= 240
 }
