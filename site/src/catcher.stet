@@ -10,6 +10,7 @@ import ./catch_file
 import ./desk
 import ./logbook { Catch, Entry, Refusal, least_units, most_catches, newest_first, refusal }
 import ./shelf { Label, Shelf, folder }
+import ./species { Species }
 import ./stage
 
 // The strokes of every visit are numbered from 1, so this tells their sprites apart.
@@ -24,8 +25,18 @@ pub data Contents {
 
 pub var contents = Contents {}
 
+// `strokes` is how many there had been when Catch was pressed.
+type Outcome = caught(Species) | refused(Refusal, strokes: Int)
+
 // What became of the last press of Catch, for as long as that's news.
-pub var answer = ""
+var outcome: Outcome? = none
+
+// A refusal would pass for one of any sprite that has come since the press.
+pub live answer: Text = match @outcome {
+  some(:caught(kind)) => "Caught! The {kind.title} is in the logbook, below."
+  some(:refused(reason, strokes)) if strokes == desk.watch.strokes => words_for(reason)
+  else => ""
+}
 
 live other_tabs = storage.watch(folder, on.outside_change: refresh())
 
@@ -65,21 +76,21 @@ fn load(known: Contents) -> Contents? {
 
 // All that the catch records is taken now, since the globe goes on while it's being saved.
 pub fn catch_sprite() {
-  sprite = desk.sprite else return say(words_for(:no_sprite))
+  sprite = desk.sprite else return say(:refused(:no_sprite, desk.watch.strokes))
   units = desk.tally_now().units_to(:storm)
   record = Catch { kind: sprite.kind, units, altitude: desk.altitude, at: Clock.now() }
-  keep("{folder}{@visit}-{sprite.stroke}", record, stage.snapshot())
+  keep(sprite.stroke, record, stage.snapshot())
 }
 
-action keep(key: Text, record: Catch, picture: HTMLCanvasElement?) {
+action keep(stroke: Int, record: Catch, picture: HTMLCanvasElement?) {
   queue if running
 
   await in_turn(() => {
-    refused = await add(key, record, picture)
+    refused = await add("{folder}{@visit}-{stroke}", record, picture)
     refresh()
     say(match refused {
-      some(reason) => words_for(reason)
-      none => "Caught! The {record.kind.title} is in the logbook, below."
+      some(reason) => :refused(reason, stroke)
+      none => :caught(record.kind)
     })
   })
 }
@@ -143,10 +154,10 @@ fn words_for(reason: Refusal) -> Text {
   }
 }
 
-action say(words: Text) {
+action say(news: Outcome) {
   restart if running
 
-  @answer = words
+  @outcome = news
   await sleep(6s)
-  @answer = ""
+  @outcome = none
 }

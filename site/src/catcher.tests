@@ -45,6 +45,18 @@ test "there's nothing to catch before a stroke, nor in a shape from the guide" {
   expect answer(tab) == no_sprite and catches(tab) == []
 }
 
+test "a new sprite clears the words that there's none, for good" {
+  set_time_limit(120s)
+  tab = open_small()
+  tab.press("w")
+  wait(2500ms)
+  expect try_catch(tab) == no_sprite
+  wait(900ms)
+  expect sprite_name(tab) == "Carrot" and answer(tab) == ""
+  wait(3s)
+  expect sprite_name(tab) == "" and answer(tab) == ""
+}
+
 test "a sprite whose current a finger has taken is too faint" {
   set_time_limit(120s)
   tab = open_small()
