@@ -123,6 +123,7 @@ pub fn pass_time(elapsed: F64) {
   @watch.pass(
     u32((seconds * F64(second)).round().to_int() else panic("a frame has no length")),
     @altitude,
+    Clock.monotonic(),
   )
 
   // The storm's sprite takes over from the guide's shape while it lasts.

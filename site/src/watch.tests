@@ -12,6 +12,8 @@ fn started(seed: Int) -> Watch {
   watch
 }
 
+fn clock(ms: Int) -> MonotonicTime { MonotonicTime.distant_past() + Duration.from_ms(ms) }
+
 test kind_at {
   40 => :blue_jet
   54 => :blue_jet
@@ -33,7 +35,7 @@ test "lightning comes after 3 s, and then at uneven gaps of 8 to 12 s, with a sp
   var watch = started(seed), times = List<Int>()
   for frame in 1..=100_000 / frame_ms {
     now = frame * frame_ms
-    watch.pass(u32(frame_ms * 1000), 72)
+    watch.pass(u32(frame_ms * 1000), 72, clock(now))
     if watch.strokes > times.size { times.push(now) }
     expect (watch.sprite() is not none) == (times.last() is some(last) and now - last < 3000)
   }
@@ -45,27 +47,84 @@ test "lightning comes after 3 s, and then at uneven gaps of 8 to 12 s, with a sp
 
 test "a sprite keeps its kind when the gas changes, and the next one has the new kind" {
   var watch = started(1)
-  watch.pass(3_000_000, 88)
-  watch.pass(2_000_000, 40)
+  watch.pass(3_000_000, 88, clock(3000))
+  watch.pass(2_000_000, 40, clock(5000))
   expect watch.sprite() == Sprite { stroke: 1, kind: :jellyfish }
-  watch.pass(10_000_000, 40)
+  watch.pass(10_000_000, 40, clock(15000))
   expect watch.sprite() == Sprite { stroke: 2, kind: :blue_jet }
 }
 
 test "a watch that has settled while off starts afresh, with a sprite that's told from the last" {
   var watch = started(1)
-  watch.pass(3_000_000, 72)
+  watch.pass(3_000_000, 72, clock(3000))
   watch.toggle()
   watch.settle()
   watch.toggle()
-  watch.pass(2_999_999, 72)
+  watch.pass(2_999_999, 72, clock(5999))
   expect watch.sprite() is none
-  watch.pass(1, 72)
+  watch.pass(1, 72, clock(6000))
   expect watch.sprite() == Sprite { stroke: 2, kind: :carrot }
 }
 
+test "a call turns the watch on and is its first stroke, which the next follows by 8 to 12 s" (
+  seed: u16,
+) {
+  var watch = Watch(seed)
+  watch.call()
+  watch.pass(1, 88, clock(0))
+  watch.pass(2_999_999, 40, clock(2999))
+  expect watch.is_on and watch.sprite() == Sprite { stroke: 1, kind: :jellyfish }
+  watch.pass(5_000_000, 40, clock(7999))
+  expect watch.sprite() is none and watch.strokes == 1
+  watch.pass(4_000_000, 40, clock(11_999))
+  expect watch.sprite() == Sprite { stroke: 2, kind: :blue_jet }
+}
+
+test "a call that meets a stroke that was due anyway brings no second one" {
+  var watch = started(1)
+  watch.pass(2_990_000, 72, clock(2990))
+  watch.call()
+  watch.pass(50_000, 72, clock(3040))
+  watch.pass(1_000_000, 72, clock(4040))
+  expect watch.strokes == 1
+}
+
+// What the player does before a frame. `restart` turns the watch off and on.
+type Move = idle | call | restart
+
+test "however it's called, a stroke comes within half a second, and never a fourth in a second" (
+  moves: List<(Move, u8)>,
+  frame_ms: FrameMs,
+  is_slow: Bool,
+) {
+  var watch = started(1), now = 0, times = List<Int>(), called_at: Int? = none
+  for (move, frames) in moves {
+    if move == :call {
+      watch.call()
+      called_at = called_at else now
+    } else if move == :restart {
+      watch.toggle()
+      watch.settle()
+      watch.toggle()
+      called_at = none
+    }
+
+    for _ in 0..Int(frames) % 16 {
+      now += frame_ms
+      watch.pass(u32(frame_ms * (if is_slow { 125 } else { 1000 })), 72, clock(now))
+      if called_at is some(then) { expect now - then <= 500 }
+      if watch.strokes == times.size { continue }
+      expect called_at is not none or now - (times.last() else 0) >= 3000
+      times.push(now)
+      called_at = none
+    }
+  }
+
+  for i in 3..times.size { expect times[i] - times[i - 3] > 1000 }
+}
+
 // A globe under a watch that has just been turned on.
-type Night { globe: Globe, watch: Watch, glass: Glass = Glass(), km: Altitude }
+type Night { globe: Globe, watch: Watch, glass: Glass = Glass(), km: Altitude, ms: Int = 0 }
 
 fn Night.new(seed: Int, km: Altitude) -> Night {
   Night { globe: Globe(seed), watch: started(seed), km }
@@ -73,7 +132,8 @@ fn Night.new(seed: Int, km: Altitude) -> Night {
 
 fn Night.pass(edit self, ms: Int) {
   seconds = F64(ms) / 1000.0
-  @watch.pass(u32(ms * 1000), @km)
+  @ms += ms
+  @watch.pass(u32(ms * 1000), @km, clock(@ms))
   @glass.hold(seconds)
   shape = @watch.sprite()?.kind else species_of(@glass, @km)
   @globe.advance(@glass.contacts(), thinness_at(@km), seconds, shape: shape)
@@ -95,6 +155,21 @@ test "on an untouched globe a sprite holds 240 units after a second, whatever th
   for frame in 1..=2999 / frame_ms {
     night.pass(frame_ms)
     if (frame + 1) * frame_ms > 1000 { expect night.tally().units_to(:storm) >= 240 }
+  }
+}
+
+test "a sprite that's called over one of any kind holds 240 units after a second" {
+  set_time_limit(120s)
+  (first, second_kind, seed) = (each(Species.all), each(Species.all), each(1..=3))
+  var night = Night(seed, first.altitude)
+  for _ in 0..70 + 10 * seed { night.pass(50) }
+
+  night.km = second_kind.altitude
+  night.watch.call()
+  for frame in 0..60 {
+    night.pass(50)
+    expect night.watch.sprite() == Sprite { stroke: 2, kind: second_kind }
+    if frame >= 20 { expect night.tally().units_to(:storm) >= 240 }
   }
 }
 
