@@ -105,6 +105,11 @@ h1 em {
 
 .panel .strip .icon { flex: none }
 
+/* Where the storm's buttons don't fit beside its switch, they go below it together. */
+.panel .wrapping { flex-wrap: wrap }
+
+.panel .wrapping > .strip { flex: 1 }
+
 dialog.confirm {
   border: 1px solid #ffffff1f;
   background: #0e0b18;

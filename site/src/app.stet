@@ -7,7 +7,7 @@ import ./catcher
 import ./chance { Chance, FreshChance }
 import ./commands
 import ./controls {
-  CatchAnswer, CatchButton, GasControl, PaceControl, SoundButton, ToolControl, WatchSwitch,
+  CatchAnswer, CatchButton, GasControl, PaceControl, SoundButton, StrikeButton, ToolControl, WatchSwitch,
 }
 import ./guide { Guide }
 import ./meter { Meter }
@@ -46,10 +46,13 @@ view Page() {
           <SoundButton/>
           <AboutButton/>
         </div>
-        <div class="strip">
+        <div class="strip wrapping">
           <WatchSwitch/>
-          <CatchButton/>
-          <AlbumButton/>
+          <div class="strip">
+            <StrikeButton/>
+            <CatchButton/>
+            <AlbumButton/>
+          </div>
         </div>
         <CatchAnswer/>
       </section>

@@ -13,6 +13,7 @@ pub table Order | repeats: Bool {
   slow          | false
   still         | false
   watch         | false
+  strike        | false
   catch_sprite  | false
   sound         | false
   about         | false
@@ -25,6 +26,7 @@ pub const commands: List<Command<Order>> = [
   Command { id: Order.slow, label: "Slow motion", keys: "s" },
   Command { id: Order.still, label: "Stop time", keys: "p" },
   Command { id: Order.watch, label: "Storm watch", keys: "w" },
+  Command { id: Order.strike, label: "Call down a stroke", keys: "l" },
   Command { id: Order.catch_sprite, label: "Catch the sprite", keys: "c" },
   Command { id: Order.sound, label: "Sound", keys: "m" },
   Command { id: Order.about, label: "How it works", keys: "?" },
@@ -48,6 +50,7 @@ pub fn obey(order: Order) {
     :slow => desk.set_pace(if desk.pace == :slow { :full } else { :slow })
     :still => desk.set_pace(if desk.pace == :still { desk.moving_pace } else { :still })
     :watch => desk.toggle_watch()
+    :strike => desk.strike()
     :catch_sprite => catcher.catch_sprite()
     :sound => sound.toggle()
     :about => @is_about_open = not @is_about_open

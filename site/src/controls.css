@@ -34,7 +34,16 @@ input[type="range"] { width: 100% }
   white-space: nowrap;
 }
 
-.catch { flex: 1 }
+.strike,
+.catch {
+  flex: 1;
+  padding-inline: 0.25rem;
+}
+
+/* A small window has no room for another row, and without their icons these fit beside the switch. */
+@media (max-width: 78rem) {
+  :is(.strike, .catch) :global(svg) { display: none }
+}
 
 button.catch.ready { box-shadow: inset 0 0 0 1px #ffc247 }
 

@@ -79,6 +79,19 @@ pub view WatchSwitch() {
   </label>
 }
 
+// A browser clicks a button again and again while Enter is held on it, but that's only one press.
+pub view StrikeButton() {
+  <button
+    class="strike"
+    disabled={desk.pace == :still}
+    on.click={desk.strike()}
+    on.keydown={if event.key == "Enter" and event.repeat { event.prevent_default() }}
+  >
+    <Icon name={icons.zap}/>
+    "Strike"
+  </button>
+}
+
 pub view CatchButton() {
   <button class="catch" class.ready={desk.sprite is not none} on.click={catcher.catch_sprite()}>
     <Icon name={icons.camera}/>

@@ -7,6 +7,7 @@ import ./glass { Glass, Material, most_foils }
 import ./globe { Globe }
 import ./hands { Hands, OutOfFoil }
 import ./pace { Pace }
+import ./shelf { Shelf }
 import ./species { Species, species_of }
 import ./tally { Tally }
 import ./watch { Watch, second }
@@ -75,6 +76,14 @@ pub fn toggle_watch() {
 
   // The meter has just gained or lost a figure, and those that it shows have to add up.
   @tally = tally_now()
+}
+
+pub fn strike() {
+  claim identical(@hands, old @hands) and @altitude == old @altitude and @pace == old @pace
+  claim never uses Shelf
+  claim if @pace == :still { identical(@watch, old @watch) } else { @watch.is_called }
+
+  if @pace != :still { @watch.call() }
 }
 
 pub fn choose_tool(material: Material) { @tool = material }

@@ -113,6 +113,12 @@ pub fn shells_along(path: Branch, trail: Trail) -> Int {
 
 pub fn sprite_name(tab: BrowserTab) -> Text { tab.texts(css(".sprite-name")).join("") }
 
+pub fn opacity(tab: BrowserTab, canvas: Str) -> F64 {
+  if tab.count(css(canvas)) == 0 { return 0.0 }
+  style = tab.attribute(css(canvas), "style") else ""
+  style.replace("opacity:", "").replace(";", "").trim().to_float() else panic("{style}")
+}
+
 // What Catch said last.
 pub fn answer(tab: BrowserTab) -> Text { tab.texts(css(".answer")).join("") }
 

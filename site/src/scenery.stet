@@ -7,8 +7,9 @@ import ./watch { Sprite, sprite_life }
 
 const time_between_flashes = 8s
 
-// Each change of the sky may be seen as a flash, however it was caused.
-const time_between_changes = 500ms
+// Each change of the sky may be seen as a flash, however it was caused. This allows under three in
+// a second, and is short enough to keep up with called strokes.
+const time_between_changes = 350ms
 
 // What lights the sky: one of the flashes that are only scenery, a stroke that's watched, or
 // nothing.
@@ -44,10 +45,11 @@ task spend_flash {
   @is_flash_spent = true
 }
 
-// Someone who rattles the watch's switch or the paces mustn't get a strobe.
+// Someone who rattles the watch's switch or the paces mustn't get a strobe. Once a stroke is
+// called, the sky saves its next change for that.
 task change_sky {
   loop {
-    await until @sky != @wanted_sky
+    await until @sky != @wanted_sky and (not desk.watch.is_called or desk.pace == :still)
     @sky = @wanted_sky
     await sleep(time_between_changes)
   }
@@ -78,7 +80,9 @@ pub view Scenery() {
 
 // The lit cloud and the sprite above it, which only ever fade, and do so in the globe's time.
 view Stroke(sprite: Sprite) {
-  live age = F64(desk.watch.since_stroke) / F64(sprite_life)
+  // The sky may not be ready for a newer stroke, which mustn't light this one again meanwhile.
+  live is_latest = sprite.stroke == desk.watch.strokes
+  live age = if @is_latest { F64(desk.watch.since_stroke) / F64(sprite_life) } else { 1.0 }
 
   <canvas
     class="lightning"

@@ -1,5 +1,5 @@
 import test_tabs { BrowserTab, css, wait }
-import ./helpers { open_globe, open_small }
+import ./helpers { opacity, open_globe, open_small }
 
 with test_tabs
 
@@ -24,12 +24,6 @@ test "the distant storm flashes anew, but not while the globe is still" {
   tab.click("Still")
   wait(9s)
   expect flash_print(tab) == second
-}
-
-fn opacity(tab: BrowserTab, canvas: Str) -> F64 {
-  if tab.count(css(canvas)) == 0 { return 0.0 }
-  style = tab.attribute(css(canvas), "style") else ""
-  style.replace("opacity:", "").replace(";", "").trim().to_float() else panic("{style}")
 }
 
 test "a watched stroke lights the cloud and shows its sprite, in place of the distant flashes" {
@@ -86,4 +80,46 @@ test "however fast the watch or the pace is switched, the sky changes at most 3 
 
   expect changes.size >= 3
   for i in 3..changes.size { expect changes[i] - changes[i - 3] > 1000 }
+}
+
+test "however Strike is rattled, the cloud lights within half a second, and at most 3 times in one" {
+  set_time_limit(240s)
+  (first_keys, keys) = each(("s", "l"), ("", "l"), ("", "w l"), ("", "w l p w w p"))
+  tab = open_small()
+  for key in first_keys.words() { tab.press(key) }
+
+  var last = 0.0, flashes: List<Int> = []
+  last_press = 32
+  for tick in 0..last_press + 10 {
+    if tick <= last_press {
+      for key in keys.words() { tab.press(key) }
+    }
+
+    wait(50ms)
+    if opacity(tab, ".lightning") > last { flashes.push(50 * tick) }
+    last = opacity(tab, ".lightning")
+
+    // Turning the watch off takes back the press before it, so then only the last has to be lit.
+    if keys == "l" and tick <= last_press { expect 50 * tick - (flashes.last() else 0) < 500 }
+  }
+
+  expect flashes.any(time => time >= 50 * last_press)
+  for i in 3..flashes.size { expect flashes[i] - flashes[i - 3] > 1000 }
+}
+
+test "a stroke that's called just after the sky has changed doesn't light the last one again" {
+  set_time_limit(120s)
+  tab = open_small()
+  tab.press("l")
+  wait(1s)
+  for key in ["p", "w"] { tab.press(key) }
+
+  wait(500ms)
+  for key in ["w", "p", "l"] { tab.press(key) }
+
+  lit = opacity(tab, ".lightning")
+  wait(200ms)
+  expect lit > 0.3 and opacity(tab, ".lightning") <= lit
+  wait(200ms)
+  expect opacity(tab, ".lightning") > 0.7
 }
