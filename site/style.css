@@ -105,10 +105,12 @@ h1 em {
 
 .panel .strip .icon { flex: none }
 
-/* Where the storm's buttons don't fit beside its switch, they go below it together. */
-.panel .wrapping { flex-wrap: wrap }
+/* What doesn't fit in a row goes below it, and a strip that's inside another goes all together. */
+.panel section > .strip { flex-wrap: wrap }
 
-.panel .wrapping > .strip { flex: 1 }
+.panel .strip > .strip { flex: 1 }
+
+.panel .strip button:not(.icon) { padding-inline: 0.25rem }
 
 dialog.confirm {
   border: 1px solid #ffffff1f;

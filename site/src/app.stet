@@ -7,7 +7,8 @@ import ./catcher
 import ./chance { Chance, FreshChance }
 import ./commands
 import ./controls {
-  CatchAnswer, CatchButton, GasControl, PaceControl, SoundButton, StrikeButton, ToolControl, WatchSwitch,
+  CatchAnswer, CatchButton, GasControl, PaceControl, SoundButton, StrikeButton, ToolControl,
+  WatchSwitch,
 }
 import ./guide { Guide }
 import ./meter { Meter }
@@ -46,7 +47,7 @@ view Page() {
           <SoundButton/>
           <AboutButton/>
         </div>
-        <div class="strip wrapping">
+        <div class="strip">
           <WatchSwitch/>
           <div class="strip">
             <StrikeButton/>

@@ -85,7 +85,7 @@ test "the globe, the sprite's name and the storm's controls all show without scr
   tab.press("w")
   wait(3200ms)
   tab.press("c")
-  controls = ["Live", "Slow", "Still", "Storm watch", "Catch"].map(label => copy label)
+  controls = ["Live", "Slow", "Still", "Storm watch", "Strike", "Catch"].map(label => copy label)
   parts = controls + [css(".sprite-name", text: "Carrot"), css(".answer"), css(".sprite"), globe]
   boxes = parts.map(part => tab.bounding_box(part))
   for box in boxes {
@@ -96,7 +96,30 @@ test "the globe, the sprite's name and the storm's controls all show without scr
   expect not tab.overflows_horizontally(css(".strip, .watch"))
 
   // Pressing one would scroll to it if it had to.
-  for control in controls { tab.click(control) }
+  for control in controls {
+    if control == "Strike" { tab.click("Live") }
+    tab.click(control)
+  }
 
   expect controls.map(control => tab.bounding_box(control)) == boxes[..controls.size]
+}
+
+test "no control sticks out past the panel's margin, or covers another" {
+  set_time_limit(120s)
+  is_touched = each(false, true)
+  tab = open_blank_tab()
+  if is_touched { tab.add_touch_screen() }
+  tab.set_frame_rate(1)
+  tab.visit("/")
+  helpers.store_old_catches(tab, 1)
+  for (width, height) in [(390, 664), (1000, 640), (1280, 800), (320, 568), (1920, 1080)] {
+    tab.resize(width, height)
+    panel = tab.bounding_box(css(".panel"))
+    boxes = tab.bounding_boxes(css(".panel :is(button, label.watch, #gas)"))
+    expect boxes.size == 20 and not tab.overflows_horizontally(css(".strip, .strip button"))
+    for i, box in boxes {
+      expect box.x >= panel.x + 20.0 and box.x + box.width <= panel.x + panel.width - 20.0
+      expect boxes[..i].all(other => not other.overlaps(box))
+    }
+  }
 }

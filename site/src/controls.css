@@ -35,10 +35,7 @@ input[type="range"] { width: 100% }
 }
 
 .strike,
-.catch {
-  flex: 1;
-  padding-inline: 0.25rem;
-}
+.catch { flex: 1 }
 
 /* A small window has no room for another row, and without their icons these fit beside the switch. */
 @media (max-width: 78rem) {
