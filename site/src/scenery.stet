@@ -51,7 +51,10 @@ task change_sky {
   loop {
     await until @sky != @wanted_sky and (not desk.watch.is_called or desk.pace == :still)
     @sky = @wanted_sky
-    await sleep(time_between_changes)
+
+    // A browser that's busy with frames and keys can hold up a timer for seconds.
+    changed_at = Clock.monotonic()
+    while Clock.monotonic() - changed_at < time_between_changes { _ = await Window.next_frame() }
   }
 }
 
