@@ -55,6 +55,11 @@ pub view About() {
       "Slow stretches those seconds, and Still stops them. "
       "The gas at the stroke fixes the kind: a Blue jet at 40–54 km, a Carrot at 55–74, an Angel at 75–84 and a Jellyfish at 85–90."
     </p>
+    <p>
+      "Strike calls down the next stroke now, and turns the watch on if it's off. "
+      "Any sprite that's still up gives way to the new one, and the next stroke comes 8 to 12 seconds later. "
+      "It does nothing in Still."
+    </p>
     <h3>"Catching a sprite"</h3>
     <p>
       "Catch puts the globe's picture in the logbook, once for each sprite. "

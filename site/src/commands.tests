@@ -57,6 +57,8 @@ test "the explanation opens by its button or its key, and closes again" {
   expect tab.has_text(role(:dialog), "Swap finger and foil")
   for words in [
     "Turn on Storm watch",
+    "Strike calls down the next stroke",
+    "Call down a stroke",
     "at least 180 units",
     "keeps 12 catches",
     "Catch the sprite",
