@@ -54,6 +54,7 @@ h1 em {
   margin-right: 1.5rem;
   padding: 1.25rem;
   overflow-y: auto;
+  scrollbar-width: thin;
   border: 1px solid #ffffff14;
   border-radius: 1rem;
   background: #0a0812d9;

@@ -29,7 +29,7 @@ input[type="range"] { width: 100% }
 
 .watch {
   flex: none;
-  margin-right: 0.4rem;
+  margin-right: 0.25rem;
   color: #d9d3e8;
   white-space: nowrap;
 }
