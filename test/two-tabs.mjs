@@ -144,5 +144,7 @@ try {
   browser.kill();
   await closed;
   server.close();
-  fs.rmSync(profile, { recursive: true, force: true, maxRetries: 10 });
+
+  // Chromium's helpers may still be writing. Unlike rmSync, this lists the files again on a retry.
+  await fs.promises.rm(profile, { recursive: true, force: true, maxRetries: 10 });
 }
