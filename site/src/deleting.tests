@@ -1,11 +1,12 @@
 // Which catch is deleted, when other tabs are busy with the logbook too.
 import test_tabs { BrowserTab, css, wait }
 import ./chance { Chance }
-import ./helpers { FixedChance, catches, open_small, try_catch }
+import ./helpers { FixedChance, catches, old_catch, open_small, store_old_catches, try_catch }
+import ./shelf { Label, Shelf }
 
 with test_tabs, Chance = FixedChance {}
 
-const delete_button = css(".album [data-tip=Delete]")
+const delete_button = css(".album li:first-child [data-tip=Delete]")
 
 // The first tab has stopped in a sprite and caught it. Few frames are needed from then on.
 fn two_tabs_with_a_catch() -> (BrowserTab, BrowserTab) {
@@ -47,4 +48,102 @@ test "a catch that one tab deletes goes from the tab that caught it" {
   second.click(delete_button)
   second.click("Delete")
   expect [first, second].all(tab => catch_count(tab) == "0 of 12 catches")
+}
+
+// What another tab can do while a question is open.
+type Meddling = delete_newest | catch_sprite | raise_sprite
+
+fn Meddling.follow(self, tab: BrowserTab) {
+  // The logbook tells its catches apart by their seconds.
+  wait(1s)
+  match self {
+    :delete_newest => for target in [delete_button, "Delete"] { tab.click(target) }
+    :catch_sprite => _ = try_catch(tab)
+    :raise_sprite => {
+      tab.set_frame_rate(20)
+      for key in ["p", "l"] { tab.press(key) }
+
+      wait(1s)
+      tab.press("p")
+      tab.set_frame_rate(1)
+    }
+  }
+}
+
+test "whatever another tab does while the question is open, only the catch that it names goes" {
+  set_time_limit(240s)
+  opening = each(Meddling.all)
+  (first, second) = two_tabs_with_a_catch()
+  store_old_catches(first, 6)
+  for reply in Meddling.all {
+    for meddlings in [[opening, reply], [reply, opening]] {
+      Meddling.catch_sprite.follow(first)
+      named = catches(second)[0]
+      second.click(delete_button)
+      for meddling in meddlings { meddling.follow(first) }
+
+      others = catches(first).filter(facts => facts != named)
+      second.click("Delete")
+      expect catches(first) == others and catches(second) == others
+    }
+  }
+}
+
+test "a file is deleted only if it still holds what the question named" {
+  set_time_limit(120s)
+  contents: List<List<u8>> = [old_catch(1), old_catch(2), "torn".bytes.list()]
+  tab = open_small()
+  tab.set_frame_rate(1)
+  for named in contents {
+    for found in contents {
+      wait(1s)
+      tab.store_file("catch/old", named)
+      tab.click(delete_button)
+      wait(1s)
+      tab.store_file("catch/old", found)
+      tab.click("Delete")
+      expect tab.stored_file("catch/old")?.body == if found == named { none } else { some(found) }
+    }
+  }
+}
+
+// All tabs share it. Its first deletion is held up until after the next save, as it may be in a
+// tab that the browser suspends.
+shared type LateShelf {
+  files: Map<Text, List<u8>> = Map(),
+  deletions: Int = 0,
+  held_up: Text? = none,
+}
+
+LateShelf is Shelf {
+  fn list(self) -> Shelf.list {
+    :found(@files.map((key, bytes) => Label { key, size: bytes.size, written: 0.0 }))
+  }
+
+  fn read(self, key: Str) -> Shelf.read { :found(@files.get(key) else return :missing) }
+
+  fn save(edit self, key: Str, bytes: [u8]) -> Shelf.save {
+    @files[key] = bytes
+    if @held_up.take() is some(late) { _ = @files.swap_remove(late) }
+    :done
+  }
+
+  fn delete(edit self, key: Str) -> Shelf.delete {
+    @deletions += 1
+    if @deletions == 1 { @held_up = key } else { _ = @files.swap_remove(key) }
+    :done
+  }
+}
+
+test "a deletion that's still on its way spares what another tab catches meanwhile"
+    with Shelf = LateShelf {} {
+  set_time_limit(120s)
+  (first, second) = two_tabs_with_a_catch()
+  for tab in [second, first] { Meddling.delete_newest.follow(tab) }
+
+  first.type("Thin the gas", "40")
+  expect Shelf.delete.calls.size == 2 and try_catch(first).starts_with("Caught!")
+  second.reload()
+  expect catch_count(second) == "1 of 12 catches"
+  expect catches(second)[0].starts_with("Carrot 360 units at 40 km")
 }
