@@ -4,7 +4,7 @@ import locale
 import extra/zoomable { Zoomable }
 import widgets/dialog
 import ./catcher
-import ./logbook { Catch, count_catches, most_catches }
+import ./logbook { Catch, Entry, count_catches, most_catches }
 
 // The logbook is at the foot of the panel, which may be out of sight.
 pub view AlbumButton() {
@@ -35,10 +35,10 @@ pub view Album() {
         <li>
           if entry.record is some(record) and picture is some(file) {
             <CatchRow record={record} picture={file}/>
-            <DeleteButton entry={entry.key} name={name_of(record)}/>
+            <DeleteButton entry={entry} name={name_of(record)}/>
           } else {
             <p class="note damaged">"This catch is damaged, and can't be shown."</p>
-            <DeleteButton entry={entry.key} name="the damaged catch"/>
+            <DeleteButton entry={entry} name="the damaged catch"/>
           }
         </li>
       }
@@ -99,7 +99,7 @@ view Enlargement(record: Catch, picture: File, on.close) {
   </dialog.Dialog>
 }
 
-view DeleteButton(entry: Str, name: Str) {
+view DeleteButton(entry: Entry, name: Str) {
   <button
     class="icon"
     aria-label="Delete {name}"

@@ -23,8 +23,10 @@ with Chance = FreshChance {}, Audio = BrowserAudio {}, Shelf = BrowserShelf {}
 claim never uses Audio except [sound.play_frame]
 claim never uses sound.swell except [Audio]
 
-// A catch goes only once the player has agreed, and one is saved only where `add`'s claims allow.
+// A catch goes only once the player has agreed, and only where `remove`'s claim allows. One is
+// saved only where `add`'s claims allow.
 claim before Shelf.delete(_) { dialog.confirm returned true }
+claim never uses Shelf.delete except [catcher.remove]
 claim never uses Shelf.save except [catcher.add]
 
 // Nothing else changes what's saved. `in_turn` takes a lock, which counts as storage.

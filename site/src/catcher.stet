@@ -86,7 +86,7 @@ action keep(stroke: Int, record: Catch, picture: HTMLCanvasElement?) {
   queue if running
 
   await in_turn(() => {
-    refused = await add("{folder}{@visit}-{stroke}", record, picture)
+    refused = await add("{folder}{@visit}-{stroke}-", record, picture)
     refresh()
     say(match refused {
       some(reason) => :refused(reason, stroke)
@@ -111,37 +111,48 @@ fn in_turn(work: fn()) {
 }
 
 // This goes by what's saved, since another tab may have changed that a moment ago.
-fn add(key: Str, record: Catch, picture: HTMLCanvasElement?) -> Refusal? {
+fn add(sprite: Str, record: Catch, picture: HTMLCanvasElement?) -> Refusal? {
   // It saves one file at most, for this sprite, and only if the logbook's rules allow it.
   claim Shelf.save.calls.size <= 1
   claim before Shelf.save(added, _) {
-    added == key and last refusal(key, record.units) returned none
+    added.starts_with(sprite) and last refusal(sprite, record.units) returned none
   }
 
   claim (result is none) == (Shelf.save returned :done)
 
   saved = await load(@contents)
-  if refusal(key, record.units, saved?.entries else @contents.entries) is some(reason) {
+  if refusal(sprite, record.units, saved?.entries else @contents.entries) is some(reason) {
     return reason
   }
 
   if saved is none { return :not_saved }
   bytes = catch_file.write(record, png_of(picture) else return :not_saved)
-  if await Shelf.save(key, bytes) is :done { none } else { :not_saved }
+
+  // No key is used twice, so a deletion that comes late can't take a later catch of this sprite.
+  if await Shelf.save("{sprite}{page.uuid()}", bytes) is :done { none } else { :not_saved }
 }
 
-pub action ask_to_delete(key: Text, name: Text) {
+pub action ask_to_delete(entry: Entry, name: Text) {
   overlap if running
 
   detail = "Its picture can't be brought back."
   is_sure =
     await dialog.confirm("Delete {name}?", detail: detail, accept: "Delete", is_destructive: true)
   if not is_sure { return }
-  if await Shelf.delete(key) is not :done {
-    toasts.show("The browser wouldn't delete it.", kind: :error)
+  if not await remove(entry) { toasts.show("The browser wouldn't delete it.", kind: :error) }
+  refresh()
+}
+
+// This goes by what's saved too, since the question may have been open for any time. Gives false if
+// the browser refuses.
+fn remove(named: Entry) -> Bool {
+  claim before Shelf.delete(key) {
+    key == named.key and last load returned some(saved) and saved.entries.has(named)
   }
 
-  refresh()
+  saved = await load(@contents) else return false
+  if not saved.entries.has(named) { return true }
+  await Shelf.delete(named.key) is :done
 }
 
 fn words_for(reason: Refusal) -> Text {

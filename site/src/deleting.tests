@@ -75,17 +75,15 @@ test "whatever another tab does while the question is open, only the catch that 
   opening = each(Meddling.all)
   (first, second) = two_tabs_with_a_catch()
   store_old_catches(first, 6)
-  for reply in Meddling.all {
-    for meddlings in [[opening, reply], [reply, opening]] {
-      Meddling.catch_sprite.follow(first)
-      named = catches(second)[0]
-      second.click(delete_button)
-      for meddling in meddlings { meddling.follow(first) }
+  for sequel in Meddling.all {
+    Meddling.catch_sprite.follow(first)
+    named = catches(second)[0]
+    second.click(delete_button)
+    for meddling in [opening, sequel] { meddling.follow(first) }
 
-      others = catches(first).filter(facts => facts != named)
-      second.click("Delete")
-      expect catches(first) == others and catches(second) == others
-    }
+    others = catches(first).filter(facts => facts != named)
+    second.click("Delete")
+    expect catches(first) == others and catches(second) == others
   }
 }
 

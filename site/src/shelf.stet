@@ -3,7 +3,7 @@ import browser
 
 pub const folder = "catch/"
 
-// A file that's deleted and then saved again has the same key, but another label.
+// If a file is replaced, its key is the same, but its label isn't.
 pub data Label { key: Text, size: Int, written: F64 }
 
 pub port Shelf {
