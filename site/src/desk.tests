@@ -40,6 +40,29 @@ test "the controls never move a filament, except by letting time pass" {
   expect stripes(tab) == twin.units
 }
 
+test "the filaments form a shape that was chosen in Still" {
+  set_time_limit(120s)
+  resumed = each(Pace.full, Pace.slow)
+  tab = open_at_ten_frames()
+  var twin = Globe(fixed_seed), laid = Hands()
+  tab.click("Carrot")
+  laid.replace_foil(Species.carrot.foil())
+  stopped = laid.glass
+  run_for_a_second(edit twin, stopped.contacts(), 0.6, 1.0, shape: :carrot)
+
+  for label in ["Still", "Angel", resumed.label] { tab.click(label) }
+
+  laid.replace_foil(Species.angel.foil())
+  laid.restore(stopped)
+  for _ in 0..2 {
+    run_for_a_second(edit twin, laid.glass.contacts(), 0.76, resumed.rate, shape: :angel)
+  }
+
+  tab.click("Still")
+  wait(1s)
+  expect stripes(tab) == twin.units
+}
+
 test "a tab that's hidden for a minute carries on where it was" {
   set_time_limit(120s)
   tab = open_at_ten_frames()

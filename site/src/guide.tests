@@ -1,5 +1,7 @@
 import test_tabs { BrowserTab, css, role, wait }
-import ./helpers { click_at, figures, foil_count, has_foil_at, open_globe, point_to, press_at }
+import ./helpers {
+  click_at, figures, foil_count, has_foil_at, open_globe, point_to, press_at, touch_at,
+}
 
 with test_tabs
 
@@ -68,6 +70,64 @@ test "on a bare globe, the chosen shape's button takes its foil off again" {
   for title in ["Blue jet", "Blue jet"] { tab.click(title) }
 
   expect foil_count(tab) == "0 of 8 pieces of foil" and tab.value("Thin the gas") == "72"
+}
+
+// The shape that's chosen, the pieces of foil, and the gas.
+fn setting(tab: BrowserTab) -> Text {
+  title = tab.texts(chosen).first() else "None"
+  "{title}, {foil_count(tab).cut(' ').0} pieces, {tab.value("Thin the gas")} km"
+}
+
+fn lay_my_layout(tab: BrowserTab) {
+  tab.type("Thin the gas", "60")
+  tab.click(role(:button, "Foil"))
+  click_at(tab, -0.5, 0.2)
+  click_at(tab, 0.3, -0.6)
+}
+
+fn expect_my_layout(tab: BrowserTab) {
+  wait(100ms)
+  expect setting(tab) == "None, 2 pieces, 60 km"
+  expect has_foil_at(tab, -0.5, 0.2) and has_foil_at(tab, 0.3, -0.6)
+}
+
+test "a shape that's chosen in Still stays chosen when time goes on, and gives my layout back" {
+  set_time_limit(120s)
+  pace = each("Live", "Slow")
+  tab = open_globe()
+  lay_my_layout(tab)
+  for first in Species.all {
+    for second in Species.all.filter(other => other != first) {
+      for label in [first.title, "Still", second.title, pace] { tab.click(label) }
+
+      expect setting(tab) == "{second.title}, {second.foil().size} pieces, {second.altitude} km"
+      tab.click(second.title)
+      expect_my_layout(tab)
+    }
+  }
+}
+
+test "a shape stays chosen if the glass is touched in Still" {
+  tab = open_globe()
+  for label in ["Angel", "Still", "Carrot"] { tab.click(label) }
+
+  touch_at(tab, 0.6, -0.4, 1)
+  tab.finger_up()
+  expect setting(tab) == "Carrot, 4 pieces, 70 km"
+  tab.click("Live")
+  expect setting(tab) == "Carrot, 4 pieces, 70 km"
+}
+
+test "a shape that's mended in Still stays chosen, and gives back the foil that I'd left" {
+  tab = open_globe()
+  for label in ["Carrot", role(:button, "Foil")] { tab.click(label) }
+
+  click_at(tab, 0.43, 0.81)
+  for label in ["Still", "Carrot", "Live"] { tab.click(label) }
+
+  expect setting(tab) == "Carrot, 4 pieces, 70 km"
+  tab.click("Carrot")
+  expect setting(tab) == "None, 3 pieces, 70 km"
 }
 
 // Which ninths of a drawing have any strong light in them, row by row from the top.
