@@ -62,6 +62,8 @@ task let_go_on_leaving {
 pub fn set_altitude(km: Altitude) { @altitude = km }
 
 pub fn set_pace(chosen: Pace) {
+  claim species_of(@hands.glass, @altitude) == species_of(old @hands.glass, old @altitude)
+
   if @pace == :still { @hands.restore(@stopped_glass) } else { @stopped_glass = @hands.glass }
   @pace = chosen
   if chosen == :still { return }
@@ -89,6 +91,10 @@ pub fn strike() {
 pub fn choose_tool(material: Material) { @tool = material }
 
 pub fn press(pointer: Int, at: Spot) {
+  claim if old @tool == :finger {
+    species_of(@hands.glass, @altitude) == species_of(old @hands.glass, old @altitude)
+  }
+
   if at.is_on_globe() { @has_been_touched = true }
   @hands.press(@tool, pointer, at) catch OutOfFoil(_) { say_out_of_foil() }
 

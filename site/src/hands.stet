@@ -1,7 +1,9 @@
 // Turns presses, slides and releases into fingers and foil on the glass. Each pointer finishes the
 // gesture that it began, even if the tool is changed meanwhile.
 import ./frame { Spot }
+import ./gas { Altitude }
 import ./glass { Glass, Material }
+import ./species { species_of }
 
 // A piece of foil that a pointer has hold of. It's a tap until the pointer has moved, and a tap
 // peels a piece off.
@@ -73,7 +75,12 @@ pub fn Hands.cancel_all(edit self) {
 
 pub fn Hands.hold(edit self, seconds: F64) { @glass.hold(seconds) }
 
-pub fn Hands.restore(edit self, stopped: Glass) { @glass.restore(stopped) }
+pub fn Hands.restore(edit self, stopped: Glass) {
+  // This never makes or ends a shape from the guide.
+  claim every km: Altitude { species_of(@glass, km) == species_of(old @glass, km) }
+
+  @glass.restore(stopped)
+}
 
 // Takes off all the foil that's there, and lays a piece at each of these spots.
 pub fn Hands.replace_foil(edit self, spots: [Spot]) {
