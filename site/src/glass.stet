@@ -78,6 +78,8 @@ pub fn Glass.bring_back_foil(edit self, earlier: Glass) {
 // Treats what has been put back since time stopped as if it had never come off. A finger gets its
 // grip back, and each contact its place in the order, which a filament's random choices go by.
 pub fn Glass.restore(edit self, stopped: Glass) {
+  claim is_permutation(@foils, old @foils)
+
   earlier_fingers = stopped.fingers + @lifted
   for edit finger in @fingers {
     if finger.seconds_held > 0.0 { continue }

@@ -3,7 +3,7 @@
 import ./frame { Spot }
 import ./gas { Altitude }
 import ./glass { Glass, Material }
-import ./species { species_of }
+import ./species { Species, species_of }
 
 // A piece of foil that a pointer has hold of. It's a tap until the pointer has moved, and a tap
 // peels a piece off.
@@ -80,6 +80,8 @@ pub fn Hands.restore(edit self, stopped: Glass) {
   claim every km: Altitude { species_of(@glass, km) == species_of(old @glass, km) }
 
   @glass.restore(stopped)
+  proof permutation_has_same_items(@glass.foils, old @glass.foils)
+  prove every species: Species { species.is_laid_on(@glass) == species.is_laid_on(old @glass) }
 }
 
 // Takes off all the foil that's there, and lays a piece at each of these spots.

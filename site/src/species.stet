@@ -22,10 +22,14 @@ pub fn Species.foil(self) -> List<Spot> {
 
 // The species that this foil and gas are set up for, if any.
 pub fn species_of(glass: Glass, altitude: Altitude) -> Species? {
-  places = glass.foils.map(foil => foil.at)
-  Species.all.first_where(species => {
-    species.altitude == altitude and species.foil().map(spot => spot.on_glass()) == places
-  })
+  Species.all.first_where(species => species.altitude == altitude and species.is_laid_on(glass))
+}
+
+// Whether the glass has this shape's pieces and no others. They may be in any order, since Still
+// can change that.
+pub fn Species.is_laid_on(self, glass: Glass) -> Bool {
+  places = @foil().map(spot => spot.on_glass())
+  glass.foils.size == places.size and places.all(at => glass.foils.any(foil => foil.at == at))
 }
 
 fn near_rim(bearings: [F64]) -> List<Spot> {
