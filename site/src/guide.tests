@@ -130,6 +130,30 @@ test "a shape that's mended in Still stays chosen, and gives back the foil that 
   expect setting(tab) == "None, 3 pieces, 70 km"
 }
 
+test "a nudge of the gas ends a shape, but doesn't make its foil mine" {
+  (title, shape) = each(("Jellyfish", "7 pieces, 88 km"), ("Angel", "5 pieces, 78 km"))
+  tab = open_globe()
+  lay_my_layout(tab)
+  tab.click("Jellyfish")
+  tab.press("[")
+  expect setting(tab) == "None, 7 pieces, 83 km"
+  tab.click(title)
+  expect setting(tab) == "{title}, {shape}"
+  tab.click(title)
+  expect_my_layout(tab)
+}
+
+test "once I've peeled a piece off a shape, the rest are mine, with the gas that I set" {
+  tab = open_globe()
+  lay_my_layout(tab)
+  tab.click("Jellyfish")
+  click_at(tab, 0.0, 0.78)
+  tab.press("[")
+  for title in ["Angel", "Angel"] { tab.click(title) }
+
+  expect setting(tab) == "None, 6 pieces, 83 km"
+}
+
 // Which ninths of a drawing have any strong light in them, row by row from the top.
 fn drawn_ninths(tab: BrowserTab, species: Species) -> Text {
   drawing = css(".guide [role=group] > :nth-child({Int(species) + 1}) canvas")
