@@ -120,6 +120,17 @@ pub fn peel_all() { @hands.replace_foil([]) }
 
 // Choosing the shape that's already chosen takes the guide's foil and gas away again.
 pub fn coax(wanted: Species) {
+  // The player's foil is kept, with the gas that it had, and the guide's never takes its place.
+  claim if any shape: Species { shape.is_laid_on(old @hands.glass) } {
+    identical(@own_glass, old @own_glass) and @own_altitude == old @own_altitude
+  } else {
+    identical(@own_glass, old @hands.glass) and @own_altitude == old @altitude
+  }
+
+  claim if species_of(old @hands.glass, old @altitude) == wanted {
+    identical(@hands.glass.foils, @own_glass.foils) and @altitude == @own_altitude
+  }
+
   if @species == wanted {
     @hands.bring_back_foil(@own_glass)
     @altitude = @own_altitude

@@ -1,6 +1,6 @@
 import test_tabs { BrowserTab, css, role, wait }
 import ./helpers {
-  click_at, figures, foil_count, has_foil_at, open_globe, point_to, press_at, touch_at,
+  click_at, figures, foil_count, has_foil_at, open_globe, point_to, press_at, setting, touch_at,
 }
 
 with test_tabs
@@ -70,12 +70,6 @@ test "on a bare globe, the chosen shape's button takes its foil off again" {
   for title in ["Blue jet", "Blue jet"] { tab.click(title) }
 
   expect foil_count(tab) == "0 of 8 pieces of foil" and tab.value("Thin the gas") == "72"
-}
-
-// The shape that's chosen, the pieces of foil, and the gas.
-fn setting(tab: BrowserTab) -> Text {
-  title = tab.texts(chosen).first() else "None"
-  "{title}, {foil_count(tab).cut(' ').0} pieces, {tab.value("Thin the gas")} km"
 }
 
 fn lay_my_layout(tab: BrowserTab) {

@@ -89,6 +89,12 @@ pub fn has_foil_at(tab: BrowserTab, x: F64, y: F64) -> Bool {
 
 pub fn foil_count(tab: BrowserTab) -> Text { tab.texts(css(".foil-count")).join("") }
 
+// The shape that's chosen, the pieces of foil, and the gas.
+pub fn setting(tab: BrowserTab) -> Text {
+  title = tab.texts(css(".guide [aria-pressed=true]")).first() else "None"
+  "{title}, {foil_count(tab).cut(' ').0} pieces, {tab.value("Thin the gas")} km"
+}
+
 // The meter's figures for fingers, foil and bare glass.
 pub fn figures(tab: BrowserTab) -> List<Int> {
   tab.texts(css(".meter dd")).map(text => text.to_int() else panic("{text} isn't a whole number"))
