@@ -8,7 +8,7 @@ import ./globe { Globe }
 import ./hands { Hands, OutOfFoil }
 import ./pace { Pace }
 import ./shelf { Shelf }
-import ./species { Species, species_of }
+import ./species { Species, has_guide_foil, species_of }
 import ./tally { Tally }
 import ./watch { Watch, second }
 
@@ -32,7 +32,7 @@ pub var moving_pace = @pace
 // In Still, this is the glass as it was when time stopped.
 var stopped_glass = Glass()
 
-// The glass and the gas as they were before the guide replaced them.
+// The player's own foil, and the gas that it had, when the guide last replaced them.
 var own_glass = Glass()
 var own_altitude: Altitude = @altitude
 
@@ -121,7 +121,7 @@ pub fn peel_all() { @hands.replace_foil([]) }
 // Choosing the shape that's already chosen takes the guide's foil and gas away again.
 pub fn coax(wanted: Species) {
   // The player's foil is kept, with the gas that it had, and the guide's never takes its place.
-  claim if any shape: Species { shape.is_laid_on(old @hands.glass) } {
+  claim if has_guide_foil(old @hands.glass) {
     identical(@own_glass, old @own_glass) and @own_altitude == old @own_altitude
   } else {
     identical(@own_glass, old @hands.glass) and @own_altitude == old @altitude
@@ -137,7 +137,7 @@ pub fn coax(wanted: Species) {
     return
   }
 
-  if @species is none { (@own_glass, @own_altitude) = (@hands.glass, @altitude) }
+  if not has_guide_foil(@hands.glass) { (@own_glass, @own_altitude) = (@hands.glass, @altitude) }
   @hands.replace_foil(wanted.foil())
   @altitude = wanted.altitude
 }

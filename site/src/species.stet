@@ -25,6 +25,11 @@ pub fn species_of(glass: Glass, altitude: Altitude) -> Species? {
   Species.all.first_where(species => species.altitude == altitude and species.is_laid_on(glass))
 }
 
+// Whether the foil is just as the guide lays it for some shape, whatever the gas.
+pub fn has_guide_foil(glass: Glass) -> Bool {
+  Species.all.any(species => species.is_laid_on(glass))
+}
+
 // Whether the glass has this shape's pieces and no others. They may be in any order, since Still
 // can change that.
 pub fn Species.is_laid_on(self, glass: Glass) -> Bool {

@@ -22,7 +22,7 @@ test "a shape is chosen by where its pieces lie, however they came to be there" 
   hands.replace_foil(spots)
   expect species_of(hands.glass, species.altitude) == species
   hands.restore(stopped)
-  expect species_of(hands.glass, species.altitude) == species
+  expect species_of(hands.glass, species.altitude) == species and has_guide_foil(hands.glass)
 
   // Here a piece is peeled off, moved onto another, moved aside, or added.
   aside = Spot { x: spots[0].x + 0.001, y: spots[0].y }
@@ -33,6 +33,6 @@ test "a shape is chosen by where its pieces lie, however they came to be there" 
     [spots[0]] + spots,
   ] {
     hands.replace_foil(changed)
-    expect species_of(hands.glass, species.altitude) is none
+    expect species_of(hands.glass, species.altitude) is none and not has_guide_foil(hands.glass)
   }
 }
