@@ -36,6 +36,15 @@ pub fn open_small() -> BrowserTab {
   tab
 }
 
+pub fn open_phone() -> BrowserTab {
+  tab = open_blank_tab()
+  tab.add_touch_screen()
+  tab.resize(390, 664)
+  tab.set_frame_rate(20)
+  tab.visit("/")
+  tab
+}
+
 // At ten frames a second, each frame is long enough to count as 50 ms.
 pub fn open_at_ten_frames() -> BrowserTab {
   tab = open_blank_tab()
