@@ -16,6 +16,7 @@ import ./scenery { Scenery }
 import ./shelf { BrowserShelf, Shelf }
 import ./sound { Audio, BrowserAudio }
 import ./stage { Stage }
+import ./taps
 
 with Chance = FreshChance {}, Audio = BrowserAudio {}, Shelf = BrowserShelf {}
 
