@@ -1,0 +1,60 @@
+// What opens over the page has to leave the player where they were.
+import test_tabs { BrowserTab, css, open_blank_tab, role, wait }
+import ./helpers { catches, store_old_catches }
+
+with test_tabs
+
+data Screen { width: Int, height: Int, is_touched: Bool = false }
+
+const phone = Screen { width: 390, height: 664, is_touched: true }
+const narrow_window = Screen { width: 560, height: 800 }
+const first_delete = css(".album li:first-child [data-tip=Delete]")
+
+fn Screen.open_logbook(self, count: Int) -> BrowserTab {
+  tab = open_blank_tab()
+  if @is_touched { tab.add_touch_screen() }
+  tab.resize(@width, @height)
+  tab.set_frame_rate(2)
+  tab.visit("/")
+  store_old_catches(tab, count)
+  @press(tab, "Go to the logbook")
+  tab
+}
+
+fn Screen.press(self, tab: BrowserTab, target: Str) {
+  if @is_touched { tab.tap(target) } else { tab.click(target) }
+  wait(500ms)
+}
+
+fn Screen.shows(self, tab: BrowserTab, target: Str) -> Bool {
+  box = tab.bounding_box(target)
+  box.y > -1.0 and box.y + box.height < F64(@height) + 1.0
+}
+
+// This changes if either the page or the panel scrolls.
+fn place(tab: BrowserTab) -> F64 { tab.bounding_box(css(".album h2")).y }
+
+test "Delete's question leaves me in the logbook, whichever way I answer" {
+  set_time_limit(120s)
+  (screen, is_by_keys) = (each(phone, narrow_window), each(false, true))
+  tab = screen.open_logbook(2)
+  start = place(tab)
+  for reply in ["Cancel", "Delete"] {
+    if is_by_keys { tab.press_in(first_delete, "enter") } else { screen.press(tab, first_delete) }
+    expect place(tab) == start and tab.count(css("dialog")) == 1
+    if is_by_keys { tab.press_in(reply, "enter") } else { screen.press(tab, reply) }
+    expect screen.shows(tab, css(".album")) and screen.shows(tab, css(":focus"))
+    if reply == "Cancel" { expect place(tab) == start }
+  }
+
+  expect catches(tab).size == 1
+}
+
+test "How it works leaves me in the logbook" {
+  tab = each(phone, narrow_window).open_logbook(2)
+  start = place(tab)
+  tab.press("?")
+  expect place(tab) == start and tab.count(role(:dialog)) == 1
+  tab.press("escape")
+  expect place(tab) == start and tab.count(role(:dialog)) == 0
+}
