@@ -58,3 +58,61 @@ test "How it works leaves me in the logbook" {
   tab.press("escape")
   expect place(tab) == start and tab.count(role(:dialog)) == 0
 }
+
+const screens: List<Screen> = [
+  phone,
+  narrow_window,
+  Screen { width: 768, height: 1024, is_touched: true },
+  Screen { width: 844, height: 390, is_touched: true },
+  Screen { width: 1280, height: 640 },
+]
+
+fn in_row(row: Int, control: Str) -> Text { css(".album li:nth-child({row}) {control}") }
+
+test "at any size and place, each dialog opens in sight, and leaves the page and the focus be" {
+  set_time_limit(180s)
+  screen = each(screens)
+  tab = screen.open_logbook(12)
+  for opener in [
+    in_row(12, "[data-tip=Delete]"),
+    in_row(6, ".thumbnail"),
+    in_row(1, "[data-tip=Delete]"),
+    css(".panel [aria-label='How it works']"),
+  ] {
+    for key in ["enter", "?"] {
+      tab.hover(opener)
+      tab.focus(opener)
+      start = place(tab)
+      tab.press(key)
+      wait(500ms)
+      expect place(tab) == start and screen.shows(tab, css("dialog"))
+      tab.press("escape")
+      wait(500ms)
+      expect place(tab) == start and tab.is_focused(opener) and screen.shows(tab, opener)
+    }
+  }
+}
+
+test "a deletion moves me no further than it shortens the page, and the focus is in sight" {
+  set_time_limit(180s)
+  screen = each(screens)
+  tab = screen.open_logbook(12)
+  for row in [12, 6, 1] {
+    tab.hover(in_row(row, "[data-tip=Delete]"))
+    (start, before) = (place(tab), tab.bounding_box(css(".album")))
+    tab.press_in(in_row(row, "[data-tip=Delete]"), "enter")
+    tab.press_in("Delete", "enter")
+    after = tab.bounding_box(css(".album:focus-visible"))
+    expect after.height < before.height
+    expect (place(tab) - start).abs() <= before.height - after.height + 1.0
+    expect after.y < F64(screen.height) - 20.0 and after.y + after.height > 20.0
+  }
+}
+
+test "a tooltip shows beside its button, wherever the page has been scrolled to" {
+  tab = narrow_window.open_logbook(2)
+  tab.hover(first_delete)
+  wait(1s)
+  gap = tab.bounding_box(role(:tooltip)).y - tab.bounding_box(first_delete).y
+  expect gap.abs() < 50.0 and narrow_window.shows(tab, role(:tooltip))
+}
