@@ -18,7 +18,8 @@
   background: none;
 }
 
-.room > * { position: relative }
+/* These stand in front of the scenery. A dialog or a tooltip has to keep the position that it has. */
+.room > :is(header, .globe, .invitation, .sprite-name, .panel) { position: relative }
 
 .room > header {
   grid-area: title;
