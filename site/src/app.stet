@@ -16,7 +16,7 @@ import ./scenery { Scenery }
 import ./shelf { BrowserShelf, Shelf }
 import ./sound { Audio, BrowserAudio }
 import ./stage { Stage }
-import ./taps
+import ./taps  // Its task starts with the page.
 
 with Chance = FreshChance {}, Audio = BrowserAudio {}, Shelf = BrowserShelf {}
 

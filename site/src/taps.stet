@@ -19,6 +19,7 @@ task listen {
 }
 
 fn begin(event: TouchEvent) {
+  // The last finger with this number was never heard to lift, if what it touched was removed.
   forget(event)
   for touch in event.changed_touches {
     control = closest(touch, "button, label") else continue
