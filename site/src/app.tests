@@ -1,5 +1,5 @@
-import test_tabs { BrowserTab, css, open_blank_tab, wait }
-import ./helpers { color_at, figures, globe, open_globe, stripes }
+import test_tabs { BrowserTab, css, wait }
+import ./helpers { color_at, figures, globe, open_globe, open_page, stripes }
 
 with test_tabs
 
@@ -44,9 +44,7 @@ test "each visit has a globe of its own" {
 }
 
 test "the globe is painted whole in a window that makes it 300 pixels wide" {
-  tab = open_blank_tab()
-  tab.resize(644, 500)
-  tab.visit("/")
+  tab = open_page(644, 500, frame_rate: 60)
   wait(100ms)
   expect tab.bounding_box(globe).width == 300.0
   expect color_at(tab, 0.0, 0.0).b > 200
@@ -63,10 +61,7 @@ fn is_painted_in_place(tab: BrowserTab) -> Bool {
 test "the picture fits its canvas on whatever screen it opens, and after that's turned" {
   set_time_limit(120s)
   (width, pixel_ratio) = (each(200, 240, 300, 390), each(1.0, 1.25, 1.5))
-  tab = open_blank_tab()
-  tab.set_frame_rate(10)
-  tab.resize(width, 2 * width, pixel_ratio: pixel_ratio)
-  tab.visit("/")
+  tab = open_page(width, 2 * width, frame_rate: 10, pixel_ratio: pixel_ratio)
   wait(200ms)
   expect is_painted_in_place(tab)
   tab.resize(2 * width, width, pixel_ratio: pixel_ratio)
@@ -77,11 +72,7 @@ test "the picture fits its canvas on whatever screen it opens, and after that's 
 test "the globe, the sprite's name and the storm's controls all show without scrolling" {
   set_time_limit(180s)
   (width, height, is_touched) = each((390, 664, true), (390, 664, false), (1000, 640, false))
-  tab = open_blank_tab()
-  if is_touched { tab.add_touch_screen() }
-  tab.resize(width, height)
-  tab.set_frame_rate(20)
-  tab.visit("/")
+  tab = open_page(width, height, is_touched: is_touched)
   tab.press("w")
   wait(3200ms)
   tab.press("c")
@@ -107,10 +98,7 @@ test "the globe, the sprite's name and the storm's controls all show without scr
 test "no control sticks out past the panel's margin, or covers another" {
   set_time_limit(120s)
   is_touched = each(false, true)
-  tab = open_blank_tab()
-  if is_touched { tab.add_touch_screen() }
-  tab.set_frame_rate(1)
-  tab.visit("/")
+  tab = open_page(1280, 800, frame_rate: 1, is_touched: is_touched)
   helpers.store_old_catches(tab, 1)
   for (width, height) in [(390, 664), (1000, 640), (1280, 800), (320, 568), (1920, 1080)] {
     tab.resize(width, height)

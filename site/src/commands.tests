@@ -1,5 +1,5 @@
-import test_tabs { BrowserTab, css, open_blank_tab, role, wait }
-import ./helpers { figures, open_globe, press_at }
+import test_tabs { BrowserTab, css, role, wait }
+import ./helpers { figures, open_globe, open_page, press_at }
 import ./pace { Pace }
 
 with test_tabs
@@ -114,9 +114,7 @@ test "a key that's held does its job once, except that the gas keeps changing" {
 }
 
 test "someone who has asked for less motion is still in slow motion after a pause" {
-  tab = open_blank_tab()
-  tab.set_reduced_motion(true)
-  tab.visit("/")
+  tab = open_page(1280, 800, wants_less_motion: true)
   tab.press("p")
   tab.press("p")
   expect pressed(tab) == ["Finger", "Slow"]

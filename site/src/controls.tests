@@ -1,6 +1,7 @@
-import test_tabs { BrowserTab, css, open_blank_tab, role, wait }
+import test_tabs { BrowserTab, css, role, wait }
 import ./helpers {
-  click_at, color_at, figures, foil_count, has_foil_at, open_globe, point_to, press_at, stripes,
+  click_at, color_at, figures, foil_count, has_foil_at, open_globe, open_page, point_to, press_at,
+  stripes,
 }
 
 with test_tabs
@@ -96,9 +97,7 @@ test "in slow motion, a finger has only begun to gather when it would have finis
 }
 
 test "someone who has asked for less motion starts in slow motion" {
-  tab = open_blank_tab()
-  tab.set_reduced_motion(true)
-  tab.visit("/")
+  tab = open_page(1280, 800, wants_less_motion: true)
   expect tab.texts(css("[aria-label=Speed] [aria-pressed=true]")) == ["Slow"]
 }
 

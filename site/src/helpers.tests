@@ -18,40 +18,36 @@ pub FixedChance is Chance {
   fn seed(self) -> Int { fixed_seed }
 }
 
-// Every frame has to be painted, so the tests run at the lowest rate that keeps to real time.
-pub fn open_globe() -> BrowserTab {
-  tab = open_blank_tab()
-  tab.resize(1000, 640)
-  tab.set_frame_rate(20)
+// Every frame has to be painted, so the usual rate is the lowest that keeps to real time. Tabs
+// share their storage if they have the same `browser`.
+pub fn open_page(
+  width: Int,
+  height: Int,
+  frame_rate: Int = 20,
+  pixel_ratio: F64 = 1.0,
+  is_touched: Bool = false,
+  wants_less_motion: Bool = false,
+  browser: Str = "tab",
+) -> BrowserTab {
+  tab = open_blank_tab(browser: browser)
+  if is_touched { tab.add_touch_screen() }
+  if wants_less_motion { tab.set_reduced_motion(true) }
+  tab.resize(width, height, pixel_ratio: pixel_ratio)
+  tab.set_frame_rate(frame_rate)
   tab.visit("/")
   tab
 }
+
+pub fn open_globe() -> BrowserTab { open_page(1000, 640) }
 
 // A small globe is quicker to paint, for a test that waits for the storm.
-pub fn open_small() -> BrowserTab {
-  tab = open_blank_tab()
-  tab.resize(600, 400)
-  tab.set_frame_rate(20)
-  tab.visit("/")
-  tab
-}
+pub fn open_small() -> BrowserTab { open_page(600, 400) }
 
-pub fn open_phone() -> BrowserTab {
-  tab = open_blank_tab()
-  tab.add_touch_screen()
-  tab.resize(390, 664)
-  tab.set_frame_rate(20)
-  tab.visit("/")
-  tab
-}
+pub fn open_phone() -> BrowserTab { open_page(390, 664, is_touched: true) }
 
 // At ten frames a second, each frame is long enough to count as 50 ms.
-pub fn open_at_ten_frames() -> BrowserTab {
-  tab = open_blank_tab()
-  tab.resize(1000, 640)
-  tab.set_frame_rate(10)
-  tab.visit("/")
-  tab
+pub fn open_at_ten_frames(pixel_ratio: F64 = 1.0) -> BrowserTab {
+  open_page(1000, 640, frame_rate: 10, pixel_ratio: pixel_ratio)
 }
 
 // The canvas's pixel for a place that's given in radii from the globe's center, with y going up.

@@ -1,6 +1,6 @@
 // What opens over the page has to leave the player where they were.
-import test_tabs { BrowserTab, css, open_blank_tab, role, wait }
-import ./helpers { catches, store_old_catches }
+import test_tabs { BrowserTab, css, role, wait }
+import ./helpers { catches, open_page, store_old_catches }
 
 with test_tabs
 
@@ -11,11 +11,7 @@ const narrow_window = Screen { width: 560, height: 800 }
 const first_delete = css(".album li:first-child [data-tip=Delete]")
 
 fn Screen.open_logbook(self, count: Int) -> BrowserTab {
-  tab = open_blank_tab()
-  if @is_touched { tab.add_touch_screen() }
-  tab.resize(@width, @height)
-  tab.set_frame_rate(2)
-  tab.visit("/")
+  tab = open_page(@width, @height, frame_rate: 2, is_touched: @is_touched)
   store_old_catches(tab, count)
   @press(tab, "Go to the logbook")
   tab

@@ -1,8 +1,8 @@
 // Taps on the panel, while other fingers are on the glass.
-import test_tabs { BrowserTab, css, open_blank_tab, role, wait }
+import test_tabs { BrowserTab, css, role, wait }
 import ./chance { Chance }
 import ./helpers {
-  FixedChance, answer, figures, open_phone, sprite_name, store_old_catches, touch_at,
+  FixedChance, answer, figures, open_page, open_phone, sprite_name, store_old_catches, touch_at,
 }
 
 with test_tabs, Chance = FixedChance {}
@@ -157,11 +157,7 @@ const controls: List<Text> = [
 
 // What there is to see after each of those is tapped.
 fn tap_every_control(is_holding: Bool) -> List<(List<Text>, Text, Int)> {
-  tab = open_blank_tab(browser: "{is_holding}")
-  tab.add_touch_screen()
-  tab.resize(700, 1400)
-  tab.set_frame_rate(20)
-  tab.visit("/")
+  tab = open_page(700, 1400, is_touched: true, browser: "{is_holding}")
   store_old_catches(tab, 1)
   expect tab.count(css(".panel :is(button, .watch)")) == 19
   if is_holding { touch_at(tab, 0.6, -0.4, 1) }

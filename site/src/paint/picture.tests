@@ -1,10 +1,10 @@
 // These read the canvas itself. Each runs a twin of the page's globe, to know where to look.
-import test_tabs { BrowserTab, TestColor, open_blank_tab, wait }
+import test_tabs { BrowserTab, TestColor, wait }
 import ../chance { Chance }
 import ../frame { Spot }
 import ../gas { Altitude, thinness_at }
 import ../glass { Glass }
-import ../helpers { FixedChance, fixed_seed, point_to, press_at, stripes }
+import ../helpers { FixedChance, fixed_seed, open_at_ten_frames, point_to, press_at, stripes }
 import ../light { lit_strokes }
 import ../path { Branch }
 import ../space { Point, point }
@@ -22,10 +22,7 @@ type Twins {
 }
 
 fn Twins.new(km: Altitude, pixel_ratio: F64) -> Twins {
-  tab = open_blank_tab()
-  tab.resize(1000, 640, pixel_ratio: pixel_ratio)
-  tab.set_frame_rate(10)
-  tab.visit("/")
+  tab = open_at_ten_frames(pixel_ratio: pixel_ratio)
   tab.type("Thin the gas", "{km}")
   Twins { tab, km }
 }
