@@ -1,5 +1,5 @@
 import test_tabs { BrowserTab, css, wait }
-import ./helpers { color_at, figures, globe, open_globe, open_page, stripes }
+import ./helpers { Figures, color_at, figures, globe, open_globe, open_page, stripes }
 
 with test_tabs
 
@@ -9,7 +9,7 @@ test "the globe is lit as soon as the page opens, and all of its current goes to
   expect color_at(tab, 0.0, 0.0).b > 200
   expect color_at(tab, -1.1, 1.1).a == 0
   expect tab.texts(css(".meter dt")) == ["Fingers", "Foil", "Bare glass"]
-  expect figures(tab) == [0, 0, 360]
+  expect figures(tab) == Figures { glass: 360 }
 }
 
 test "on any screen the whole globe shows at once, is round, and is clear of the panel" {
@@ -33,7 +33,7 @@ test "nothing that someone does at random breaks the page, or loses a unit" {
   tab = open_globe()
   tab.set_frame_rate(2)
   tab.run_random_steps(40)
-  expect figures(tab).sum() == 360
+  expect figures(tab).total() == 360
 }
 
 test "each visit has a globe of its own" {

@@ -1,8 +1,8 @@
 import test_tabs { BrowserTab, css, wait }
 import ./chance { Chance }
 import ./helpers {
-  FixedChance, answer, catches, figures, old_catch, open_small, press_at, sprite_name,
-  stop_in_a_sprite, store_old_catches, stripes, try_catch,
+  FixedChance, answer, catches, old_catch, open_small, press_at, sprite_name, stop_in_a_sprite,
+  store_old_catches, storm_units, stripes, try_catch,
 }
 
 with test_tabs, Chance = FixedChance {}
@@ -20,7 +20,7 @@ test "a still sprite is caught once, with the meter's units, and is there after 
   press_at(tab, 0.0, -0.92)
   tab.set_frame_rate(1)
   wait(1m)
-  units = figures(tab)[2]
+  units = storm_units(tab)
   expect 180 <= units < 360 and try_catch(tab) == caught_carrot
   logbook = catches(tab)
   expect logbook == ["Carrot {units} units at 72 km Mar 1, 2027, 9:01:05 AM"]

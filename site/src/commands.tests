@@ -1,5 +1,5 @@
 import test_tabs { BrowserTab, css, role, wait }
-import ./helpers { figures, open_globe, open_page, press_at }
+import ./helpers { Figures, figures, open_globe, open_page, press_at }
 import ./pace { Pace }
 
 with test_tabs
@@ -41,10 +41,10 @@ test "a finger still lifts if the tool is swapped while it's down" {
   press_at(tab, 0.5, 0.5)
   tab.press("f")
   wait(600ms)
-  expect figures(tab)[0] > 0
+  expect figures(tab).fingers > 0
   tab.pointer_up()
   wait(400ms)
-  expect figures(tab) == [0, 0, 360]
+  expect figures(tab) == Figures { glass: 360 }
 }
 
 test "the explanation opens by its button or its key, and closes again" {
@@ -74,11 +74,11 @@ test "a finger isn't left on the glass if the explanation opens over it" {
   tab = open_globe()
   press_at(tab, 0.5, 0.5)
   wait(400ms)
-  expect figures(tab)[0] > 0
+  expect figures(tab).fingers > 0
   tab.press("?")
   tab.pointer_up()
   wait(400ms)
-  expect figures(tab) == [0, 0, 360]
+  expect figures(tab) == Figures { glass: 360 }
 }
 
 test "time stays stopped if its key is held a little too long" {

@@ -1,7 +1,7 @@
 import test_tabs { BrowserTab, css, role, wait }
 import ./helpers {
-  click_at, color_at, figures, foil_count, has_foil_at, open_globe, open_page, point_to, press_at,
-  stripes,
+  Figures, click_at, color_at, figures, foil_count, has_foil_at, open_globe, open_page, point_to,
+  press_at, stripes,
 }
 
 with test_tabs
@@ -28,7 +28,7 @@ test "thinning the gas turns the light from blue to red, and keeps the current" 
   wait(500ms)
   expect tab.texts(css(".gas span")) == ["Like the air 90 km up", "0.18 Pa"]
   expect redness(tab) > 0
-  expect figures(tab) == [0, 0, 360]
+  expect figures(tab) == Figures { glass: 360 }
 }
 
 test "foil draws current where it's laid, can be moved, and comes off with a tap" {
@@ -38,8 +38,8 @@ test "foil draws current where it's laid, can be moved, and comes off with a tap
   click_at(tab, 0.6, 0.3)
   wait(1s)
   expect foil_count(tab) == "1 of 8 pieces of foil" and has_foil_at(tab, 0.6, 0.3)
-  [fingers, foil, glass] = figures(tab) else panic("the meter should have three figures")
-  expect fingers == 0 and foil > 60 and foil + glass == 360
+  foil = figures(tab).foil
+  expect foil > 60 and figures(tab) == Figures { foil, glass: 360 - foil }
 
   press_at(tab, 0.6, 0.3)
   point_to(tab, -0.5, -0.5)
@@ -49,7 +49,7 @@ test "foil draws current where it's laid, can be moved, and comes off with a tap
 
   click_at(tab, -0.5, -0.5)
   wait(400ms)
-  expect foil_count(tab) == "0 of 8 pieces of foil" and figures(tab) == [0, 0, 360]
+  expect foil_count(tab) == "0 of 8 pieces of foil" and figures(tab) == Figures { glass: 360 }
 }
 
 test "a ninth piece is refused with one notice, and they can all be peeled off" {
@@ -93,7 +93,7 @@ test "in slow motion, a finger has only begun to gather when it would have finis
   tab.click("Slow")
   press_at(tab, 0.6, 0.3)
   wait(3s)
-  expect 0 < figures(tab)[0] < 360
+  expect 0 < figures(tab).fingers < 360
 }
 
 test "someone who has asked for less motion starts in slow motion" {
@@ -108,7 +108,7 @@ test "the sound is off until it's asked for, and the globe runs on with it" {
   press_at(tab, 0.6, 0.3)
   wait(600ms)
   tab.pointer_up()
-  expect tab.attribute("Sound", "aria-pressed") == "true" and figures(tab)[0] > 0
+  expect tab.attribute("Sound", "aria-pressed") == "true" and figures(tab).fingers > 0
   tab.click("Sound")
   expect tab.attribute("Sound", "aria-pressed") == "false"
 }

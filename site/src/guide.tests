@@ -16,7 +16,7 @@ test "a shape from the guide replaces the foil, sets the gas, and draws most of 
   tab.click("Carrot")
   wait(2s)
   expect foil_count(tab) == "4 of 8 pieces of foil" and tab.value("Thin the gas") == "70"
-  expect has_foil_at(tab, 0.02, -0.94) and figures(tab)[1] > 180
+  expect has_foil_at(tab, 0.02, -0.94) and figures(tab).foil > 180
   expect tab.texts(chosen) == ["Carrot"]
   expect tab.is_visible("A carrot sprite has a leafy red top, and tapers to a long root.")
 }

@@ -100,10 +100,21 @@ pub fn setting(tab: BrowserTab) -> Text {
   "{title}, {foil_count(tab).cut(' ').0} pieces, {tab.value("Thin the gas")} km"
 }
 
-// The meter's figures for fingers, foil and bare glass.
-pub fn figures(tab: BrowserTab) -> List<Int> {
-  tab.texts(css(".meter dd")).map(text => text.to_int() else panic("{text} isn't a whole number"))
+// What the meter shows. It has a figure for Storm only while the watch is on.
+pub data Figures { fingers: Int = 0, foil: Int = 0, storm: Int? = none, glass: Int = 0 }
+
+pub fn Figures.total(self) -> Int { @fingers + @foil + (@storm else 0) + @glass }
+
+pub fn figures(tab: BrowserTab) -> Figures {
+  texts = tab.texts(css(".meter dd"))
+  match texts.map(text => text.to_int() else panic("{text} isn't a whole number")) {
+    [fingers, foil, glass] => Figures { fingers, foil, glass }
+    [fingers, foil, storm, glass] => Figures { fingers, foil, storm, glass }
+    else => panic("the meter has {texts.size} figures")
+  }
 }
+
+pub fn storm_units(tab: BrowserTab) -> Int { figures(tab).storm else panic("Storm isn't shown") }
 
 // The current of each filament, by the width of its stripe in the meter.
 pub fn stripes(tab: BrowserTab) -> List<Int> {

@@ -1,6 +1,6 @@
 import test_tabs { BrowserTab, css, role, wait }
 import ./helpers {
-  click_at, color_at, figures, foil_count, globe, has_foil_at, is_blazing, open_globe,
+  Figures, click_at, color_at, figures, foil_count, globe, has_foil_at, is_blazing, open_globe,
 }
 import ./space { across, on_near_glass }
 
@@ -13,7 +13,7 @@ test "Space holds a finger down, and the arrow keys slide it" {
   tab.key_down("space")
   wait(2500ms)
   tab.key_repeat("space")
-  expect figures(tab) == [360, 0, 0] and is_blazing(tab, 0.55, 0.45)
+  expect figures(tab) == Figures { fingers: 360 } and is_blazing(tab, 0.55, 0.45)
   tab.key_down("left")
   wait(1s)
   tab.key_up("left")
@@ -21,7 +21,7 @@ test "Space holds a finger down, and the arrow keys slide it" {
   expect is_blazing(tab, -0.55, 0.45) and not is_blazing(tab, 0.55, 0.45)
   tab.key_up("space")
   wait(500ms)
-  expect figures(tab) == [0, 0, 360]
+  expect figures(tab) == Figures { glass: 360 }
 }
 
 test "the finger lifts if the focus leaves while Space is down" {
@@ -29,10 +29,10 @@ test "the finger lifts if the focus leaves while Space is down" {
   tab.focus(globe)
   tab.key_down("space")
   wait(600ms)
-  expect figures(tab)[0] > 0
+  expect figures(tab).fingers > 0
   tab.focus("Thin the gas")
   wait(500ms)
-  expect figures(tab) == [0, 0, 360]
+  expect figures(tab) == Figures { glass: 360 }
 }
 
 test "Space lays foil at the cursor, and peels it off again" {

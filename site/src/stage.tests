@@ -1,7 +1,7 @@
 import test_tabs { BrowserTab, css, role, wait }
 import ./helpers {
-  click_at, color_at, figures, globe, has_foil_at, is_blazing, open_globe, point_to, press_at,
-  stripes, touch_at,
+  Figures, click_at, color_at, figures, globe, has_foil_at, is_blazing, open_globe, point_to,
+  press_at, stripes, touch_at,
 }
 
 with test_tabs
@@ -11,11 +11,11 @@ test "a held finger takes all of the current, and gives it back when it lifts" {
   tab = open_globe()
   press_at(tab, 0.7, -0.4)
   wait(3s)
-  expect figures(tab) == [360, 0, 0]
+  expect figures(tab) == Figures { fingers: 360 }
   expect is_blazing(tab, 0.7, -0.4) and not is_blazing(tab, 0.7, 0.4)
   tab.pointer_up()
   wait(500ms)
-  expect figures(tab) == [0, 0, 360]
+  expect figures(tab) == Figures { glass: 360 }
 }
 
 // The most green that's near the horizontal axis at `x`. Only the core of a filament has much.
@@ -38,10 +38,10 @@ test "a finger that slides off the globe stays on the rim, and lifts out there" 
   press_at(tab, -0.7, 0.0)
   point_to(tab, 1.5, 0.0)
   wait(3s)
-  expect figures(tab) == [360, 0, 0] and is_blazing(tab, 0.92, 0.0)
+  expect figures(tab) == Figures { fingers: 360 } and is_blazing(tab, 0.92, 0.0)
   tab.pointer_up()
   wait(500ms)
-  expect figures(tab) == [0, 0, 360]
+  expect figures(tab) == Figures { glass: 360 }
 }
 
 test "hovering, a right click and a press on the stand aren't touches" {
@@ -51,7 +51,7 @@ test "hovering, a right click and a press on the stand aren't touches" {
   tab.right_click(globe)
   press_at(tab, 0.0, -1.25)
   wait(1s)
-  expect figures(tab) == [0, 0, 360]
+  expect figures(tab) == Figures { glass: 360 }
 }
 
 test "the stand invites a touch until the glass has had one" {
@@ -71,7 +71,7 @@ test "two fingers each get a rope, and one keeps it all when the other lifts" {
   expect is_blazing(tab, -0.7, 0.3) and is_blazing(tab, 0.7, 0.3)
   tab.finger_up(finger: 1)
   wait(2s)
-  expect figures(tab) == [360, 0, 0]
+  expect figures(tab) == Figures { fingers: 360 }
   expect not is_blazing(tab, -0.7, 0.3) and is_blazing(tab, 0.7, 0.3)
 }
 
@@ -80,36 +80,36 @@ test "a touch that's interrupted leaves no finger behind" {
   tab = open_globe()
   touch_at(tab, 0.5, 0.5, 1)
   wait(1s)
-  expect figures(tab)[0] > 0
+  expect figures(tab).fingers > 0
   tab.cancel_touch()
   wait(500ms)
-  expect figures(tab) == [0, 0, 360]
+  expect figures(tab) == Figures { glass: 360 }
 }
 
 test "the meter's stripes are as wide as their currents, which add up to its figures" {
   tab = open_globe()
   press_at(tab, 0.5, 0.5)
   wait(600ms)
-  var totals = [0, 0, 0]
+  var totals = Figures {}
   for i, units in stripes(tab) {
     stripe = css(".bar span:nth-child({i + 1})")
     is_finger = (tab.attribute(stripe, "class") else "").contains("outlet-finger")
-    totals[if is_finger { 0 } else { 2 }] += units
+    if is_finger { totals.fingers += units } else { totals.glass += units }
   }
 
   expect tab.count(css(".bar span")) == 14
-  expect figures(tab) == totals.list() and totals.sum() == 360 and 0 < totals[0] < 360
+  expect figures(tab) == totals and totals.total() == 360 and 0 < totals.fingers < 360
 }
 
 test "a finger isn't left on the glass if its button is let go in another tab" {
   tab = open_globe()
   press_at(tab, 0.5, 0.5)
   wait(600ms)
-  expect figures(tab)[0] > 0
+  expect figures(tab).fingers > 0
   tab.hide()
   tab.show()
   wait(600ms)
-  expect figures(tab) == [0, 0, 360]
+  expect figures(tab) == Figures { glass: 360 }
 }
 
 // The ways to lose a pointer that never send its release.
@@ -122,7 +122,7 @@ test "however a press is interrupted, nothing is left in the pointer's grip" {
   tab.click(role(:button, tool))
   press_at(tab, 0.5, 0.5)
   wait(400ms)
-  expect figures(tab)[2] < 360
+  expect figures(tab).glass < 360
   match interruption {
     :tab_hidden => {
       tab.hide()
@@ -133,7 +133,7 @@ test "however a press is interrupted, nothing is left in the pointer's grip" {
 
   point_to(tab, -0.5, -0.5)
   wait(400ms)
-  expect figures(tab)[0] == 0
+  expect figures(tab).fingers == 0
   if tool == "Foil" {
     expect has_foil_at(tab, 0.5, 0.5) and not has_foil_at(tab, -0.5, -0.5)
   }

@@ -8,8 +8,8 @@ import ./glass { Glass, Material }
 import ./globe { Globe }
 import ./hands { Hands }
 import ./helpers {
-  FixedChance, click_at, figures, fixed_seed, is_blazing, open_at_ten_frames, open_globe, pixel,
-  point_to, press_at, stripes, touch_at,
+  Figures, FixedChance, click_at, figures, fixed_seed, is_blazing, open_at_ten_frames, open_globe,
+  pixel, point_to, press_at, stripes, touch_at,
 }
 import ./space { Point, distance }
 import ./species { Species }
@@ -32,11 +32,11 @@ test "foil that's peeled off a still globe loses its current, and has it again w
   tab.click("Still")
   wait(500ms)
   (first_figures, first_tints, widths) = (figures(tab), tints(tab), stripes(tab))
-  expect first_figures[1] > 300 and first_tints.has("foil")
+  expect first_figures.foil > 300 and first_tints.has("foil")
 
   tab.click("Peel all off")
   wait(500ms)
-  expect figures(tab) == [0, 0, 360]
+  expect figures(tab) == Figures { glass: 360 }
   expect tints(tab) == List.filled(14, "glass") and stripes(tab) == widths
 
   tab.click("Jellyfish")
@@ -51,23 +51,23 @@ test "a still rope's current goes to whatever is at its end now" {
   wait(3s)
   tab.press("p")
   wait(500ms)
-  expect figures(tab) == [360, 0, 0]
+  expect figures(tab) == Figures { fingers: 360 }
   widths = stripes(tab)
   tab.pointer_up()
   wait(500ms)
-  expect figures(tab) == [0, 0, 360] and is_blazing(tab, 0.6, 0.4)
+  expect figures(tab) == Figures { glass: 360 } and is_blazing(tab, 0.6, 0.4)
 
   tab.click(role(:button, "Foil"))
   click_at(tab, 0.6, 0.4)
   wait(500ms)
-  expect figures(tab) == [0, 360, 0]
+  expect figures(tab) == Figures { foil: 360 }
   tab.click(role(:button, "Finger"))
   press_at(tab, 0.6, 0.4)
   wait(500ms)
-  expect figures(tab) == [360, 0, 0]
+  expect figures(tab) == Figures { fingers: 360 }
   tab.pointer_up()
   wait(500ms)
-  expect figures(tab) == [0, 360, 0] and stripes(tab) == widths
+  expect figures(tab) == Figures { foil: 360 } and stripes(tab) == widths
 }
 
 // The owner's rule, for a filament that ends at a point.
@@ -83,7 +83,11 @@ fn expect_true_meter(tab: BrowserTab, twin: Globe, glass: Glass) {
   var totals = Map<Text, Int>()
   for strand, tint in expected { totals.get_or_insert(tint, 0) += twin.units[strand] }
 
-  expect figures(tab) == ["finger", "foil", "glass"].map(tint => totals.get(tint) else 0)
+  expect figures(tab) == Figures {
+    fingers: totals.get("finger") else 0,
+    foil: totals.get("foil") else 0,
+    glass: totals.get("glass") else 0,
+  }
 }
 
 // Somewhere near a filament's end, as a viewer sees it, so that it's often just in or out of reach.

@@ -2,7 +2,8 @@
 import test_tabs { BrowserTab, css, wait }
 import ./chance { Chance }
 import ./helpers {
-  FixedChance, figures, foil_count, open_small, press_at, sprite_name, stop_in_a_sprite, stripes,
+  Figures, FixedChance, figures, foil_count, open_small, press_at, sprite_name, stop_in_a_sprite,
+  storm_units, stripes,
 }
 
 with test_tabs, Chance = FixedChance {}
@@ -18,12 +19,12 @@ test "the watch raises a sprite from 3 s to 6 s, and the next between 11 and 15 
   tab.click("Storm watch")
   wait(2500ms)
   expect labels(tab) == ["Fingers", "Foil", "Storm", "Bare glass"]
-  expect figures(tab) == [0, 0, 0, 360] and sprite_name(tab) == ""
+  expect figures(tab) == Figures { storm: 0, glass: 360 } and sprite_name(tab) == ""
   wait(2s)
-  expect sprite_name(tab) == "Carrot" and figures(tab)[2] >= 240 and figures(tab).sum() == 360
+  expect sprite_name(tab) == "Carrot" and storm_units(tab) >= 240 and figures(tab).total() == 360
   expect tab.count(css(".bar .outlet-storm")) >= 10 and foil_count(tab) == "0 of 8 pieces of foil"
   wait(2500ms)
-  expect figures(tab) == [0, 0, 0, 360] and sprite_name(tab) == ""
+  expect figures(tab) == Figures { storm: 0, glass: 360 } and sprite_name(tab) == ""
   wait(3900ms)
   expect sprite_name(tab) == ""
   expect test_tabs.becomes_true(4100ms, () => sprite_name(tab) == "Carrot")
@@ -46,7 +47,7 @@ test "a finger that's held keeps all of the current from a sprite" {
   press_at(tab, 0.6, -0.4)
   tab.press("w")
   wait(4500ms)
-  expect sprite_name(tab) == "Carrot" and figures(tab) == [360, 0, 0, 0]
+  expect sprite_name(tab) == "Carrot" and figures(tab) == Figures { fingers: 360, storm: 0 }
 }
 
 // What the page shows in each half second, until after the next stroke.
@@ -71,13 +72,13 @@ test "in Still, turning the watch off ends the sprite, and turning it on again u
   (first_figures, widths) = (figures(tab), stripes(tab))
   tab.click("Storm watch")
   wait(500ms)
-  expect labels(tab) == three_labels and figures(tab) == [0, 0, 360]
+  expect labels(tab) == three_labels and figures(tab) == Figures { glass: 360 }
   expect stripes(tab) == widths and sprite_name(tab) == ""
 
   // The key works while the switch has the focus, too.
   tab.press("w")
   wait(500ms)
-  expect sprite_name(tab) == "Carrot" and figures(tab) == first_figures and first_figures[2] >= 240
+  expect sprite_name(tab) == "Carrot" and figures(tab) == first_figures and storm_units(tab) >= 240
   expect go_on(tab) == expected
 }
 
@@ -88,7 +89,7 @@ test "a watch that was off while time went on has lost its sprite, and strikes 3
   wait(4500ms)
   for key in each("w w", "p w p w").words() { tab.press(key) }
 
-  expect sprite_name(tab) == "" and figures(tab) == [0, 0, 0, 360]
+  expect sprite_name(tab) == "" and figures(tab) == Figures { storm: 0, glass: 360 }
   wait(2900ms)
   expect sprite_name(tab) == ""
   wait(200ms)

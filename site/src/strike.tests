@@ -2,8 +2,8 @@
 import test_tabs { BrowserTab, becomes_true, css, wait }
 import ./chance { Chance }
 import ./helpers {
-  FixedChance, answer, catches, figures, foil_count, opacity, open_small, press_at, sprite_name,
-  try_catch,
+  Figures, FixedChance, answer, catches, figures, foil_count, opacity, open_small, press_at,
+  sprite_name, storm_units, try_catch,
 }
 import ./species { Species }
 
@@ -32,9 +32,9 @@ test "L turns the watch on and brings an ordinary stroke, and the next comes 8 t
   expect tab.is_checked("Storm watch") and sprite_name(tab) == "Carrot"
   expect opacity(tab, ".lightning") > 0.5 and opacity(tab, ".sprite-carrot") == 1.0
   wait(1400ms)
-  expect figures(tab)[2] >= 240
+  expect storm_units(tab) >= 240
   wait(2s)
-  expect sprite_name(tab) == "" and figures(tab)[2] == 0
+  expect sprite_name(tab) == "" and storm_units(tab) == 0
   expect not sprite_comes(tab, 4s)
   expect sprite_comes(tab, 4500ms)
 }
@@ -137,13 +137,13 @@ test "each kind is caught from the guide's own foil, which Strike leaves as it w
   tab.click(species.title)
   tab.press("l")
   wait(2s)
-  expect figures(tab)[2] >= 240 and figures(tab).sum() == 360 and catches(tab) == []
+  expect storm_units(tab) >= 240 and figures(tab).total() == 360 and catches(tab) == []
   expect try_catch(tab) == "Caught! The {species.title} is in the logbook, below."
   expect catches(tab)[0].contains(" at {species.altitude} km ")
   expect foil_count(tab) == "{species.foil().size} of 8 pieces of foil"
   expect tab.texts(css(".guide [aria-pressed=true]")) == [species.title]
   wait(1900ms)
-  expect figures(tab)[2] == 0 and figures(tab)[1] >= 240
+  expect storm_units(tab) == 0 and figures(tab).foil >= 240
 }
 
 test "a held finger keeps all from a called sprite, and the next sprite clears that refusal" {
@@ -153,7 +153,7 @@ test "a held finger keeps all from a called sprite, and the next sprite clears t
   wait(2s)
   tab.press("l")
   wait(2s)
-  expect figures(tab) == [360, 0, 0, 0] and try_catch(tab) == too_faint
+  expect figures(tab) == Figures { fingers: 360, storm: 0 } and try_catch(tab) == too_faint
   tab.press("l")
   wait(100ms)
   expect answer(tab) == ""
@@ -167,6 +167,6 @@ test "Catch goes by a finger that the meter hasn't shown yet" {
   wait(2s)
   tab.click("Still")
   press_at(tab, 0.0, 0.88)
-  expect figures(tab)[2] >= 240
+  expect storm_units(tab) >= 240
   expect try_catch(tab) == too_faint and catches(tab) == []
 }

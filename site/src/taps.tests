@@ -2,7 +2,8 @@
 import test_tabs { BrowserTab, css, role, wait }
 import ./chance { Chance }
 import ./helpers {
-  FixedChance, answer, figures, open_page, open_phone, sprite_name, store_old_catches, touch_at,
+  Figures, FixedChance, answer, figures, open_page, open_phone, sprite_name, store_old_catches,
+  touch_at,
 }
 
 with test_tabs, Chance = FixedChance {}
@@ -30,7 +31,7 @@ test "while I hold a rope, another finger stops time, calls a stroke and tries t
   wait(2s)
   tap_beside(tab, "Still")
   wait(300ms)
-  expect pace(tab) == ["Still"] and figures(tab) == [360, 0, 0]
+  expect pace(tab) == ["Still"] and figures(tab) == Figures { fingers: 360 }
 
   // A test can't aim at a grayed button, but Strike is first in its strip.
   tap_beside(tab, css(".strip > .strip"))
@@ -42,14 +43,14 @@ test "while I hold a rope, another finger stops time, calls a stroke and tries t
   wait(600ms)
   expect sprite_name(tab) == "Carrot"
   wait(1400ms)
-  expect figures(tab) == [360, 0, 0, 0]
+  expect figures(tab) == Figures { fingers: 360, storm: 0 }
   tap_beside(tab, "Catch")
   wait(100ms)
   expect answer(tab) == "This sprite is too faint. Storm needs 180 units."
   tap_beside(tab, switch)
   expect not tab.is_checked("Storm watch")
   wait(1s)
-  expect not tab.is_checked("Storm watch") and figures(tab) == [360, 0, 0]
+  expect not tab.is_checked("Storm watch") and figures(tab) == Figures { fingers: 360 }
 }
 
 test "a finger that slides away presses nothing, and one that outlasts the held one presses once" {
@@ -166,7 +167,7 @@ fn tap_every_control(is_holding: Bool) -> List<(List<Text>, Text, Int)> {
   sights = controls.map(control => {
     tap_beside(tab, control)
     wait(300ms)
-    expect (control, figures(tab)[0]) == (control, if is_holding { 360 } else { 0 })
+    expect (control, figures(tab).fingers) == (control, if is_holding { 360 } else { 0 })
     buttons = tab.screen().lines().filter(line => line.has('[') or line.has('<'))
     (buttons.map(line => copy line), answer(tab), tab.downloads().size)
   })
