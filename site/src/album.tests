@@ -1,7 +1,8 @@
 import test_tabs { BrowserTab, TestColor, css, role, wait }
 import ./chance { Chance }
-import ./helpers {
-  FixedChance, catches, globe, open_small, open_globe, stop_in_a_sprite, store_old_catches,
+import ./helpers { FixedChance, globe, open_globe, open_small, stop_in_a_sprite }
+import ./logbook_helpers {
+  catches, caught, delete_button, delete_catch, download_button, store_old_catches, thumbnail,
   try_catch,
 }
 import ./png { Png }
@@ -13,28 +14,25 @@ fn marks(tab: BrowserTab) -> List<Text> {
   titles.filter(title => tab.count(role(:img, "{title} is in the logbook")) == 1)
 }
 
-const delete_button = css(".album [data-tip=Delete]")
-
 test "a catch goes only once that's confirmed, takes its mark along, and can be caught again" {
   set_time_limit(120s)
   tab = stop_in_a_sprite()
-  expect marks(tab) == [] and try_catch(tab).starts_with("Caught!") and marks(tab) == ["Carrot"]
+  expect marks(tab) == [] and try_catch(tab) == caught("Carrot") and marks(tab) == ["Carrot"]
   for refuse in ["enter", "escape"] {
-    tab.press_in(delete_button, "enter")
+    tab.press_in(delete_button(1), "enter")
     expect tab.is_visible("Delete the Carrot of Mar 1, 2027, 9:00:05 AM?")
     tab.press(refuse)
     expect catches(tab).size == 1 and marks(tab) == ["Carrot"]
   }
 
-  tab.click(delete_button)
-  tab.click("Delete")
+  delete_catch(tab, 1)
   expect catches(tab) == [] and marks(tab) == []
-  expect try_catch(tab).starts_with("Caught!") and catches(tab).size == 1
+  expect try_catch(tab) == caught("Carrot") and catches(tab).size == 1
   tab.reload()
   expect marks(tab) == ["Carrot"]
-  tab.click(css(".thumbnail"))
+  tab.click(thumbnail(1))
   wait(300ms)
-  expect tab.bounding_box(css("dialog img")).width > 4.0 * tab.bounding_box(css(".thumbnail")).width
+  expect tab.bounding_box(css("dialog img")).width > 4.0 * tab.bounding_box(thumbnail(1)).width
 }
 
 test "a catch can be reached, enlarged, downloaded and deleted by the keys alone" {
@@ -74,7 +72,7 @@ fn shown_picture(tab: BrowserTab) -> List<TestColor> {
 }
 
 fn downloaded_picture(tab: BrowserTab) -> List<TestColor> {
-  tab.click(css(".album [data-tip=Download]"))
+  tab.click(download_button(1))
   png = Png((tab.downloads().last() else panic("nothing was downloaded")).body)
   expect (png.width, png.height) == (256, 300)
   samples.map(((x, y)) => png.color_at(x, y))

@@ -1,5 +1,6 @@
 import test_tabs { BrowserTab, css, wait }
 import ./helpers { Figures, color_at, figures, globe, open_globe, open_page, stripes }
+import ./logbook_helpers { store_old_catches }
 
 with test_tabs
 
@@ -99,7 +100,7 @@ test "no control sticks out past the panel's margin, or covers another" {
   set_time_limit(120s)
   is_touched = each(false, true)
   tab = open_page(1280, 800, frame_rate: 1, is_touched: is_touched)
-  helpers.store_old_catches(tab, 1)
+  store_old_catches(tab, 1)
   for (width, height) in [(390, 664), (1000, 640), (1280, 800), (320, 568), (1920, 1080)] {
     tab.resize(width, height)
     panel = tab.bounding_box(css(".panel"))

@@ -1,16 +1,14 @@
 import test_tabs { BrowserTab, css, wait }
 import ./chance { Chance }
 import ./helpers {
-  FixedChance, answer, catches, old_catch, open_small, press_at, sprite_name, stop_in_a_sprite,
-  store_old_catches, storm_units, stripes, try_catch,
+  FixedChance, open_small, press_at, sprite_name, stop_in_a_sprite, storm_units, stripes,
+}
+import ./logbook_helpers {
+  already_caught, answer, catch_count, catches, caught, logbook_is_full, no_sprite, not_saved,
+  old_catch, store_old_catches, too_faint, try_catch,
 }
 
 with test_tabs, Chance = FixedChance {}
-
-const no_sprite = "There's no sprite to catch."
-const already_caught = "This sprite is in the logbook already."
-const full = "The logbook is full. Delete one of its 12 first."
-const caught_carrot = "Caught! The Carrot is in the logbook, below."
 
 test "a still sprite is caught once, with the meter's units, and is there after a reload" {
   set_time_limit(120s)
@@ -21,7 +19,7 @@ test "a still sprite is caught once, with the meter's units, and is there after 
   tab.set_frame_rate(1)
   wait(1m)
   units = storm_units(tab)
-  expect 180 <= units < 360 and try_catch(tab) == caught_carrot
+  expect 180 <= units < 360 and try_catch(tab) == caught("Carrot")
   logbook = catches(tab)
   expect logbook == ["Carrot {units} units at 72 km Mar 1, 2027, 9:01:05 AM"]
   expect try_catch(tab) == already_caught and catches(tab) == logbook
@@ -63,7 +61,7 @@ test "a sprite whose current a finger has taken is too faint" {
   press_at(tab, 0.6, -0.4)
   tab.press("w")
   wait(4500ms)
-  expect try_catch(tab) == "This sprite is too faint. Storm needs 180 units." and catches(tab) == []
+  expect try_catch(tab) == too_faint and catches(tab) == []
 }
 
 test "a catch has the kind that the stroke fixed and the gas as it is, and the newest is first" {
@@ -122,17 +120,17 @@ fn two_tabs() -> (BrowserTab, BrowserTab) {
 test "tabs share the logbook, and none adds a thirteenth catch or drops one to make room" {
   set_time_limit(120s)
   (first, second) = two_tabs()
-  expect try_catch(first) == caught_carrot
+  expect try_catch(first) == caught("Carrot")
   logbook = catches(first)
   expect logbook.size == 12 and catches(second) == logbook
   expect logbook[1] == "Angel 200 units at 80 km Jan 11, 2020, 12:00:00 PM"
-  expect try_catch(second) == full and try_catch(first) == already_caught
+  expect try_catch(second) == logbook_is_full and try_catch(first) == already_caught
   expect catches(first) == logbook and catches(second) == logbook
-  expect second.texts(css(".catch-count")) == ["12 of 12 catches"]
+  expect catch_count(second) == "12 of 12 catches"
 
   first.click("Delete the Angel of Jan 1, 2020, 12:00:00 PM")
   first.click("Delete")
-  expect catches(second) == logbook[..11] and try_catch(second) == caught_carrot
+  expect catches(second) == logbook[..11] and try_catch(second) == caught("Carrot")
   expect first.texts(css(".album strong")) == ["Carrot", "Carrot"] + List<Text>.filled(10, "Angel")
 }
 
@@ -155,7 +153,7 @@ test "a damaged catch is kept, takes no room, and stops no other" {
   expect sound.size == 11 and tab.count(css(".damaged")) == 1
   tab.press("w")
   wait(4s)
-  expect try_catch(tab) == caught_carrot and catches(tab)[1..] == sound
+  expect try_catch(tab) == caught("Carrot") and catches(tab)[1..] == sound
   expect tab.stored_file("catch/old-5")?.body == damaged
 }
 
@@ -165,10 +163,10 @@ test "if the browser won't save a catch, the logbook is as it was, and a later t
   store_old_catches(tab, 2)
   logbook = catches(tab)
   tab.set_storage_full(true)
-  expect try_catch(tab) == "The browser wouldn't save this catch."
+  expect try_catch(tab) == not_saved
   expect logbook.size == 2 and catches(tab) == logbook
   tab.set_storage_full(false)
   wait(1s)
   expect catches(tab) == logbook
-  expect try_catch(tab) == caught_carrot and catches(tab)[1..] == logbook
+  expect try_catch(tab) == caught("Carrot") and catches(tab)[1..] == logbook
 }

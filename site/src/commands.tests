@@ -1,13 +1,12 @@
 import test_tabs { BrowserTab, css, role, wait }
-import ./helpers { Figures, figures, open_globe, open_page, press_at }
+import ./helpers { Figures, chosen_pace, figures, open_globe, open_page, press_at }
 import ./pace { Pace }
 
 with test_tabs
 
 // The tool, and then the pace.
 fn pressed(tab: BrowserTab) -> List<Text> {
-  tab.texts(css("[aria-labelledby=tool-title] [aria-pressed=true]"))
-    + tab.texts(css("[aria-label=Speed] [aria-pressed=true]"))
+  tab.texts(css("[aria-labelledby=tool-title] [aria-pressed=true]")) + [chosen_pace(tab)]
 }
 
 test "the keys do what the help says, and undo it when pressed again" {
@@ -89,7 +88,7 @@ test "time stays stopped if its key is held a little too long" {
   expect pressed(tab) == ["Finger", "Still"]
 }
 
-fn settings(tab: BrowserTab) -> (List<Text>, Text?, Text, Int, Int) {
+fn all_that_keys_change(tab: BrowserTab) -> (List<Text>, Text?, Text, Int, Int) {
   (
     pressed(tab),
     tab.attribute(css("[aria-label=Sound]"), "aria-pressed"),
@@ -105,12 +104,12 @@ test "a key that's held does its job once, except that the gas keeps changing" {
   tab = open_globe()
   tab.press(command.keys)
   if command.id is :thin_gas | :thicken_gas { tab.press(command.keys) }
-  expected = settings(tab)
+  expected = all_that_keys_change(tab)
   tab.reload()
   tab.key_down(command.keys)
   tab.key_repeat(command.keys)
   tab.key_up(command.keys)
-  expect settings(tab) == expected
+  expect all_that_keys_change(tab) == expected
 }
 
 test "someone who has asked for less motion is still in slow motion after a pause" {

@@ -1,7 +1,7 @@
 import test_tabs { BrowserTab, css, role, wait }
 import ./helpers {
-  Figures, click_at, color_at, figures, foil_count, has_foil_at, open_globe, open_page, point_to,
-  press_at, stripes,
+  Figures, chosen_pace, click_at, color_at, figures, foil_count, has_foil_at, open_globe, open_page,
+  point_to, press_at, stripes,
 }
 
 with test_tabs
@@ -98,7 +98,7 @@ test "in slow motion, a finger has only begun to gather when it would have finis
 
 test "someone who has asked for less motion starts in slow motion" {
   tab = open_page(1280, 800, wants_less_motion: true)
-  expect tab.texts(css("[aria-label=Speed] [aria-pressed=true]")) == ["Slow"]
+  expect chosen_pace(tab) == "Slow"
 }
 
 test "the sound is off until it's asked for, and the globe runs on with it" {

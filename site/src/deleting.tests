@@ -1,12 +1,14 @@
 // Which catch is deleted, when other tabs are busy with the logbook too.
-import test_tabs { BrowserTab, css, wait }
+import test_tabs { BrowserTab, wait }
 import ./chance { Chance }
-import ./helpers { FixedChance, catches, old_catch, open_small, store_old_catches, try_catch }
+import ./helpers { FixedChance, open_small }
+import ./logbook_helpers {
+  catch_count, catches, caught, delete_button, delete_catch, old_catch, store_old_catches,
+  try_catch,
+}
 import ./shelf { Label, Shelf }
 
 with test_tabs, Chance = FixedChance {}
-
-const delete_button = css(".album li:first-child [data-tip=Delete]")
 
 // The first tab has stopped in a sprite and caught it. Few frames are needed from then on.
 fn two_tabs_with_a_catch() -> (BrowserTab, BrowserTab) {
@@ -14,24 +16,21 @@ fn two_tabs_with_a_catch() -> (BrowserTab, BrowserTab) {
   first.press("l")
   wait(1500ms)
   first.click("Still")
-  expect try_catch(first).starts_with("Caught!")
+  expect try_catch(first) == caught("Carrot")
   second = open_small()
   for tab in [first, second] { tab.set_frame_rate(1) }
 
   (first, second)
 }
 
-fn catch_count(tab: BrowserTab) -> Text { tab.texts(css(".catch-count")).join("") }
-
 test "a question about a catch that has gone doesn't delete the next catch of that sprite" {
   set_time_limit(120s)
   km = each(40, 72)
   (first, second) = two_tabs_with_a_catch()
-  second.click(delete_button)
-  first.click(delete_button)
-  first.click("Delete")
+  second.click(delete_button(1))
+  delete_catch(first, 1)
   first.type("Thin the gas", "{km}")
-  expect try_catch(first).starts_with("Caught!")
+  expect try_catch(first) == caught("Carrot")
   second.click("Delete")
   for tab in [first, second] {
     logbook = catches(tab)
@@ -45,8 +44,7 @@ test "a question about a catch that has gone doesn't delete the next catch of th
 test "a catch that one tab deletes goes from the tab that caught it" {
   set_time_limit(120s)
   (first, second) = two_tabs_with_a_catch()
-  second.click(delete_button)
-  second.click("Delete")
+  delete_catch(second, 1)
   expect [first, second].all(tab => catch_count(tab) == "0 of 12 catches")
 }
 
@@ -57,7 +55,7 @@ fn Meddling.follow(self, tab: BrowserTab) {
   // The logbook tells its catches apart by their seconds.
   wait(1s)
   match self {
-    :delete_newest => for target in [delete_button, "Delete"] { tab.click(target) }
+    :delete_newest => delete_catch(tab, 1)
     :catch_sprite => _ = try_catch(tab)
     :raise_sprite => {
       tab.set_frame_rate(20)
@@ -78,7 +76,7 @@ test "whatever another tab does while the question is open, only the catch that 
   for sequel in Meddling.all {
     Meddling.catch_sprite.follow(first)
     named = catches(second)[0]
-    second.click(delete_button)
+    second.click(delete_button(1))
     for meddling in [opening, sequel] { meddling.follow(first) }
 
     others = catches(first).filter(facts => facts != named)
@@ -96,7 +94,7 @@ test "a file is deleted only if it still holds what the question named" {
     for found in contents {
       wait(1s)
       tab.store_file("catch/old", named)
-      tab.click(delete_button)
+      tab.click(delete_button(1))
       wait(1s)
       tab.store_file("catch/old", found)
       tab.click("Delete")
@@ -140,7 +138,7 @@ test "a deletion that's still on its way spares what another tab catches meanwhi
   for tab in [second, first] { Meddling.delete_newest.follow(tab) }
 
   first.type("Thin the gas", "40")
-  expect Shelf.delete.calls.size == 2 and try_catch(first).starts_with("Caught!")
+  expect Shelf.delete.calls.size == 2 and try_catch(first) == caught("Carrot")
   second.reload()
   expect catch_count(second) == "1 of 12 catches"
   expect catches(second)[0].starts_with("Carrot 360 units at 40 km")

@@ -1,23 +1,22 @@
 import test_tabs { BrowserTab, css, role, wait }
 import ./helpers {
-  click_at, figures, foil_count, has_foil_at, open_globe, point_to, press_at, setting, touch_at,
+  chosen_species, click_at, figures, foil_count, has_foil_at, open_globe, point_to, press_at,
+  shown_layout, touch_at,
 }
 
 with test_tabs
 
-const chosen = css(".guide [aria-pressed=true]")
-
 test "a shape from the guide replaces the foil, sets the gas, and draws most of the current" {
   set_time_limit(120s)
   tab = open_globe()
-  expect tab.texts(chosen) == []
+  expect chosen_species(tab) == "None"
   tab.click("Jellyfish")
   expect foil_count(tab) == "7 of 8 pieces of foil" and tab.value("Thin the gas") == "88"
   tab.click("Carrot")
   wait(2s)
   expect foil_count(tab) == "4 of 8 pieces of foil" and tab.value("Thin the gas") == "70"
   expect has_foil_at(tab, 0.02, -0.94) and figures(tab).foil > 180
-  expect tab.texts(chosen) == ["Carrot"]
+  expect chosen_species(tab) == "Carrot"
   expect tab.is_visible("A carrot sprite has a leafy red top, and tapers to a long root.")
 }
 
@@ -25,12 +24,12 @@ test "the guide stops naming a shape once its gas or its foil is changed" {
   tab = open_globe()
   tab.click("Angel")
   tab.type("Thin the gas", "50")
-  expect tab.texts(chosen) == []
+  expect chosen_species(tab) == "None"
   tab.click("Angel")
-  expect tab.texts(chosen) == ["Angel"]
+  expect chosen_species(tab) == "Angel"
   tab.click(role(:button, "Foil"))
   click_at(tab, 0.0, -0.92)
-  expect tab.texts(chosen) == [] and foil_count(tab) == "4 of 8 pieces of foil"
+  expect chosen_species(tab) == "None" and foil_count(tab) == "4 of 8 pieces of foil"
 }
 
 test "pressing the chosen shape again brings back the foil and gas from before the guide" {
@@ -47,7 +46,7 @@ test "pressing the chosen shape again brings back the foil and gas from before t
   wait(100ms)
   expect has_foil_at(tab, -0.5, 0.2) and has_foil_at(tab, 0.3, -0.6)
   expect foil_count(tab) == "2 of 8 pieces of foil" and tab.value("Thin the gas") == "60"
-  expect tab.texts(chosen) == []
+  expect chosen_species(tab) == "None"
 }
 
 test "a shape whose foil has been moved is the player's own, and comes back as it was left" {
@@ -62,7 +61,7 @@ test "a shape whose foil has been moved is the player's own, and comes back as i
   wait(100ms)
   expect foil_count(tab) == "5 of 8 pieces of foil" and tab.value("Thin the gas") == "78"
   expect has_foil_at(tab, -0.5, -0.4) and not has_foil_at(tab, 0.02, -0.94)
-  expect tab.texts(chosen) == []
+  expect chosen_species(tab) == "None"
 }
 
 test "on a bare globe, the chosen shape's button takes its foil off again" {
@@ -81,7 +80,7 @@ fn lay_my_layout(tab: BrowserTab) {
 
 fn expect_my_layout(tab: BrowserTab) {
   wait(100ms)
-  expect setting(tab) == "None, 2 pieces, 60 km"
+  expect shown_layout(tab) == "None, 2 pieces, 60 km"
   expect has_foil_at(tab, -0.5, 0.2) and has_foil_at(tab, 0.3, -0.6)
 }
 
@@ -94,7 +93,8 @@ test "a shape that's chosen in Still stays chosen when time goes on, and gives m
     for second in Species.all.filter(other => other != first) {
       for label in [first.title, "Still", second.title, pace] { tab.click(label) }
 
-      expect setting(tab) == "{second.title}, {second.foil().size} pieces, {second.altitude} km"
+      expect shown_layout(tab)
+        == "{second.title}, {second.foil().size} pieces, {second.altitude} km"
       tab.click(second.title)
       expect_my_layout(tab)
     }
@@ -107,9 +107,9 @@ test "a shape stays chosen if the glass is touched in Still" {
 
   touch_at(tab, 0.6, -0.4, 1)
   tab.finger_up()
-  expect setting(tab) == "Carrot, 4 pieces, 70 km"
+  expect shown_layout(tab) == "Carrot, 4 pieces, 70 km"
   tab.click("Live")
-  expect setting(tab) == "Carrot, 4 pieces, 70 km"
+  expect shown_layout(tab) == "Carrot, 4 pieces, 70 km"
 }
 
 test "a shape that's mended in Still stays chosen, and gives back the foil that I'd left" {
@@ -119,9 +119,9 @@ test "a shape that's mended in Still stays chosen, and gives back the foil that 
   click_at(tab, 0.43, 0.81)
   for label in ["Still", "Carrot", "Live"] { tab.click(label) }
 
-  expect setting(tab) == "Carrot, 4 pieces, 70 km"
+  expect shown_layout(tab) == "Carrot, 4 pieces, 70 km"
   tab.click("Carrot")
-  expect setting(tab) == "None, 3 pieces, 70 km"
+  expect shown_layout(tab) == "None, 3 pieces, 70 km"
 }
 
 test "a nudge of the gas ends a shape, but doesn't make its foil mine" {
@@ -130,9 +130,9 @@ test "a nudge of the gas ends a shape, but doesn't make its foil mine" {
   lay_my_layout(tab)
   tab.click("Jellyfish")
   tab.press("[")
-  expect setting(tab) == "None, 7 pieces, 83 km"
+  expect shown_layout(tab) == "None, 7 pieces, 83 km"
   tab.click(title)
-  expect setting(tab) == "{title}, {shape}"
+  expect shown_layout(tab) == "{title}, {shape}"
   tab.click(title)
   expect_my_layout(tab)
 }
@@ -145,7 +145,7 @@ test "once I've peeled a piece off a shape, the rest are mine, with the gas that
   tab.press("[")
   for title in ["Angel", "Angel"] { tab.click(title) }
 
-  expect setting(tab) == "None, 6 pieces, 83 km"
+  expect shown_layout(tab) == "None, 6 pieces, 83 km"
 }
 
 // Which ninths of a drawing have any strong light in them, row by row from the top.

@@ -1,9 +1,6 @@
-// What the tests share.
-import codec
+// What the tests of the page share.
 import test_tabs { BrowserTab, TestColor, css, open_blank_tab, wait }
-import ./catch_file
 import ./chance { Chance }
-import ./logbook { Catch }
 import ./path { Branch }
 import ./trail { Trail }
 
@@ -94,10 +91,19 @@ pub fn has_foil_at(tab: BrowserTab, x: F64, y: F64) -> Bool {
 
 pub fn foil_count(tab: BrowserTab) -> Text { tab.texts(css(".foil-count")).join("") }
 
-// The shape that's chosen, the pieces of foil, and the gas.
-pub fn setting(tab: BrowserTab) -> Text {
-  title = tab.texts(css(".guide [aria-pressed=true]")).first() else "None"
-  "{title}, {foil_count(tab).cut(' ').0} pieces, {tab.value("Thin the gas")} km"
+pub fn chosen_pace(tab: BrowserTab) -> Text {
+  tab.texts(css("[aria-label=Speed] [aria-pressed=true]")).join(" and ")
+}
+
+// The title of the guide's button that's pressed, or "None".
+pub fn chosen_species(tab: BrowserTab) -> Text {
+  titles = tab.texts(css(".guide [aria-pressed=true]"))
+  if titles.is_empty() { "None" } else { titles.join(" and ") }
+}
+
+// The species that's chosen, the pieces of foil, and the gas.
+pub fn shown_layout(tab: BrowserTab) -> Text {
+  "{chosen_species(tab)}, {foil_count(tab).cut(' ').0} pieces, {tab.value("Thin the gas")} km"
 }
 
 // What the meter shows. It has a figure for Storm only while the watch is on.
@@ -141,17 +147,6 @@ pub fn opacity(tab: BrowserTab, canvas: Str) -> F64 {
   style.replace("opacity:", "").replace(";", "").trim().to_float() else panic("{style}")
 }
 
-// What Catch said last.
-pub fn answer(tab: BrowserTab) -> Text { tab.texts(css(".answer")).join("") }
-
-pub fn try_catch(tab: BrowserTab) -> Text {
-  tab.press("c")
-  wait(100ms)
-  answer(tab)
-}
-
-pub fn catches(tab: BrowserTab) -> List<Text> { tab.texts(css(".album .facts")) }
-
 pub fn stop_in_a_sprite() -> BrowserTab {
   tab = open_small()
   tab.press("w")
@@ -159,18 +154,4 @@ pub fn stop_in_a_sprite() -> BrowserTab {
   tab.click("Still")
   wait(500ms)
   tab
-}
-
-const dot =
-  "iVBORw0KGgoAAAANSUhEUgAAAAEAAAABCAYAAAAfFcSJAAAADUlEQVR42mP8z8DwHwAFBQIAX8jx0gAAAABJRU5ErkJggg=="
-
-// The file of an Angel that was caught on this day of January 2020.
-pub fn old_catch(day: Int) -> List<u8> {
-  at = Moment.from_ms(1_577_880_000_000) + 24h * (day - 1)
-  png = codec.from_base64(dot) else panic("that isn't base64")
-  catch_file.write(Catch { kind: :angel, units: 200, altitude: 80, at }, png)
-}
-
-pub fn store_old_catches(tab: BrowserTab, count: Int) {
-  for day in 1..=count { tab.store_file("catch/old-{day}", old_catch(day)) }
 }

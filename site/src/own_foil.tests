@@ -3,7 +3,7 @@ import random { Rng }
 import test_tabs { BrowserTab }
 import ./frame { Spot }
 import ./gas { Altitude }
-import ./helpers { click_at, open_globe, point_to, press_at, setting }
+import ./helpers { click_at, open_globe, point_to, press_at, shown_layout }
 import ./pace { Pace }
 import ./species { Species }
 
@@ -108,6 +108,6 @@ test "whatever I do, a shape stays until I change it, and the guide gives back w
   for _ in 0..120 {
     model.follow(tab, draw_step(edit rng))
     title = model.chosen()?.title else "None"
-    expect setting(tab) == "{title}, {model.now.pieces.size} pieces, {model.now.km} km"
+    expect shown_layout(tab) == "{title}, {model.now.pieces.size} pieces, {model.now.km} km"
   }
 }

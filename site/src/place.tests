@@ -1,6 +1,7 @@
 // What opens over the page has to leave the player where they were.
 import test_tabs { BrowserTab, css, role, wait }
-import ./helpers { catches, open_page, store_old_catches }
+import ./helpers { open_page }
+import ./logbook_helpers { catches, delete_button, store_old_catches, thumbnail }
 
 with test_tabs
 
@@ -8,7 +9,7 @@ data Screen { width: Int, height: Int, is_touched: Bool = false }
 
 const phone = Screen { width: 390, height: 664, is_touched: true }
 const narrow_window = Screen { width: 560, height: 800 }
-const first_delete = css(".album li:first-child [data-tip=Delete]")
+const first_delete = delete_button(1)
 
 fn Screen.open_logbook(self, count: Int) -> BrowserTab {
   tab = open_page(@width, @height, frame_rate: 2, is_touched: @is_touched)
@@ -63,16 +64,14 @@ const screens: List<Screen> = [
   Screen { width: 1280, height: 640 },
 ]
 
-fn in_row(row: Int, control: Str) -> Text { css(".album li:nth-child({row}) {control}") }
-
 test "at any size and place, each dialog opens in sight, and leaves the page and the focus be" {
   set_time_limit(180s)
   screen = each(screens)
   tab = screen.open_logbook(12)
   for opener in [
-    in_row(12, "[data-tip=Delete]"),
-    in_row(6, ".thumbnail"),
-    in_row(1, "[data-tip=Delete]"),
+    delete_button(12),
+    thumbnail(6),
+    delete_button(1),
     css(".panel [aria-label='How it works']"),
   ] {
     for key in ["enter", "?"] {
@@ -94,9 +93,9 @@ test "a deletion moves me no further than it shortens the page, and the focus is
   screen = each(screens)
   tab = screen.open_logbook(12)
   for row in [12, 6, 1] {
-    tab.hover(in_row(row, "[data-tip=Delete]"))
+    tab.hover(delete_button(row))
     (start, before) = (place(tab), tab.bounding_box(css(".album")))
-    tab.press_in(in_row(row, "[data-tip=Delete]"), "enter")
+    tab.press_in(delete_button(row), "enter")
     tab.press_in("Delete", "enter")
     after = tab.bounding_box(css(".album:focus-visible"))
     expect after.height < before.height

@@ -1,7 +1,8 @@
 // What the page does when the browser's storage refuses.
 import test_tabs { wait }
 import ./chance { Chance }
-import ./helpers { FixedChance, catches, old_catch, open_small, press_at, try_catch }
+import ./helpers { FixedChance, open_small, press_at }
+import ./logbook_helpers { catches, not_saved, old_catch, too_faint, try_catch }
 
 // It has one catch, and won't change. If it's shut, it can't even be read.
 data StuckShelf { is_shut: Bool }
@@ -27,10 +28,10 @@ test "a browser with no storage is the last reason given"
   press_at(tab, 0.6, -0.4)
   tab.press("w")
   wait(3200ms)
-  expect try_catch(tab).starts_with("This sprite is too faint")
+  expect try_catch(tab) == too_faint
   tab.pointer_up()
   wait(1s)
-  expect try_catch(tab) == "The browser wouldn't save this catch." and Shelf.save.calls.size == 0
+  expect try_catch(tab) == not_saved and Shelf.save.calls.size == 0
 }
 
 test "a catch that the browser won't delete stays, and the page says so"

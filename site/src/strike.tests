@@ -1,15 +1,14 @@
 // Strike, on the page.
-import test_tabs { BrowserTab, becomes_true, css, wait }
+import test_tabs { BrowserTab, becomes_true, wait }
 import ./chance { Chance }
 import ./helpers {
-  Figures, FixedChance, answer, catches, figures, foil_count, opacity, open_small, press_at,
-  sprite_name, storm_units, try_catch,
+  Figures, FixedChance, chosen_pace, chosen_species, figures, foil_count, opacity, open_small,
+  press_at, sprite_name, storm_units,
 }
+import ./logbook_helpers { answer, catches, caught, too_faint, try_catch }
 import ./species { Species }
 
 with test_tabs, Chance = FixedChance {}
-
-const too_faint = "This sprite is too faint. Storm needs 180 units."
 
 fn open_for_two_seconds() -> BrowserTab {
   tab = open_small()
@@ -51,7 +50,7 @@ test "in Slow, Strike is as prompt, and its sprite and the wait for the next are
   wait(2s)
   tab.click("Strike")
   wait(600ms)
-  expect sprite_name(tab) == "Jellyfish" and tab.attribute("Slow", "aria-pressed") == "true"
+  expect sprite_name(tab) == "Jellyfish" and chosen_pace(tab) == "Slow"
   wait(22_900ms)
   expect sprite_name(tab) == "Jellyfish" and opacity(tab, ".lightning") == 0.0
   wait(1500ms)
@@ -72,9 +71,9 @@ test "a sprite gives way to a called one, which can be caught even if it's of th
   tab.press("l")
   wait(600ms)
   expect sprite_name(tab) == title and catches(tab).size == 1
-  expect answer(tab) == "Caught! The Carrot is in the logbook, below."
+  expect answer(tab) == caught("Carrot")
   wait(1900ms)
-  expect try_catch(tab) == "Caught! The {title} is in the logbook, below."
+  expect try_catch(tab) == caught(title)
   [newer, older] = catches(tab) else panic("the logbook should have two catches")
   expect newer.starts_with(title) and newer.contains(" at {km} km ")
   expect older.starts_with("Carrot") and older.contains(" at 72 km ")
@@ -138,10 +137,10 @@ test "each kind is caught from the guide's own foil, which Strike leaves as it w
   tab.press("l")
   wait(2s)
   expect storm_units(tab) >= 240 and figures(tab).total() == 360 and catches(tab) == []
-  expect try_catch(tab) == "Caught! The {species.title} is in the logbook, below."
+  expect try_catch(tab) == caught(species.title)
   expect catches(tab)[0].contains(" at {species.altitude} km ")
   expect foil_count(tab) == "{species.foil().size} of 8 pieces of foil"
-  expect tab.texts(css(".guide [aria-pressed=true]")) == [species.title]
+  expect chosen_species(tab) == species.title
   wait(1900ms)
   expect storm_units(tab) == 0 and figures(tab).foil >= 240
 }

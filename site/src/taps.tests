@@ -2,8 +2,10 @@
 import test_tabs { BrowserTab, css, role, wait }
 import ./chance { Chance }
 import ./helpers {
-  Figures, FixedChance, answer, figures, open_page, open_phone, sprite_name, store_old_catches,
-  touch_at,
+  Figures, FixedChance, chosen_pace, figures, open_page, open_phone, sprite_name, touch_at,
+}
+import ./logbook_helpers {
+  answer, delete_button, download_button, store_old_catches, thumbnail, too_faint,
 }
 
 with test_tabs, Chance = FixedChance {}
@@ -22,8 +24,6 @@ fn tap_beside(tab: BrowserTab, control: Str) {
 
 const switch = css(".watch")
 
-fn pace(tab: BrowserTab) -> List<Text> { tab.texts(css("[aria-label=Speed] [aria-pressed=true]")) }
-
 test "while I hold a rope, another finger stops time, calls a stroke and tries to catch it" {
   set_time_limit(120s)
   tab = open_phone()
@@ -31,13 +31,13 @@ test "while I hold a rope, another finger stops time, calls a stroke and tries t
   wait(2s)
   tap_beside(tab, "Still")
   wait(300ms)
-  expect pace(tab) == ["Still"] and figures(tab) == Figures { fingers: 360 }
+  expect chosen_pace(tab) == "Still" and figures(tab) == Figures { fingers: 360 }
 
   // A test can't aim at a grayed button, but Strike is first in its strip.
   tap_beside(tab, css(".strip > .strip"))
   tap_beside(tab, "Live")
   wait(600ms)
-  expect pace(tab) == ["Live"] and sprite_name(tab) == "" and not tab.is_checked("Storm watch")
+  expect chosen_pace(tab) == "Live" and sprite_name(tab) == "" and not tab.is_checked("Storm watch")
 
   tap_beside(tab, "Strike")
   wait(600ms)
@@ -46,7 +46,7 @@ test "while I hold a rope, another finger stops time, calls a stroke and tries t
   expect figures(tab) == Figures { fingers: 360, storm: 0 }
   tap_beside(tab, "Catch")
   wait(100ms)
-  expect answer(tab) == "This sprite is too faint. Storm needs 180 units."
+  expect answer(tab) == too_faint
   tap_beside(tab, switch)
   expect not tab.is_checked("Storm watch")
   wait(1s)
@@ -60,7 +60,7 @@ test "a finger that slides away presses nothing, and one that outlasts the held 
   put_finger_on(tab, switch)
   tab.finger_move(switch, 130.0, 10.0, finger: tapper)
   tab.finger_up(finger: tapper)
-  expect not tab.is_checked("Storm watch") and pace(tab) == ["Live"]
+  expect not tab.is_checked("Storm watch") and chosen_pace(tab) == "Live"
 
   put_finger_on(tab, switch)
   tab.finger_up(finger: 1)
@@ -151,9 +151,9 @@ test "a touch that's interrupted presses nothing, then or later" {
 const controls: List<Text> = [
   "Slow", "Still", "Live", "Sound", "How it works", "Close", "Catch", switch, switch,
   "Strike", role(:button, "Foil"), "Finger", "Jellyfish", "Carrot", "Angel", "Blue jet",
-  "Peel all off", "Go to the logbook", css(".thumbnail"), "Close",
-  css(".album [data-tip=Download]"), css(".album [data-tip=Delete]"), "Cancel",
-  css(".album [data-tip=Delete]"), "Delete",
+  "Peel all off", "Go to the logbook", thumbnail(1), "Close",
+  download_button(1), delete_button(1), "Cancel",
+  delete_button(1), "Delete",
 ]
 
 // What there is to see after each of those is tapped.
