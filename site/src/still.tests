@@ -3,16 +3,16 @@ import random { Rng }
 import test_tabs { BrowserTab, css, role, wait }
 import ./chance { Chance }
 import ./frame { Spot }
-import ./gas { thinness_at }
 import ./glass { Glass, Material }
 import ./globe { Globe }
 import ./hands { Hands }
 import ./helpers {
-  Figures, FixedChance, click_at, figures, fixed_seed, is_blazing, open_at_ten_frames, open_globe,
-  pixel, point_to, press_at, stripes, touch_at,
+  Figures, FixedChance, click_at, figures, is_blazing, open_at_ten_frames, open_globe, pixel,
+  point_to, press_at, stripes, touch_at,
 }
 import ./space { Point, distance }
 import ./species { Species }
+import ./twins { Twins }
 
 with test_tabs, Chance = FixedChance {}
 
@@ -130,15 +130,10 @@ fn Device.release(self, tab: BrowserTab) {
 test "however a still globe's glass is changed, the meter follows it and no current changes" {
   set_time_limit(180s)
   device = each(Device.all)
-  tab = open_at_ten_frames()
-  var twin = Globe(fixed_seed), hands = Hands(), rng = random.new(Int(device))
-  tab.click("Angel")
-  hands.replace_foil(Species.angel.foil())
-  wait(2s)
-  for _ in 0..20 {
-    twin.advance(hands.glass.contacts(), thinness_at(78), 0.05, shape: :angel)
-  }
-
+  var twins = Twins(), hands = Hands(), rng = random.new(Int(device))
+  twins.choose(:angel, 78)
+  twins.run(20)
+  (tab, twin) = (twins.tab, twins.globe)
   tab.click("Still")
   for species in Species.all {
     tab.click(species.title)

@@ -4,73 +4,60 @@ import ../chance { Chance }
 import ../frame { Spot }
 import ../gas { Altitude, thinness_at }
 import ../glass { Glass }
-import ../helpers { FixedChance, fixed_seed, open_at_ten_frames, point_to, press_at, stripes }
+import ../helpers { FixedChance, fixed_seed, point_to, press_at, stripes }
 import ../light { lit_strokes }
 import ../path { Branch }
 import ../space { Point, point }
 import ../stroke { Stroke }
 import ../trail { Trail }
+import ../twins { Twins }
 
 with test_tabs, Chance = FixedChance {}
 
-// A page and its twin, which are given the same frames.
-type Twins {
-  tab: BrowserTab,
-  km: Altitude,
-  globe: Globe = Globe(fixed_seed),
-  glass: Glass = Glass(),
-}
-
-fn Twins.new(km: Altitude, pixel_ratio: F64) -> Twins {
-  tab = open_at_ten_frames(pixel_ratio: pixel_ratio)
-  tab.type("Thin the gas", "{km}")
-  Twins { tab, km }
-}
-
-// A long frame counts as 50 ms.
-fn Twins.run(edit self, frames: Int) {
-  wait(100ms * frames)
-  for _ in 0..frames {
-    @glass.hold(0.05)
-    @globe.advance(@glass.contacts(), thinness_at(@km), 0.05)
-  }
+fn twins_at(km: Altitude, pixel_ratio: F64) -> Twins {
+  var twins = Twins(pixel_ratio: pixel_ratio)
+  twins.set_gas(km)
+  twins
 }
 
 // The keyboard's finger comes down at a place that's known exactly.
 const keyboard_place = Spot { x: 0.55, y: 0.45 }.on_glass()
 
-fn Twins.hold_finger(edit self, frames: Int, at: Point = keyboard_place) {
-  @tab.focus(helpers.globe)
-  @tab.key_down("space")
-  @glass.press(1, at)
-  @run(frames)
-  @tab.key_up("space")
-  @glass.lift(1)
+fn hold_finger(edit twins: Twins, frames: Int, at: Point = keyboard_place) {
+  twins.tab.focus(helpers.globe)
+  twins.tab.key_down("space")
+  twins.glass.press(1, at)
+  twins.run(frames)
+  twins.tab.key_up("space")
+  twins.glass.lift(1)
 }
 
 // A page whose time has been stopped. The globe's radius is `across` by `down` of the page's
 // pixels.
 data Still { tab: BrowserTab, across: F64, down: F64, twin: Globe }
 
-fn Twins.stop(self) -> Still {
-  @tab.click("Still")
-  wait(300ms)
-  expect stripes(@tab) == @globe.units
+fn stop(twins: Twins) -> Still {
+  twins.stop_and_compare(300ms)
 
   // The canvas's height is rounded up, so it's shown a little squashed, by more than a twig's
   // width.
-  box = @tab.bounding_box(helpers.globe)
-  squash = size_of(@tab, "width") / size_of(@tab, "height") * box.height / box.width
-  Still { tab: @tab, across: box.width / 2.24, down: box.width / 2.24 * squash, twin: @globe }
+  box = twins.tab.bounding_box(helpers.globe)
+  squash = size_of(twins.tab, "width") / size_of(twins.tab, "height") * box.height / box.width
+  Still {
+    tab: twins.tab,
+    across: box.width / 2.24,
+    down: box.width / 2.24 * squash,
+    twin: twins.globe,
+  }
 }
 
 // On a coarser screen, the finest twigs are thinner than a pixel.
 const fine_screen = 2.5
 
 fn still_globe(km: Altitude) -> Still {
-  var twins = Twins(km, fine_screen)
+  var twins = twins_at(km, fine_screen)
   twins.run(20)
-  twins.stop()
+  stop(twins)
 }
 
 fn size_of(tab: BrowserTab, side: Str) -> F64 {
@@ -157,9 +144,9 @@ test "there's no thread where no branch is lit" {
 // A rope's threads run together, so this looks for their pale light and not for their edges.
 test "a rope is painted along every one of its branches, and there's no thread anywhere else" {
   set_time_limit(180s)
-  var twins = Twins(each(40, 90), fine_screen)
-  twins.hold_finger(60)
-  still = twins.stop()
+  var twins = twins_at(each(40, 90), fine_screen)
+  hold_finger(edit twins, 60)
+  still = stop(twins)
   strokes = lit_strokes(still.twin)
   places = strokes.flat_map(stroke => places_on(stroke))
   expect places.size > 100 and places.filter(at => still.color_at(at).g < 60) == []
@@ -204,10 +191,10 @@ test "the gas that a filament has left is a blur, and dimmer than a usual twig o
 
 test "a rope that has been let go leaves no blaze where no branch is lit" {
   set_time_limit(180s)
-  var twins = Twins(90, 1.0)
-  twins.hold_finger(46)
+  var twins = twins_at(90, 1.0)
+  hold_finger(edit twins, 46)
   twins.run(8)
-  still = twins.stop()
+  still = stop(twins)
   strokes = lit_strokes(still.twin)
   left = trails_of(still.twin).flat_map(trail => trail.path.feet())
   clear = left.filter(at => is_clear(at, strokes))
@@ -251,10 +238,10 @@ test "however many trails lie together, their gas has under half of the full lig
   km = each(40, 90)
   pile = deepest_pile(km)
   expect pile.depth > 4.0
-  var twins = Twins(km, 1.0)
-  twins.hold_finger(pile.held)
+  var twins = twins_at(km, 1.0)
+  hold_finger(edit twins, pile.held)
   twins.run(pile.waited)
-  color = twins.stop().color_at(pile.at)
+  color = stop(twins).color_at(pile.at)
   expect max(color.r, color.b) < 128
 }
 
@@ -286,7 +273,7 @@ test "a still globe's light takes on the gas that's set, and is as it was when t
   var twins = Twins { tab: still.tab, km: 90, globe: still.twin }
   twins.tab.click("Live")
   twins.run(10)
-  _ = twins.stop()
+  twins.stop_and_compare(300ms)
 }
 
 // Places that are too far from any stroke for a fine halo to reach, but not for a soft one.
@@ -349,12 +336,12 @@ test "a finger on a still globe is shown where it is, and leaves no mark" {
 }
 
 // Nudges the keyboard's cursor to the middle, and gives the place where that leaves it.
-fn Twins.aim_at_middle(self) -> Point {
-  @tab.focus(helpers.globe)
+fn aim_at_middle(twins: Twins) -> Point {
+  twins.tab.focus(helpers.globe)
   var x = 0.55, y = 0.45
   for (key, presses, dx, dy) in [("left", 11, -0.05, 0.0), ("down", 9, 0.0, -0.05)] {
     for _ in 0..presses {
-      @tab.press(key)
+      twins.tab.press(key)
       at = Spot { x: x + dx, y: y + dy }.on_glass()
       (x, y) = (at.x, at.y)
     }
@@ -365,13 +352,13 @@ fn Twins.aim_at_middle(self) -> Point {
 
 test "a rope to the very middle shows in front of the electrode, all the way to the finger" {
   set_time_limit(180s)
-  var twins = Twins(each(40, 90), fine_screen)
-  middle = twins.aim_at_middle()
+  var twins = twins_at(each(40, 90), fine_screen)
+  middle = aim_at_middle(twins)
   expect middle.x.hypot(middle.y) < 0.001
-  twins.hold_finger(60, at: middle)
+  hold_finger(edit twins, 60, at: middle)
 
   // The finger has lifted, so that its own light can't pass for the rope's.
-  still = twins.stop()
+  still = stop(twins)
   near = lit_strokes(still.twin).flat_map(stroke => places_on(stroke)).filter(at => at.z > 0.5)
   for (inner, outer) in [(0.0, 0.04), (0.04, 0.08), (0.08, 0.12)] {
     ring = near.filter(at => inner <= at.x.hypot(at.y) < outer)
