@@ -1,41 +1,12 @@
 import test_tabs { BrowserTab, TestColor, css, role, wait }
 import ./chance { Chance }
 import ./helpers { FixedChance, globe, open_globe, open_small, stop_in_a_sprite }
-import ./logbook_helpers {
-  catches, caught, delete_button, delete_catch, download_button, store_old_catches, thumbnail,
-  try_catch,
-}
+import ./logbook_helpers { catches, delete_button, download_button, store_old_catches, thumbnail }
 import ./png { Png }
 
 with test_tabs, Chance = FixedChance {}
 
-fn marks(tab: BrowserTab) -> List<Text> {
-  titles: List<Text> = ["Jellyfish", "Carrot", "Angel", "Blue jet"]
-  titles.filter(title => tab.count(role(:img, "{title} is in the logbook")) == 1)
-}
-
-test "a catch goes only once that's confirmed, takes its mark along, and can be caught again" {
-  set_time_limit(120s)
-  tab = stop_in_a_sprite()
-  expect marks(tab) == [] and try_catch(tab) == caught("Carrot") and marks(tab) == ["Carrot"]
-  for refuse in ["enter", "escape"] {
-    tab.press_in(delete_button(1), "enter")
-    expect tab.is_visible("Delete the Carrot of Mar 1, 2027, 9:00:05 AM?")
-    tab.press(refuse)
-    expect catches(tab).size == 1 and marks(tab) == ["Carrot"]
-  }
-
-  delete_catch(tab, 1)
-  expect catches(tab) == [] and marks(tab) == []
-  expect try_catch(tab) == caught("Carrot") and catches(tab).size == 1
-  tab.reload()
-  expect marks(tab) == ["Carrot"]
-  tab.click(thumbnail(1))
-  wait(300ms)
-  expect tab.bounding_box(css("dialog img")).width > 4.0 * tab.bounding_box(thumbnail(1)).width
-}
-
-test "a catch can be reached, enlarged, downloaded and deleted by the keys alone" {
+test "a catch can be reached, enlarged and downloaded by the keys alone" {
   tab = open_globe()
   store_old_catches(tab, 2)
   tab.press_in("Go to the logbook", "enter")
@@ -47,19 +18,8 @@ test "a catch can be reached, enlarged, downloaded and deleted by the keys alone
   for key in ["escape", "tab", "enter"] { tab.press(key) }
 
   expect tab.downloads().map(file => file.name) == ["sprite-angel-2020-01-02T12-00-00.000Z.png"]
-  for key in ["tab", "enter", "tab", "enter"] { tab.press(key) }
-
-  expect catches(tab) == ["Angel 200 units at 80 km Jan 1, 2020, 12:00:00 PM"]
-  expect tab.is_focused(css(".album"))
-}
-
-test "a damaged catch can be deleted" {
-  tab = open_globe()
-  store_old_catches(tab, 1)
-  tab.store_file("catch/torn", "torn")
-  tab.click("Delete the damaged catch")
-  tab.click("Delete")
-  expect tab.stored_file("catch/torn") is none and tab.count(css(".album li")) == 1
+  tab.press("tab")
+  expect tab.is_focused(delete_button(1))
 }
 
 // Pixels all over the ball of a small globe, whose canvas has one for each of the page's.
@@ -78,7 +38,7 @@ fn downloaded_picture(tab: BrowserTab) -> List<TestColor> {
   samples.map(((x, y)) => png.color_at(x, y))
 }
 
-test "after a reload, a catch's download is the picture that the still globe showed" {
+test "after a reload, a catch downloads as the picture that the still globe showed, and enlarges" {
   set_time_limit(120s)
   tab = stop_in_a_sprite()
   shown = shown_picture(tab)
@@ -86,6 +46,9 @@ test "after a reload, a catch's download is the picture that the still globe sho
   tab.press("c")
   tab.reload()
   expect downloaded_picture(tab) == shown
+  tab.click(thumbnail(1))
+  wait(300ms)
+  expect tab.bounding_box(css("dialog img")).width > 4.0 * tab.bounding_box(thumbnail(1)).width
 }
 
 test "a live catch has the picture of that instant, even if the gas was set since the last frame" {

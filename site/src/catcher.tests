@@ -4,9 +4,10 @@ import ./helpers {
   FixedChance, open_small, press_at, sprite_name, stop_in_a_sprite, storm_units, stripes,
 }
 import ./logbook_helpers {
-  already_caught, answer, catch_count, catches, caught, logbook_is_full, no_sprite, not_saved,
-  old_catch, store_old_catches, too_faint, try_catch,
+  StuckShelf, already_caught, answer, catch_count, catches, caught, logbook_is_full, no_sprite,
+  not_saved, old_catch, store_old_catches, too_faint, try_catch,
 }
+import ./shelf { Shelf }
 
 with test_tabs, Chance = FixedChance {}
 
@@ -127,14 +128,9 @@ test "tabs share the logbook, and none adds a thirteenth catch or drops one to m
   expect try_catch(second) == logbook_is_full and try_catch(first) == already_caught
   expect catches(first) == logbook and catches(second) == logbook
   expect catch_count(second) == "12 of 12 catches"
-
-  first.click("Delete the Angel of Jan 1, 2020, 12:00:00 PM")
-  first.click("Delete")
-  expect catches(second) == logbook[..11] and try_catch(second) == caught("Carrot")
-  expect first.texts(css(".album strong")) == ["Carrot", "Carrot"] + List<Text>.filled(10, "Angel")
 }
 
-test "a tab shows a catch that another has deleted and made again, even if it heard of it once" {
+test "a tab reads a file again if it has changed since it was last read" {
   tab = open_small()
   store_old_catches(tab, 1)
   wait(1s)
@@ -169,4 +165,17 @@ test "if the browser won't save a catch, the logbook is as it was, and a later t
   wait(1s)
   expect catches(tab) == logbook
   expect try_catch(tab) == caught("Carrot") and catches(tab)[1..] == logbook
+}
+
+test "a browser with no storage is the last reason given"
+    with Shelf = StuckShelf { is_shut: true } {
+  set_time_limit(120s)
+  tab = open_small()
+  press_at(tab, 0.6, -0.4)
+  tab.press("w")
+  wait(3200ms)
+  expect try_catch(tab) == too_faint
+  tab.pointer_up()
+  wait(1s)
+  expect try_catch(tab) == not_saved and Shelf.save.calls.size == 0
 }

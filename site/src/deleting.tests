@@ -1,14 +1,97 @@
-// Which catch is deleted, when other tabs are busy with the logbook too.
-import test_tabs { BrowserTab, wait }
+// Deleting a catch: the question, what goes, and where that leaves the player.
+import test_tabs { BrowserTab, css, wait }
 import ./chance { Chance }
-import ./helpers { FixedChance, open_small }
+import ./helpers { FixedChance, open_globe, open_small, stop_in_a_sprite }
 import ./logbook_helpers {
-  catch_count, catches, caught, delete_button, delete_catch, old_catch, store_old_catches,
-  try_catch,
+  StuckShelf, catch_count, catches, caught, delete_button, delete_catch, logbook_is_full, marks,
+  old_catch, store_old_catches, try_catch,
 }
+import ./screens { narrow_window, phone, screens, scroll_position }
 import ./shelf { Label, Shelf }
 
 with test_tabs, Chance = FixedChance {}
+
+test "a catch goes only once that's confirmed, takes its mark along, and can be caught again" {
+  set_time_limit(120s)
+  tab = stop_in_a_sprite()
+  expect marks(tab) == [] and try_catch(tab) == caught("Carrot") and marks(tab) == ["Carrot"]
+  for refuse in ["enter", "escape"] {
+    tab.press_in(delete_button(1), "enter")
+    expect tab.is_visible("Delete the Carrot of Mar 1, 2027, 9:00:05 AM?")
+    tab.press(refuse)
+    expect catches(tab).size == 1 and marks(tab) == ["Carrot"]
+  }
+
+  delete_catch(tab, 1)
+  expect catches(tab) == [] and marks(tab) == []
+  expect try_catch(tab) == caught("Carrot") and catches(tab).size == 1
+  tab.reload()
+  expect marks(tab) == ["Carrot"]
+}
+
+test "a catch can be deleted by the keys alone" {
+  tab = open_globe()
+  store_old_catches(tab, 2)
+  tab.press_in("Go to the logbook", "enter")
+  for key in ["tab", "tab", "tab", "enter", "tab", "enter"] { tab.press(key) }
+
+  expect catches(tab) == ["Angel 200 units at 80 km Jan 1, 2020, 12:00:00 PM"]
+  expect tab.is_focused(css(".album"))
+}
+
+test "a damaged catch can be deleted" {
+  tab = open_globe()
+  store_old_catches(tab, 1)
+  tab.store_file("catch/torn", "torn")
+  tab.click("Delete the damaged catch")
+  tab.click("Delete")
+  expect tab.stored_file("catch/torn") is none and tab.count(css(".album li")) == 1
+}
+
+test "a catch that the browser won't delete stays, and the page says so"
+    with Shelf = StuckShelf { is_shut: false } {
+  tab = open_small()
+  tab.click("Delete the Angel of Jan 3, 2020, 12:00:00 PM")
+  tab.click("Delete")
+  expect tab.is_visible("The browser wouldn't delete it.") and catches(tab).size == 1
+}
+
+test "Delete's question leaves me in the logbook, whichever way I answer" {
+  set_time_limit(120s)
+  (screen, is_by_keys) = (each(phone, narrow_window), each(false, true))
+  tab = screen.open_logbook(2)
+  start = scroll_position(tab)
+  for reply in ["Cancel", "Delete"] {
+    if is_by_keys {
+      tab.press_in(delete_button(1), "enter")
+    } else {
+      screen.press(tab, delete_button(1))
+    }
+
+    expect scroll_position(tab) == start and tab.count(css("dialog")) == 1
+    if is_by_keys { tab.press_in(reply, "enter") } else { screen.press(tab, reply) }
+    expect screen.shows(tab, css(".album")) and screen.shows(tab, css(":focus"))
+    if reply == "Cancel" { expect scroll_position(tab) == start }
+  }
+
+  expect catches(tab).size == 1
+}
+
+test "a deletion moves me no further than it shortens the page, and the focus is in sight" {
+  set_time_limit(180s)
+  screen = each(screens)
+  tab = screen.open_logbook(12)
+  for row in [12, 6, 1] {
+    tab.hover(delete_button(row))
+    (start, before) = (scroll_position(tab), tab.bounding_box(css(".album")))
+    tab.press_in(delete_button(row), "enter")
+    tab.press_in("Delete", "enter")
+    after = tab.bounding_box(css(".album:focus-visible"))
+    expect after.height < before.height
+    expect (scroll_position(tab) - start).abs() <= before.height - after.height + 1.0
+    expect after.y < F64(screen.height) - 20.0 and after.y + after.height > 20.0
+  }
+}
 
 // The first tab has stopped in a sprite and caught it. Few frames are needed from then on.
 fn two_tabs_with_a_catch() -> (BrowserTab, BrowserTab) {
@@ -83,6 +166,20 @@ test "whatever another tab does while the question is open, only the catch that 
     second.click("Delete")
     expect catches(first) == others and catches(second) == others
   }
+}
+
+test "a catch that one tab deletes from a full logbook makes room for another tab's" {
+  set_time_limit(120s)
+  (first, second) = two_tabs_with_a_catch()
+  store_old_catches(first, 11)
+  second.press("p")
+  Meddling.raise_sprite.follow(second)
+  logbook = catches(first)
+  expect try_catch(second) == logbook_is_full
+  first.click("Delete the Angel of Jan 1, 2020, 12:00:00 PM")
+  first.click("Delete")
+  expect catches(second) == logbook[..11] and try_catch(second) == caught("Carrot")
+  expect first.texts(css(".album strong")) == ["Carrot", "Carrot"] + List<Text>.filled(10, "Angel")
 }
 
 test "a file is deleted only if it still holds what the question named" {

@@ -1,8 +1,9 @@
 // What the tests of catching and of the logbook share.
 import codec
-import test_tabs { BrowserTab, css, wait }
+import test_tabs { BrowserTab, css, role, wait }
 import ./catch_file
 import ./logbook { Catch }
+import ./shelf { Label, Shelf }
 
 // Catch's answers are written out again here, so that a slip in the page's own can't hide.
 pub const no_sprite = "There's no sprite to catch."
@@ -25,6 +26,12 @@ pub fn try_catch(tab: BrowserTab) -> Text {
 pub fn catches(tab: BrowserTab) -> List<Text> { tab.texts(css(".album .facts")) }
 
 pub fn catch_count(tab: BrowserTab) -> Text { tab.texts(css(".catch-count")).join("") }
+
+// The species that the guide marks as being in the logbook.
+pub fn marks(tab: BrowserTab) -> List<Text> {
+  titles: List<Text> = ["Jellyfish", "Carrot", "Angel", "Blue jet"]
+  titles.filter(title => tab.count(role(:img, "{title} is in the logbook")) == 1)
+}
 
 // The logbook's rows are numbered from 1, which is the newest.
 fn in_row(row: Int, control: Str) -> Text { css(".album li:nth-child({row}) {control}") }
@@ -52,4 +59,19 @@ pub fn old_catch(day: Int) -> List<u8> {
 
 pub fn store_old_catches(tab: BrowserTab, count: Int) {
   for day in 1..=count { tab.store_file("catch/old-{day}", old_catch(day)) }
+}
+
+// This shelf has one catch, and won't change. If it's shut, it can't even be read.
+pub data StuckShelf { is_shut: Bool }
+
+pub StuckShelf is Shelf {
+  fn list(self) -> Shelf.list {
+    if @is_shut { :refused } else { :found([Label { key: "catch/old", size: 1, written: 0.0 }]) }
+  }
+
+  fn read(self, _key: Str) -> Shelf.read { :found(old_catch(3)) }
+
+  fn save(self, _key: Str, _bytes: [u8]) -> Shelf.save { :refused }
+
+  fn delete(self, _key: Str) -> Shelf.delete { :refused }
 }
