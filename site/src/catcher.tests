@@ -4,8 +4,8 @@ import ./helpers {
   FixedChance, open_small, press_at, sprite_name, stop_in_a_sprite, storm_units, stripes,
 }
 import ./logbook_helpers {
-  StuckShelf, already_caught, answer, catch_count, catches, caught, logbook_is_full, no_sprite,
-  not_saved, old_catch, store_old_catches, too_faint, try_catch,
+  StuckShelf, already_caught, answer, catch_count, catches, caught, delete_catch, logbook_is_full,
+  no_sprite, not_saved, old_catch, store_old_catches, too_faint, try_catch,
 }
 import ./shelf { Shelf }
 
@@ -178,4 +178,35 @@ test "a browser with no storage is the last reason given"
   tab.pointer_up()
   wait(1s)
   expect try_catch(tab) == not_saved and Shelf.save.calls.size == 0
+}
+
+fn strike_and_catch(tab: BrowserTab) -> Text {
+  tab.press("l")
+  wait(1300ms)
+  words = try_catch(tab)
+  wait(600ms)
+  words
+}
+
+test "twelve sprites of one visit fill the logbook, and the next visit's first is a new one" {
+  set_time_limit(240s)
+  tab = open_small()
+  for _ in 0..12 { expect strike_and_catch(tab) == caught("Carrot") }
+
+  expect catch_count(tab) == "12 of 12 catches" and strike_and_catch(tab) == logbook_is_full
+  delete_catch(tab, 1)
+  tab.reload()
+  expect strike_and_catch(tab) == caught("Carrot") and catch_count(tab) == "12 of 12 catches"
+}
+
+test "Catch's answer stays for 6 s from the last press" {
+  tab = open_small()
+  tab.set_frame_rate(1)
+  tab.press("c")
+  wait(4s)
+  tab.press("c")
+  wait(5s)
+  expect answer(tab) == no_sprite
+  wait(2s)
+  expect answer(tab) == ""
 }

@@ -1,5 +1,6 @@
 import test_tabs { BrowserTab, css, role, wait }
-import ./helpers { Figures, chosen_pace, figures, open_globe, open_page, press_at }
+import ./helpers { Figures, chosen_pace, figures, open_globe, open_page, open_small, press_at }
+import ./logbook_helpers { answer, catches }
 import ./pace { Pace }
 
 with test_tabs
@@ -129,5 +130,21 @@ test "time goes on at whatever pace it had, whether a key or a button stopped it
       tab.press("p")
       expect pressed(tab) == ["Finger", pace.label]
     }
+  }
+}
+
+test "Ctrl+C catches nothing, and S goes from Still to Slow, whatever the pace was before" {
+  set_time_limit(120s)
+  tab = open_small()
+  tab.press("l")
+  wait(1200ms)
+  for key in ["p", "ctrl+c"] { tab.press(key) }
+
+  wait(100ms)
+  expect catches(tab) == [] and answer(tab) == ""
+  for (keys, pace) in [("s", "Slow"), ("p s", "Slow"), ("s", "Live")] {
+    for key in keys.words() { tab.press(key) }
+
+    expect chosen_pace(tab) == pace
   }
 }

@@ -52,7 +52,7 @@ test "foil draws current where it's laid, can be moved, and comes off with a tap
   expect foil_count(tab) == "0 of 8 pieces of foil" and figures(tab) == Figures { glass: 360 }
 }
 
-test "a ninth piece is refused with one notice, and they can all be peeled off" {
+test "a ninth piece is refused with one notice at a time, and they can all be peeled off" {
   tab = open_globe()
   expect tab.is_disabled("Peel all off")
   tab.click(role(:button, "Foil"))
@@ -65,6 +65,12 @@ test "a ninth piece is refused with one notice, and they can all be peeled off" 
   click_at(tab, 0.0, 0.0)
   expect foil_count(tab) == "8 of 8 pieces of foil"
   expect tab.count(css(".toast")) == 1
+  expect tab.is_visible("That's all 8 pieces of foil. Tap one to peel it off.")
+
+  tab.set_frame_rate(1)
+  wait(5s)
+  expect tab.count(css(".toast")) == 0
+  click_at(tab, 0.0, 0.0)
   expect tab.is_visible("That's all 8 pieces of foil. Tap one to peel it off.")
   tab.click("Peel all off")
   expect foil_count(tab) == "0 of 8 pieces of foil"

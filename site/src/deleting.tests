@@ -1,10 +1,10 @@
 // Deleting a catch: the question, what goes, and where that leaves the player.
 import test_tabs { BrowserTab, css, wait }
 import ./chance { Chance }
-import ./helpers { FixedChance, open_globe, open_small, stop_in_a_sprite }
+import ./helpers { FixedChance, chosen_pace, open_globe, open_small, stop_in_a_sprite }
 import ./logbook_helpers {
   StuckShelf, catch_count, catches, caught, delete_button, delete_catch, logbook_is_full, marks,
-  old_catch, store_old_catches, try_catch,
+  old_catch, store_old_catches, thumbnail, try_catch,
 }
 import ./screens { narrow_window, phone, screens, scroll_position }
 import ./shelf { Label, Shelf }
@@ -129,6 +129,23 @@ test "a catch that one tab deletes goes from the tab that caught it" {
   (first, second) = two_tabs_with_a_catch()
   delete_catch(second, 1)
   expect [first, second].all(tab => catch_count(tab) == "0 of 12 catches")
+}
+
+test "an enlarged catch stays open while another is deleted, and closes when it goes itself" {
+  set_time_limit(120s)
+  (first, second) = two_tabs_with_a_catch()
+  first.type("Thin the gas", "88")
+  for meddling in [Meddling.raise_sprite, Meddling.catch_sprite] { meddling.follow(first) }
+
+  expect second.texts(css(".album strong")) == ["Jellyfish", "Carrot"]
+  second.click(thumbnail(2))
+  delete_catch(first, 1)
+  expect second.texts(css("dialog strong")) == ["Carrot"]
+  expect catch_count(second) == "1 of 12 catches"
+  delete_catch(first, 1)
+  expect second.count(css("dialog")) == 0 and catch_count(second) == "0 of 12 catches"
+  second.click("Slow")
+  expect chosen_pace(second) == "Slow"
 }
 
 // What another tab can do while a question is open.

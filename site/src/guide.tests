@@ -148,6 +148,18 @@ test "once I've peeled a piece off a shape, the rest are mine, with the gas that
   expect shown_layout(tab) == "None, 6 pieces, 83 km"
 }
 
+test "foil that's put back just as the guide lays it is the guide's again" {
+  tab = open_globe()
+  lay_my_layout(tab)
+  tab.click("Jellyfish")
+  click_at(tab, 0.5, 0.1)
+  expect shown_layout(tab) == "None, 8 pieces, 88 km"
+  click_at(tab, 0.5, 0.1)
+  expect shown_layout(tab) == "Jellyfish, 7 pieces, 88 km"
+  tab.click("Jellyfish")
+  expect_my_layout(tab)
+}
+
 // Which ninths of a drawing have any strong light in them, row by row from the top.
 fn drawn_ninths(tab: BrowserTab, species: Species) -> Text {
   drawing = css(".guide [role=group] > :nth-child({Int(species) + 1}) canvas")

@@ -1,7 +1,7 @@
 import test_tabs { BrowserTab, css, role, wait }
 import ./helpers {
-  Figures, click_at, color_at, figures, globe, has_foil_at, is_blazing, open_globe, point_to,
-  press_at, stripes, touch_at,
+  Figures, click_at, color_at, figures, globe, has_foil_at, is_blazing, open_globe, open_small,
+  point_to, press_at, stripes, touch_at,
 }
 
 with test_tabs
@@ -60,6 +60,18 @@ test "the stand invites a touch until the glass has had one" {
   expect tab.texts(css(".invitation")) == ["Press and hold the glass"]
   click_at(tab, 0.5, 0.5)
   expect tab.texts(css(".invitation")) == []
+}
+
+test "the stand's invitation gives way to a sprite's name, and comes back" {
+  set_time_limit(120s)
+  tab = open_small()
+  tab.press("f")
+  expect tab.texts(css(".invitation")) == ["Tap the glass to lay foil"]
+  tab.press("l")
+  wait(1s)
+  expect tab.texts(css(".invitation")) == []
+  wait(3s)
+  expect tab.texts(css(".invitation")) == ["Tap the glass to lay foil"]
 }
 
 test "two fingers each get a rope, and one keeps it all when the other lifts" {

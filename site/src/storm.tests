@@ -2,9 +2,11 @@
 import test_tabs { BrowserTab, css, wait }
 import ./chance { Chance }
 import ./helpers {
-  Figures, FixedChance, figures, foil_count, open_small, press_at, sprite_name, stop_in_a_sprite,
-  storm_units, stripes,
+  Figures, FixedChance, chosen_species, figures, foil_count, open_small, press_at, sprite_name,
+  stop_in_a_sprite, storm_units, stripes,
 }
+import ./logbook_helpers { catches }
+import ./twins { Twins }
 
 with test_tabs, Chance = FixedChance {}
 
@@ -94,4 +96,28 @@ test "a watch that was off while time went on has lost its sprite, and strikes 3
   expect sprite_name(tab) == ""
   wait(200ms)
   expect sprite_name(tab) == "Carrot"
+}
+
+// The twin shows which species bends the field. channel.tests checks the outline that each gives.
+test "a shape that's chosen during a sprite waits until the sprite has gone, and then forms" {
+  set_time_limit(120s)
+  var twins = Twins()
+  tab = twins.tab
+  twins.set_gas(45)
+  tab.press("l")
+  twins.species = :blue_jet
+  twins.run(20)
+  twins.choose(:angel, 78)
+  twins.species = :blue_jet
+  twins.run(20)
+  expect sprite_name(tab) == "Blue jet" and storm_units(tab) >= 240
+  expect chosen_species(tab) == "Angel"
+
+  tab.press("c")
+  twins.run(20)
+  expect catches(tab)[0].starts_with("Blue jet") and catches(tab)[0].contains(" at 78 km ")
+  twins.species = :angel
+  twins.run(40)
+  expect sprite_name(tab) == "" and storm_units(tab) == 0 and chosen_species(tab) == "Angel"
+  twins.stop_and_compare(300ms)
 }

@@ -2,7 +2,8 @@
 import test_tabs { BrowserTab, css, role, wait }
 import ./chance { Chance }
 import ./helpers {
-  Figures, FixedChance, chosen_pace, figures, open_page, open_phone, sprite_name, touch_at,
+  Figures, FixedChance, chosen_pace, figures, globe, open_page, open_phone, pixel, shown_layout,
+  sprite_name, touch_at,
 }
 import ./logbook_helpers {
   answer, delete_button, download_button, store_old_catches, thumbnail, too_faint,
@@ -70,6 +71,19 @@ test "a finger that slides away presses nothing, and one that outlasts the held 
   expect tab.is_checked("Storm watch")
   tab.tap(switch)
   expect not tab.is_checked("Storm watch")
+}
+
+test "a piece that I'm holding when I choose a shape is put away, and my finger drags no other" {
+  tab = open_page(1024, 768, is_touched: true)
+  tab.tap(role(:button, "Foil"))
+  touch_at(tab, 0.3, 0.1, 1)
+  tap_beside(tab, "Angel")
+  (left, top) = pixel(tab, 0.3, 0.1)
+  tab.finger_move(globe, left - 60.0, top, finger: 1)
+  tab.finger_up(finger: 1)
+  expect shown_layout(tab) == "Angel, 5 pieces, 78 km"
+  tab.tap("Angel")
+  expect shown_layout(tab) == "None, 1 pieces, 72 km"
 }
 
 type Move = hold | let_go | tap_down | tap_up
