@@ -7,13 +7,14 @@ import storage
 import widgets/dialog
 import widgets/toasts
 import ./catch_file
+import ./catch_key { SpriteId, folder }
 import ./desk
 import ./logbook { Catch, Entry, Refusal, least_units, most_catches, newest_first, refusal }
-import ./shelf { Label, Shelf, folder }
+import ./shelf { Label, Shelf }
 import ./species { Species }
 import ./stage
 
-// The strokes of every visit are numbered from 1, so this tells their sprites apart.
+// This tells the sprites of this visit from those of any other.
 var visit = page.uuid()
 
 // `pictures` has one for each entry that isn't damaged, and `labels` says which files were read.
@@ -79,17 +80,17 @@ pub fn catch_sprite() {
   sprite = desk.sprite else return say(:refused(:no_sprite, desk.watch.strokes))
   units = desk.tally_now().units_to(:storm)
   record = Catch { kind: sprite.kind, units, altitude: desk.altitude, at: Clock.now() }
-  keep(sprite.stroke, record, stage.snapshot())
+  keep(SpriteId { visit: @visit, stroke: sprite.stroke }, record, stage.snapshot())
 }
 
-action keep(stroke: Int, record: Catch, picture: HTMLCanvasElement?) {
+action keep(sprite: SpriteId, record: Catch, picture: HTMLCanvasElement?) {
   queue if running
 
   await in_turn(() => {
-    refused = await add("{folder}{@visit}-{stroke}-", record, picture)
+    refused = await add(sprite, record, picture)
     refresh()
     say(match refused {
-      some(reason) => :refused(reason, stroke)
+      some(reason) => :refused(reason, sprite.stroke)
       none => :caught(record.kind)
     })
   })
@@ -111,11 +112,11 @@ fn in_turn(work: fn()) {
 }
 
 // This goes by what's saved, since another tab may have changed that a moment ago.
-fn add(sprite: Str, record: Catch, picture: HTMLCanvasElement?) -> Refusal? {
+fn add(sprite: SpriteId, record: Catch, picture: HTMLCanvasElement?) -> Refusal? {
   // It saves one file at most, for this sprite, and only if the logbook's rules allow it.
   claim Shelf.save.calls.size <= 1
   claim before Shelf.save(added, _) {
-    added.starts_with(sprite) and last refusal(sprite, record.units) returned none
+    sprite.has_key(added) and last refusal(sprite, record.units) returned none
   }
 
   claim (result is none) == (Shelf.save returned :done)
@@ -127,9 +128,7 @@ fn add(sprite: Str, record: Catch, picture: HTMLCanvasElement?) -> Refusal? {
 
   if saved is none { return :not_saved }
   bytes = catch_file.write(record, png_of(picture) else return :not_saved)
-
-  // No key is used twice, so a deletion that comes late can't take a later catch of this sprite.
-  if await Shelf.save("{sprite}{page.uuid()}", bytes) is :done { none } else { :not_saved }
+  if await Shelf.save(sprite.new_key(page.uuid()), bytes) is :done { none } else { :not_saved }
 }
 
 pub action ask_to_delete(entry: Entry, name: Text) {

@@ -1,5 +1,6 @@
 // The logbook's rules: what a catch records, when one is refused, and the order that they show in.
 import json { Json }
+import ./catch_key { SpriteId }
 import ./current { Units }
 import ./gas { Altitude }
 import ./species { Species }
@@ -18,17 +19,16 @@ pub data Entry { key key: Text, record: Catch? }
 
 pub type Refusal = no_sprite | already_caught | too_faint | full | not_saved
 
-// Why a sprite can't be added to these entries, if it can't. `sprite` is how the key of any catch
-// of it begins. A damaged one takes up no room.
-pub fn refusal(sprite: Str, units: Units, entries: [Entry]) -> Refusal? {
-  spec is_there = any entry in entries { entry.key.starts_with(sprite) }
+// Why a sprite can't be added to these entries, if it can't. A damaged one takes up no room.
+pub fn refusal(sprite: SpriteId, units: Units, entries: [Entry]) -> Refusal? {
+  spec is_there = any entry in entries { sprite.has_key(entry.key) }
   spec is_full = entries.count(entry => entry.record is not none) >= 12
   claim (result == some(:already_caught)) == is_there
   claim (result == some(:too_faint)) == (not is_there and units < 180)
   claim (result == some(:full)) == (not is_there and units >= 180 and is_full)
   claim (result is none) == (not is_there and units >= 180 and not is_full)
 
-  if entries.any(entry => entry.key.starts_with(sprite)) { return :already_caught }
+  if entries.any(entry => sprite.has_key(entry.key)) { return :already_caught }
   if units < least_units { return :too_faint }
   if count_catches(entries) >= most_catches { return :full }
   none

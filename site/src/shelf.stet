@@ -1,7 +1,6 @@
 // Where the browser keeps the logbook's files. It's a port so that a test can have it refuse.
 import browser
-
-pub const folder = "catch/"
+import ./catch_key { folder }
 
 // If a file is replaced, its key is the same, but its label isn't.
 pub data Label { key: Text, size: Int, written: F64 }
