@@ -19,7 +19,7 @@ fn go_to_album() {
 }
 
 pub view Album() {
-  live entries = catcher.contents.entries
+  live entries = catcher.entries
 
   <section id="logbook" class="album" aria-labelledby="album-title" tabindex="-1">
     <div class="heading">
@@ -30,15 +30,17 @@ pub view Album() {
       <p class="note">"Turn on Storm watch, wait for a sprite, and press Catch."</p>
     }
     <ul>
-      for entry in @entries {
-        picture = catcher.contents.pictures.get(entry.key)
+      for entry in @entries key entry.key() {
         <li>
-          if entry.record is some(record) and picture is some(file) {
-            <CatchRow record={record} picture={file}/>
-            <DeleteButton entry={entry} name={name_of(record)}/>
-          } else {
-            <p class="note damaged">"This catch is damaged, and can't be shown."</p>
-            <DeleteButton entry={entry} name="the damaged catch"/>
+          match entry.contents {
+            :whole(record, picture) => {
+              <CatchRow record={record} picture={picture}/>
+              <DeleteButton entry={entry} name={name_of(record)}/>
+            }
+            :damaged => {
+              <p class="note damaged">"This catch is damaged, and can't be shown."</p>
+              <DeleteButton entry={entry} name="the damaged catch"/>
+            }
           }
         </li>
       }
@@ -99,7 +101,7 @@ view Enlargement(record: Catch, picture: File, on.close) {
   </dialog.Dialog>
 }
 
-view DeleteButton(entry: Entry, name: Str) {
+view DeleteButton(entry: Entry<File>, name: Str) {
   <button
     class="icon"
     aria-label="Delete {name}"

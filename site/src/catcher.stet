@@ -9,22 +9,17 @@ import widgets/toasts
 import ./catch_file
 import ./catch_key { SpriteId, folder }
 import ./desk
-import ./logbook { Catch, Entry, Refusal, least_units, most_catches, newest_first, refusal }
-import ./shelf { Label, Shelf }
+import ./logbook {
+  Catch, Contents, Entry, Refusal, least_units, most_catches, newest_first, refusal,
+}
+import ./shelf { Shelf }
 import ./species { Species }
 import ./stage
 
 // This tells the sprites of this visit from those of any other.
 var visit = page.uuid()
 
-// `pictures` has one for each entry that isn't damaged, and `labels` says which files were read.
-pub data Contents {
-  entries: List<Entry> = [],
-  pictures: Map<Text, File> = Map(),
-  labels: List<Label> = [],
-}
-
-pub var contents = Contents {}
+pub var entries = List<Entry<File>>()
 
 // `strokes` is how many there had been when Catch was pressed.
 type Outcome = caught(Species) | refused(Refusal, strokes: Int)
@@ -46,33 +41,35 @@ task open_logbook { refresh() }
 action refresh() {
   restart if running
 
-  @contents = await load(@contents) else return
+  @entries = await load(@entries) else return
 }
 
-// The files are large, so those that are `known` and unchanged aren't read again. Gives none if the
-// browser refuses.
-fn load(known: Contents) -> Contents? {
-  var entries = List<Entry>(), pictures = Map<Text, File>()
+// Gives none if the browser refuses.
+fn load(known: List<Entry<File>>) -> List<Entry<File>>? {
   :found(labels) = await Shelf.list() else return none
+  var found = List<Entry<File>>()
   for label in labels {
-    key = label.key
-    if known.labels.has(label) and known.pictures.get(key) is some(picture) {
-      entries += known.entries.filter(entry => entry.key == key)
-      pictures[key] = picture
+    // The files are large, so one that was whole isn't read again unless it has changed.
+    if known.first_where(entry => entry.label == label) is some(entry)
+        and entry.contents is not :damaged {
+      found.push(entry)
       continue
     }
 
-    reading = await Shelf.read(key)
-    if reading is :missing { continue }
-    if reading is :found(bytes) and catch_file.read(bytes) is some((record, png)) {
-      entries.push(Entry { key, record })
-      pictures[key] = Files.from_bytes(record.file_name(), "image/png", png)
-    } else {
-      entries.push(Entry { key, record: none })
-    }
+    contents = await read_contents(label.key) else continue
+    found.push(Entry { label, contents })
   }
 
-  Contents { entries: newest_first(entries), pictures, labels }
+  newest_first(found)
+}
+
+// Gives none if the file has gone. One that the browser fails to read counts as damaged.
+fn read_contents(key: Str) -> Contents<File>? {
+  reading = await Shelf.read(key)
+  if reading is :missing { return none }
+  :found(bytes) = reading else return :damaged
+  (record, png) = catch_file.read(bytes) else return :damaged
+  :whole(record, Files.from_bytes(record.file_name(), "image/png", png))
 }
 
 // All that the catch records is taken now, since the globe goes on while it's being saved.
@@ -121,17 +118,15 @@ fn add(sprite: SpriteId, record: Catch, picture: HTMLCanvasElement?) -> Refusal?
 
   claim (result is none) == (Shelf.save returned :done)
 
-  saved = await load(@contents)
-  if refusal(sprite, record.units, saved?.entries else @contents.entries) is some(reason) {
-    return reason
-  }
+  saved = await load(@entries)
+  if refusal(sprite, record.units, saved else @entries) is some(reason) { return reason }
 
   if saved is none { return :not_saved }
   bytes = catch_file.write(record, png_of(picture) else return :not_saved)
   if await Shelf.save(sprite.new_key(page.uuid()), bytes) is :done { none } else { :not_saved }
 }
 
-pub action ask_to_delete(entry: Entry, name: Text) {
+pub action ask_to_delete(entry: Entry<File>, name: Text) {
   overlap if running
 
   detail = "Its picture can't be brought back."
@@ -144,14 +139,17 @@ pub action ask_to_delete(entry: Entry, name: Text) {
 
 // This goes by what's saved too, since the question may have been open for any time. Gives false if
 // the browser refuses.
-fn remove(named: Entry) -> Bool {
+fn remove(named: Entry<File>) -> Bool {
   claim before Shelf.delete(key) {
-    key == named.key and last load returned some(saved) and saved.entries.has(named)
+    key == named.key()
+      and last load returned some(saved)
+      and any entry in saved { entry.key() == key and entry.record() == named.record() }
   }
 
-  saved = await load(@contents) else return false
-  if not saved.entries.has(named) { return true }
-  await Shelf.delete(named.key) is :done
+  saved = await load(@entries) else return false
+  is_there = saved.any(entry => entry.key() == named.key() and entry.record() == named.record())
+  if not is_there { return true }
+  await Shelf.delete(named.key()) is :done
 }
 
 fn words_for(reason: Refusal) -> Text {

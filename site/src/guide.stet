@@ -35,7 +35,7 @@ view GuideEntry(species: Species) {
       ></canvas>
       {species.title}
     </button>
-    if has_kind(catcher.contents.entries, species) {
+    if has_kind(catcher.entries, species) {
       <span class="mark" role="img" aria-label="{species.title} is in the logbook">
         <Icon name={icons.check}/>
       </span>
