@@ -3,8 +3,9 @@ import icons { Icon }
 import locale
 import extra/zoomable { Zoomable }
 import widgets/dialog
-import ./catcher
+import ./deleting
 import ./logbook { Catch, Entry, count_catches, most_catches }
+import ./saved_catches
 
 // The logbook is at the foot of the panel, which may be out of sight.
 pub view AlbumButton() {
@@ -19,7 +20,7 @@ fn go_to_album() {
 }
 
 pub view Album() {
-  live entries = catcher.entries
+  live entries = saved_catches.entries
 
   <section id="logbook" class="album" aria-labelledby="album-title" tabindex="-1">
     <div class="heading">
@@ -106,7 +107,7 @@ view DeleteButton(entry: Entry<File>, name: Str) {
     class="icon"
     aria-label="Delete {name}"
     data-tip="Delete"
-    on.click={catcher.ask_to_delete(entry, name)}
+    on.click={deleting.ask_to_delete(entry, name)}
   >
     <Icon name={icons.trash_2}/>
   </button>

@@ -10,12 +10,14 @@ import ./controls {
   CatchAnswer, CatchButton, GasControl, PaceControl, SoundButton, StrikeButton, ToolControl,
   WatchSwitch,
 }
+import ./deleting
 import ./guide { Guide }
 import ./meter { Meter }
 import ./scenery { Scenery }
 import ./shelf { BrowserShelf, Shelf }
 import ./sound { Audio, BrowserAudio }
 import ./stage { Stage }
+import ./tab_lock
 import ./taps  // Its task starts with the page.
 
 with Chance = FreshChance {}, Audio = BrowserAudio {}, Shelf = BrowserShelf {}
@@ -27,11 +29,11 @@ claim never uses sound.swell except [Audio]
 // A catch goes only once the player has agreed, and only where `remove`'s claim allows. One is
 // saved only where `add`'s claims allow.
 claim before Shelf.delete(_) { dialog.confirm returned true }
-claim never uses Shelf.delete except [catcher.remove]
+claim never uses Shelf.delete except [deleting.remove]
 claim never uses Shelf.save except [catcher.add]
 
 // Nothing else changes what's saved. `in_turn` takes a lock, which counts as storage.
-claim never uses Storage.set except [Shelf, catcher.in_turn]
+claim never uses Storage.set except [Shelf, tab_lock.in_turn]
 
 view Page() {
   <main class="dark room" on.keydown={commands.hear(event)}>

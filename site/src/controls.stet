@@ -1,5 +1,6 @@
 // The controls in the panel.
 import icons { Icon }
+import ./catch_answer
 import ./catcher
 import ./desk
 import ./gas { highest_km, lowest_km, pressure_text }
@@ -100,7 +101,7 @@ pub view CatchButton() {
 }
 
 pub view CatchAnswer() {
-  <p class="note answer" role="status">{catcher.answer}</p>
+  <p class="note answer" role="status">{catch_answer.words}</p>
 }
 
 pub view SoundButton() {

@@ -1,10 +1,10 @@
 // A field guide, whose buttons set the globe up like something from the real sky.
 import browser
 import icons { Icon }
-import ./catcher
 import ./desk
 import ./logbook { has_kind }
 import ./paint/sprites { paint_portrait }
+import ./saved_catches
 import ./species { Species }
 
 pub view Guide() {
@@ -35,7 +35,7 @@ view GuideEntry(species: Species) {
       ></canvas>
       {species.title}
     </button>
-    if has_kind(catcher.entries, species) {
+    if has_kind(saved_catches.entries, species) {
       <span class="mark" role="img" aria-label="{species.title} is in the logbook">
         <Icon name={icons.check}/>
       </span>
