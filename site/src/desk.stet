@@ -10,6 +10,7 @@ import ./pace { Pace }
 import ./shelf { Shelf }
 import ./species { Species, has_guide_foil, species_of }
 import ./tally { Tally }
+import ./undo { Undo }
 import ./watch { Watch, second }
 
 pub var globe = Globe(Chance.seed())
@@ -29,8 +30,7 @@ pub var pace: Pace = if Window.matches_media("(prefers-reduced-motion: reduce)")
 // The pace that time goes on at, if it has been stopped.
 pub var moving_pace = @pace
 
-// In Still, this is the glass as it was when time stopped.
-var stopped_glass = Glass()
+var undo = Undo()
 
 // The player's own foil, and the gas that it had, when the guide last replaced them.
 var own_glass = Glass()
@@ -64,17 +64,14 @@ pub fn set_altitude(km: Altitude) { @altitude = km }
 pub fn set_pace(chosen: Pace) {
   claim species_of(@hands.glass, @altitude) == species_of(old @hands.glass, old @altitude)
 
-  if @pace == :still { @hands.restore(@stopped_glass) } else { @stopped_glass = @hands.glass }
   @pace = chosen
-  if chosen == :still { return }
-  @moving_pace = chosen
-  @watch.settle()
+  if chosen != :still { @moving_pace = chosen }
+  @undo.after_pace(chosen, edit @hands, edit @watch)
 }
 
-// In Still, turning the watch off can be undone until time goes on.
 pub fn toggle_watch() {
   @watch.toggle()
-  if @pace != :still { @watch.settle() }
+  @undo.after_switch(edit @watch)
 
   // The meter has just gained or lost a figure, and those that it shows have to add up.
   @tally = tally_now()
@@ -97,9 +94,7 @@ pub fn press(pointer: Int, at: Spot) {
 
   if at.is_on_globe() { @has_been_touched = true }
   @hands.press(@tool, pointer, at) catch OutOfFoil(_) { say_out_of_foil() }
-
-  // A finger that's put back may be slid elsewhere before time goes on.
-  if @pace == :still { @hands.restore(@stopped_glass) }
+  @undo.after_press(edit @hands)
 }
 
 // One notice is enough, however often someone taps.
@@ -132,7 +127,7 @@ pub fn coax(wanted: Species) {
   }
 
   if @species == wanted {
-    @hands.bring_back_foil(@own_glass)
+    @hands.bring_back_foil(@own_glass.foils)
     @altitude = @own_altitude
     return
   }

@@ -37,11 +37,13 @@ test "the filaments form a shape that was chosen in Still" {
   twins.run(10)
 
   twins.tab.click("Still")
-  stopped = twins.glass
   twins.choose(:angel, 78)
   twins.tab.click(label)
-  twins.glass.restore(stopped)
   twins.rate = rate
+
+  // Angel's last piece lies where one of Carrot's was, so it comes before those that are new.
+  foils = twins.glass.foils
+  twins.glass.set_foils([foils[4]] + foils[..4])
   twins.run(20)
   twins.stop_and_compare(1s)
 }

@@ -15,11 +15,11 @@ pub data Contact { material: Material, at: Point, grip: F64 = 0.0 }
 pub data Finger { pointer: Int, at: Point, seconds_held: F64 = 0.0 }
 pub data Foil { id: Int, at: Point }
 
-// `lifted` has the fingers that have come off since time last passed.
+pub type Foils = List<Foil> where it.size <= most_foils
+
 pub type Glass {
   pub readonly fingers: List<Finger> = [],
   pub readonly foils: List<Foil> = [],
-  lifted: List<Finger> = [],
   foils_laid: Int = 0,
 }
   claim @foils.size <= most_foils
@@ -38,15 +38,11 @@ pub fn Glass.slide_finger(edit self, pointer: Int, to: Point) {
   }
 }
 
-pub fn Glass.lift(edit self, pointer: Int) {
-  @lifted += @fingers.filter(finger => finger.pointer == pointer)
-  @fingers.retain(finger => finger.pointer != pointer)
-}
+pub fn Glass.lift(edit self, pointer: Int) { @fingers.retain(finger => finger.pointer != pointer) }
 
-pub fn Glass.lift_all(edit self) { @lifted += replace(edit @fingers, []) }
+pub fn Glass.set_fingers(edit self, take fingers: List<Finger>) { @fingers = fingers }
 
 pub fn Glass.hold(edit self, seconds: F64) {
-  @lifted.clear()
   for edit finger in @fingers { finger.seconds_held += seconds }
 }
 
@@ -68,36 +64,11 @@ pub fn Glass.peel(edit self, id: Int) { @foils.retain(foil => foil.id != id) }
 
 pub fn Glass.peel_all(edit self) { @foils.clear() }
 
-// Takes off the foil that's here, and lays the very pieces that this glass had earlier.
-pub fn Glass.bring_back_foil(edit self, earlier: Glass) {
-  claim identical(self, Glass { ..old self, foils: earlier.foils })
+// These have to be pieces that this glass has had, so that no id is used twice.
+pub fn Glass.set_foils(edit self, foils: Foils) {
+  claim identical(self, Glass { ..old self, foils })
 
-  @foils = earlier.foils
-}
-
-// Treats what has been put back since time stopped as if it had never come off. A finger gets its
-// grip back, and each contact its place in the order, which a filament's random choices go by.
-pub fn Glass.restore(edit self, stopped: Glass) {
-  claim is_permutation(@foils, old @foils)
-
-  earlier_fingers = stopped.fingers + @lifted
-  for edit finger in @fingers {
-    if finger.seconds_held > 0.0 { continue }
-    here = earlier_fingers.filter(earlier => earlier.at == finger.at)
-    finger.seconds_held = here.map(earlier => earlier.seconds_held).max() else continue
-  }
-
-  @fingers.sort_by(finger => {
-    stopped.fingers.find_where(earlier => earlier.pointer == finger.pointer)
-      else stopped.fingers.find_where(earlier => earlier.at == finger.at)
-      else stopped.fingers.size
-  })
-
-  @foils.sort_by(foil => {
-    stopped.foils.find_where(earlier => earlier.id == foil.id)
-      else stopped.foils.find_where(earlier => earlier.at == foil.at)
-      else stopped.foils.size
-  })
+  @foils = foils
 }
 
 // The piece that the viewer sees nearest to a point, if one is close enough to pick up.

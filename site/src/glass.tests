@@ -1,6 +1,5 @@
 const left = on_near_glass(-0.5, 0.0)
 const right = on_near_glass(0.5, 0.0)
-const middle = on_near_glass(0.0, 0.0)
 
 test "fingers come, move and go by their pointers" {
   var glass = Glass()
@@ -44,64 +43,4 @@ test "the nearest piece is picked up, and only from close by" {
   expect glass.foil_near(on_near_glass(-0.46, 0.0)) == 1
   expect glass.foil_near(on_near_glass(-0.44, 0.0)) == 2
   expect glass.foil_near(right) is none
-}
-
-// A glass with three pieces of foil, and two fingers that have been held for 1 s and 0.5 s.
-fn busy_glass() -> Glass {
-  var glass = Glass()
-  for at in [left, right, middle] { _ = glass.lay_foil(at) }
-
-  for pointer, at in [left, right] {
-    glass.press(pointer, at)
-    glass.hold(0.5)
-  }
-
-  glass
-}
-
-type Pointer = Int where 0 <= it <= 1
-type Place = Int where 0 <= it <= 2
-type Move = slide_finger(Pointer, Place) | slide_foil(Place, Place)
-
-fn Glass.make(edit self, moves: [Move]) {
-  places = [left, right, middle]
-  for move in moves {
-    match move {
-      :slide_finger(pointer, to) => @slide_finger(pointer, places[to])
-      :slide_foil(piece, to) => @slide_foil(piece + 1, places[to])
-    }
-  }
-}
-
-test "restoring changes nothing if nothing came off, however things were slid about" (
-  before: List<Move>,
-  after: List<Move>,
-) {
-  var stopped = busy_glass()
-  stopped.make(before)
-  var glass = copy stopped
-  glass.make(after)
-  expected = glass.contacts()
-  glass.restore(stopped)
-  expect glass.contacts() == expected
-}
-
-test "a finger gets its grip back where it was or where it came off, and is new anywhere else" {
-  (at, seconds_held) = each((left, 1.0), (middle, 1.0), (on_near_glass(-0.49, 0.0), 0.0))
-  var glass = busy_glass()
-  glass.slide_finger(0, middle)
-  if each(false, true) { glass.lift(0) } else { glass.lift_all() }
-  glass.press(0, at)
-  glass.restore(busy_glass())
-  expect glass.fingers[0] == Finger { pointer: 0, at, seconds_held }
-}
-
-test "a finger that has been off the glass for any time is new" {
-  var glass = busy_glass()
-  glass.lift(0)
-  glass.hold(0.01)
-  stopped = glass
-  glass.press(0, left)
-  glass.restore(stopped)
-  expect glass.fingers[1] == Finger { pointer: 0, at: left }
 }

@@ -1,15 +1,18 @@
 // Turns presses, slides and releases into fingers and foil on the glass. Each pointer finishes the
 // gesture that it began, even if the tool is changed meanwhile.
 import ./frame { Spot }
-import ./gas { Altitude }
-import ./glass { Glass, Material }
-import ./species { Species, species_of }
+import ./glass { Finger, Foils, Glass, Material }
 
 // A piece of foil that a pointer has hold of. It's a tap until the pointer has moved, and a tap
 // peels a piece off.
 data Carry { pointer: Int, foil: Int, from: Spot, is_tap: Bool }
 
-pub type Hands { pub readonly glass: Glass = Glass(), carries: List<Carry> = [] }
+// `lifted` has the fingers that have come off since time last passed, which undo.stet goes by.
+pub type Hands {
+  pub readonly glass: Glass = Glass(),
+  pub readonly lifted: List<Finger> = [],
+  carries: List<Carry> = [],
+}
 
 pub type OutOfFoil {}
 
@@ -60,6 +63,7 @@ pub fn Hands.cancel(edit self, pointer: Int) {
   claim every finger in @glass.fingers { finger.pointer != pointer }
   claim identical(@glass.foils, old @glass.foils)
 
+  @lifted += @glass.fingers.filter(finger => finger.pointer == pointer)
   @glass.lift(pointer)
   @carries.retain(carry => carry.pointer != pointer)
 }
@@ -69,19 +73,20 @@ pub fn Hands.cancel_all(edit self) {
   claim @glass.fingers.is_empty() and @carries.is_empty()
   claim identical(@glass.foils, old @glass.foils)
 
-  @glass.lift_all()
+  @lifted += @glass.fingers
+  @glass.set_fingers([])
   @carries.clear()
 }
 
-pub fn Hands.hold(edit self, seconds: F64) { @glass.hold(seconds) }
+pub fn Hands.hold(edit self, seconds: F64) {
+  @lifted.clear()
+  @glass.hold(seconds)
+}
 
-pub fn Hands.restore(edit self, stopped: Glass) {
-  // This never makes or ends a shape from the guide.
-  claim every km: Altitude { species_of(@glass, km) == species_of(old @glass, km) }
-
-  @glass.restore(stopped)
-  proof permutation_has_same_items(@glass.foils, old @glass.foils)
-  prove every species: Species { species.is_laid_on(@glass) == species.is_laid_on(old @glass) }
+// Swaps in other versions of what's on the glass, and leaves each pointer's gesture as it is.
+pub fn Hands.rearrange(edit self, take fingers: List<Finger>, foils: Foils) {
+  @glass.set_fingers(fingers)
+  @glass.set_foils(foils)
 }
 
 // Takes off all the foil that's there, and lays a piece at each of these spots.
@@ -90,4 +95,5 @@ pub fn Hands.replace_foil(edit self, spots: [Spot]) {
   for spot in spots { _ = @glass.lay_foil(spot.on_glass()) }
 }
 
-pub fn Hands.bring_back_foil(edit self, earlier: Glass) { @glass.bring_back_foil(earlier) }
+// Takes off all the foil that's there, and lays the very pieces that the glass had earlier.
+pub fn Hands.bring_back_foil(edit self, earlier: Foils) { @glass.set_foils(earlier) }

@@ -1,5 +1,6 @@
 import random
 import ./hands { Hands }
+import ./undo { erase_traces }
 
 test "each species fits in the foil that there is, and is told apart from the rest" {
   species = each(Species.all)
@@ -21,7 +22,7 @@ test "a shape is chosen by where its pieces lie, however they came to be there" 
   rng.shuffle(edit spots)
   hands.replace_foil(spots)
   expect species_of(hands.glass, species.altitude) == species
-  hands.restore(stopped)
+  erase_traces(edit hands, stopped)
   expect species_of(hands.glass, species.altitude) == species and has_guide_foil(hands.glass)
 
   // Here a piece is peeled off, moved onto another, moved aside, or added.

@@ -50,7 +50,7 @@ pub fn Watch.sprite(self) -> Sprite? {
   if @is_on { @raised } else { none }
 }
 
-// This changes nothing else, so it undoes itself unless the watch is settled in between.
+// This changes nothing else, so it undoes itself unless the watch is reset in between.
 pub fn Watch.toggle(edit self) {
   claim identical(self, Watch { ..old self, is_on: not old @is_on })
 
@@ -66,7 +66,7 @@ pub fn Watch.call(edit self) {
 }
 
 // If the watch is off, its sprite and any call are gone for good, and it will start afresh.
-pub fn Watch.settle(edit self) {
+pub fn Watch.reset_if_off(edit self) {
   claim if @is_on {
     identical(self, old self)
   } else {

@@ -54,11 +54,11 @@ test "a sprite keeps its kind when the gas changes, and the next one has the new
   expect watch.sprite() == Sprite { stroke: 2, kind: :blue_jet }
 }
 
-test "a watch that has settled while off starts afresh, with a sprite that's told from the last" {
+test "a watch that has been reset while off starts afresh, with a sprite that's told from the last" {
   var watch = started(1)
   watch.pass(3_000_000, 72, clock(3000))
   watch.toggle()
-  watch.settle()
+  watch.reset_if_off()
   watch.toggle()
   watch.pass(2_999_999, 72, clock(5999))
   expect watch.sprite() is none
@@ -104,7 +104,7 @@ test "however it's called, a stroke comes within half a second, and never a four
       called_at = called_at else now
     } else if move == :restart {
       watch.toggle()
-      watch.settle()
+      watch.reset_if_off()
       watch.toggle()
       called_at = none
     }
