@@ -7,6 +7,7 @@ import ./catch_file
 import ./catch_key { SpriteId }
 import ./desk
 import ./logbook { Catch, Refusal, refusal }
+import ./meter
 import ./saved_catches
 import ./shelf { Shelf }
 import ./stage
@@ -18,7 +19,7 @@ var visit = page.uuid()
 // All that the catch records is taken now, since the globe goes on while it's being saved.
 pub fn catch_sprite() {
   sprite = desk.sprite else return catch_answer.say(:refused(:no_sprite, desk.watch.strokes))
-  units = desk.tally_now().units_to(:storm)
+  units = meter.tally_now().units_to(:storm)
   record = Catch { kind: sprite.kind, units, altitude: desk.altitude, at: Clock.now() }
   keep(SpriteId { visit: @visit, stroke: sprite.stroke }, record, stage.snapshot())
 }

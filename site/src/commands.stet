@@ -4,6 +4,7 @@ import ./catcher
 import ./desk
 import ./gas { highest_km, lowest_km }
 import ./sound
+import ./storm
 
 // A switch that repeated while its key was held would flutter, and might be left either way.
 pub table Order | repeats: Bool {
@@ -49,8 +50,8 @@ pub fn obey(order: Order) {
     :thicken_gas => desk.set_altitude(max(desk.altitude - km_a_press, lowest_km))
     :slow => desk.set_pace(if desk.pace == :slow { :full } else { :slow })
     :still => desk.set_pace(if desk.pace == :still { desk.moving_pace } else { :still })
-    :watch => desk.toggle_watch()
-    :strike => desk.strike()
+    :watch => storm.toggle_watch()
+    :strike => storm.strike()
     :catch_sprite => catcher.catch_sprite()
     :sound => sound.toggle()
     :about => @is_about_open = not @is_about_open

@@ -7,6 +7,7 @@ import ./gas { highest_km, lowest_km, pressure_text }
 import ./glass { most_foils }
 import ./pace { Pace }
 import ./sound
+import ./storm
 
 pub view ToolControl() {
   live foil_count = desk.hands.glass.foils.size
@@ -74,7 +75,7 @@ pub view WatchSwitch() {
       type="checkbox"
       role="switch"
       checked={desk.watch.is_on}
-      on.change={desk.toggle_watch()}
+      on.change={storm.toggle_watch()}
     />
     "Storm watch"
   </label>
@@ -85,7 +86,7 @@ pub view StrikeButton() {
   <button
     class="strike"
     disabled={desk.pace == :still}
-    on.click={desk.strike()}
+    on.click={storm.strike()}
     on.keydown={if event.key == "Enter" and event.repeat { event.prevent_default() }}
   >
     <Icon name={icons.zap}/>

@@ -1,6 +1,7 @@
 import test_tabs { wait }
-import ./glass { Contact }
+import ./glass { Contact, Glass }
 import ./helpers { FixedChance }
+import ./species { Species }
 import ./twins { Twins }
 
 with test_tabs, Chance = FixedChance {}

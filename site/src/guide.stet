@@ -2,6 +2,7 @@
 import browser
 import icons { Icon }
 import ./desk
+import ./guide_memory
 import ./logbook { has_kind }
 import ./paint/sprites { paint_portrait }
 import ./saved_catches
@@ -26,7 +27,11 @@ pub view Guide() {
 
 view GuideEntry(species: Species) {
   <div class="entry">
-    <button class="small" aria-pressed={desk.species == species} on.click={desk.coax(species)}>
+    <button
+      class="small"
+      aria-pressed={desk.species == species}
+      on.click={guide_memory.coax(species)}
+    >
       <canvas
         width="80"
         height="80"

@@ -1,13 +1,30 @@
 // Shows how the filaments share the current.
 import ./current { supply }
 import ./desk
-import ./tally { Outlet }
+import ./tally { Outlet, Tally }
+
+// What the meter shows, which lags a little behind the globe.
+var tally = tally_now()
+
+// The figures would be a blur if they changed at every frame.
+task keep_up {
+  loop {
+    await sleep(200ms)
+    update()
+  }
+}
+
+pub fn update() { @tally = tally_now() }
+
+pub fn tally_now() -> Tally {
+  Tally.of(desk.globe, desk.hands.glass, sprite: desk.sprite?.kind)
+}
 
 pub view Meter() {
   <section class="meter" aria-labelledby="meter-title">
     <h2 id="meter-title">"{supply} units of current"</h2>
     <div class="bar" role="img" aria-label="Each filament's share of the current">
-      for strand, reading in desk.tally.readings key strand {
+      for strand, reading in @tally.readings key strand {
         <span class="outlet-{reading.outlet.name}" style.flex-grow={reading.units}></span>
       }
     </div>
@@ -16,7 +33,7 @@ pub view Meter() {
         if outlet == :storm and not desk.watch.is_on { continue }
         <div class="outlet-{outlet.name}">
           <dt>{outlet.label}</dt>
-          <dd>{desk.tally.units_to(outlet)}</dd>
+          <dd>{@tally.units_to(outlet)}</dd>
         </div>
       }
     </dl>
