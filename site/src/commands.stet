@@ -3,6 +3,8 @@ import widgets/shortcuts { Command }
 import ./catcher
 import ./desk
 import ./gas { highest_km, lowest_km }
+import ./pacing
+import ./pointers
 import ./sound
 import ./storm
 
@@ -45,11 +47,11 @@ pub fn hear(event: KeyEvent) {
 
 pub fn obey(order: Order) {
   match order {
-    :swap_tool => desk.choose_tool(if desk.tool == :finger { :foil } else { :finger })
+    :swap_tool => pointers.choose_tool(if pointers.tool == :finger { :foil } else { :finger })
     :thin_gas => desk.set_altitude(min(desk.altitude + km_a_press, highest_km))
     :thicken_gas => desk.set_altitude(max(desk.altitude - km_a_press, lowest_km))
-    :slow => desk.set_pace(if desk.pace == :slow { :full } else { :slow })
-    :still => desk.set_pace(if desk.pace == :still { desk.moving_pace } else { :still })
+    :slow => pacing.toggle_slow()
+    :still => pacing.toggle_still()
     :watch => storm.toggle_watch()
     :strike => storm.strike()
     :catch_sprite => catcher.catch_sprite()

@@ -6,6 +6,8 @@ import ./desk
 import ./gas { highest_km, lowest_km, pressure_text }
 import ./glass { most_foils }
 import ./pace { Pace }
+import ./pacing
+import ./pointers
 import ./sound
 import ./storm
 
@@ -15,22 +17,22 @@ pub view ToolControl() {
   <section>
     <h2 id="tool-title">"Touch it with"</h2>
     <div class="segmented" role="group" aria-labelledby="tool-title">
-      <button aria-pressed={desk.tool == :finger} on.click={desk.choose_tool(:finger)}>
+      <button aria-pressed={pointers.tool == :finger} on.click={pointers.choose_tool(:finger)}>
         <Icon name={icons.pointer}/>
         "Finger"
       </button>
-      <button aria-pressed={desk.tool == :foil} on.click={desk.choose_tool(:foil)}>
+      <button aria-pressed={pointers.tool == :foil} on.click={pointers.choose_tool(:foil)}>
         <Icon name={icons.hexagon}/>
         "Foil"
       </button>
     </div>
     <p class="note advice">
-      match desk.tool {
-        _
-          if desk.pace
-            == :still => "Time has stopped in the globe. Choose Live or Slow to let it go on."
-        :finger => "Press and hold the glass to gather a rope, and then drag it around."
-        :foil => "Tap the glass to lay a piece. Drag it to move it, or tap it to peel it off."
+      if pacing.pace == :still {
+        "Time has stopped in the globe. Choose Live or Slow to let it go on."
+      } else if pointers.tool == :finger {
+        "Press and hold the glass to gather a rope, and then drag it around."
+      } else {
+        "Tap the glass to lay a piece. Drag it to move it, or tap it to peel it off."
       }
     </p>
     <p class="note spread">
@@ -64,7 +66,9 @@ pub view GasControl() {
 pub view PaceControl() {
   <div class="segmented" role="group" aria-label="Speed">
     for pace in Pace.all {
-      <button aria-pressed={desk.pace == pace} on.click={desk.set_pace(pace)}>{pace.label}</button>
+      <button aria-pressed={pacing.pace == pace} on.click={pacing.set_pace(pace)}>
+        {pace.label}
+      </button>
     }
   </div>
 }
@@ -85,7 +89,7 @@ pub view WatchSwitch() {
 pub view StrikeButton() {
   <button
     class="strike"
-    disabled={desk.pace == :still}
+    disabled={pacing.pace == :still}
     on.click={storm.strike()}
     on.keydown={if event.key == "Enter" and event.repeat { event.prevent_default() }}
   >

@@ -1,11 +1,8 @@
-// The page's state: the globe, and what has been done to it.
+// The globe, and all that its filaments feel: the glass, the gas and the storm.
 import ./chance { Chance }
-import ./foil_notice
-import ./frame { Spot }
 import ./gas { Altitude, thinness_at }
-import ./glass { Material }
 import ./globe { Globe }
-import ./hands { Hands, OutOfFoil }
+import ./hands { Hands }
 import ./pace { Pace }
 import ./species { species_of }
 import ./undo { Undo }
@@ -14,44 +11,18 @@ import ./watch { Watch, second }
 pub var globe = Globe(Chance.seed())
 pub var watch = Watch(Chance.seed())
 pub var hands = Hands()
-pub var has_been_touched = false
-pub var tool = Material.finger
 pub var altitude: Altitude = 72
-
-// The filaments flicker, so they start slowly for anyone who has asked for less motion.
-pub var pace: Pace = if Window.matches_media("(prefers-reduced-motion: reduce)") {
-  :slow
-} else {
-  :full
-}
-
-// The pace that time goes on at, if it has been stopped.
-pub var moving_pace = @pace
-
-var undo = Undo()
+pub var undo = Undo()
 
 pub live species = species_of(@hands.glass, @altitude)
 pub live sprite = @watch.sprite()
 
-// A button that's let go in another tab or window is never reported.
-task let_go_on_leaving {
-  loop {
-    await Window.wait_for(["blur"])
-    @hands.cancel_all()
-  }
-}
-
 pub fn set_altitude(km: Altitude) { @altitude = km }
 
+// Only this file can write its vars, so the pointers and the guide change the glass through here.
 pub fn change_hands(change: fn(edit Hands)) { change(edit @hands) }
 
-pub fn set_pace(chosen: Pace) {
-  claim species_of(@hands.glass, @altitude) == species_of(old @hands.glass, old @altitude)
-
-  @pace = chosen
-  if chosen != :still { @moving_pace = chosen }
-  @undo.after_pace(chosen, edit @hands, edit @watch)
-}
+pub fn peel_all() { @hands.replace_foil([]) }
 
 pub fn toggle_watch() {
   @watch.toggle()
@@ -60,28 +31,14 @@ pub fn toggle_watch() {
 
 pub fn call_stroke() { @watch.call() }
 
-pub fn choose_tool(material: Material) { @tool = material }
+pub fn follow_pace(pace: Pace) {
+  claim species_of(@hands.glass, @altitude) == species_of(old @hands.glass, old @altitude)
 
-pub fn press(pointer: Int, at: Spot) {
-  claim if old @tool == :finger {
-    species_of(@hands.glass, @altitude) == species_of(old @hands.glass, old @altitude)
-  }
-
-  if at.is_on_globe() { @has_been_touched = true }
-  @hands.press(@tool, pointer, at) catch OutOfFoil(_) { foil_notice.show() }
-  @undo.after_press(edit @hands)
+  @undo.after_pace(pace, edit @hands, edit @watch)
 }
 
-pub fn slide(pointer: Int, to: Spot) { @hands.slide(pointer, to) }
-
-pub fn release(pointer: Int, at: Spot) { @hands.release(pointer, at) }
-
-pub fn cancel(pointer: Int) { @hands.cancel(pointer) }
-
-pub fn peel_all() { @hands.replace_foil([]) }
-
-pub fn pass_time(elapsed: F64) {
-  seconds = elapsed * @pace.rate
+// These are the globe's own seconds, of which a frame in Still has none.
+pub fn pass_time(seconds: F64) {
   if seconds == 0.0 { return }
   @hands.hold(seconds)
   @watch.pass(

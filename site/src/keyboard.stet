@@ -1,7 +1,7 @@
 // Lets the keyboard touch the globe. The arrow keys steer a pointer of its own, and Space presses
 // it.
-import ./desk
 import ./frame { Spot }
+import ./pointers
 
 // The browser's own pointers are numbered from 0.
 const pointer = -100
@@ -27,7 +27,7 @@ pub fn key_down(event: KeyEvent) {
       @held_arrows.add(event.key)
       if not event.repeat { move_cursor(Set.of([event.key]), nudge) }
     }
-    " " => if not event.repeat { desk.press(pointer, @cursor) }
+    " " => if not event.repeat { pointers.press(pointer, @cursor) }
     else => return
   }
 
@@ -37,7 +37,7 @@ pub fn key_down(event: KeyEvent) {
 
 pub fn key_up(event: KeyEvent) {
   @held_arrows.swap_remove(event.key)
-  if event.key == " " { desk.release(pointer, @cursor) }
+  if event.key == " " { pointers.release(pointer, @cursor) }
 }
 
 // The ring is the globe's only sign of the focus, so it shows whenever the browser would show one.
@@ -47,7 +47,7 @@ pub fn take_focus(is_by_keys: Bool) { @is_in_use = is_by_keys }
 pub fn let_go() {
   @held_arrows = Set<Text>()
   @is_in_use = false
-  desk.cancel(pointer)
+  pointers.cancel(pointer)
 }
 
 pub fn steer(seconds: F64) {
@@ -59,7 +59,7 @@ fn move_cursor(arrows: Set<Text>, stride: F64) {
   y = @cursor.y + stride * axis(arrows, "ArrowDown", "ArrowUp")
   at = Spot { x, y }.on_glass()
   @cursor = Spot { x: at.x, y: at.y }
-  desk.slide(pointer, @cursor)
+  pointers.slide(pointer, @cursor)
 }
 
 fn axis(arrows: Set<Text>, backward: Str, forward: Str) -> F64 {

@@ -1,6 +1,7 @@
 // The room behind the globe: a desk, and a window on a distant storm.
 import browser
 import ./desk
+import ./pacing
 import ./paint/sprites { paint_portrait }
 import ./paint/storm
 import ./watch { Sprite, sprite_life }
@@ -24,13 +25,13 @@ var is_flash_spent = false
 live wanted_sky: Sky = match desk.sprite {
   some(sprite) => :stroke(sprite)
   none if desk.watch.is_on or @is_flash_spent => :dark
-  none => :distant(@flash, desk.pace == :full)
+  none => :distant(@flash, pacing.pace == :full)
 }
 
 var sky = @wanted_sky
 
 task keep_flashing {
-  run while desk.pace == :full and not desk.watch.is_on
+  run while pacing.pace == :full and not desk.watch.is_on
 
   loop {
     await sleep(time_between_flashes)
@@ -40,7 +41,7 @@ task keep_flashing {
 }
 
 task spend_flash {
-  run while desk.watch.is_on and desk.pace != :still
+  run while desk.watch.is_on and pacing.pace != :still
 
   @is_flash_spent = true
 }
@@ -49,7 +50,7 @@ task spend_flash {
 // called, the sky saves its next change for that.
 task change_sky {
   loop {
-    await until @sky != @wanted_sky and (not desk.watch.is_called or desk.pace == :still)
+    await until @sky != @wanted_sky and (not desk.watch.is_called or pacing.pace == :still)
     @sky = @wanted_sky
 
     // A browser that's busy with frames and keys can hold up a timer for seconds.

@@ -4,6 +4,7 @@ import random
 import ./current { supply }
 import ./desk
 import ./globe { Globe }
+import ./pacing
 import ./space { mix }
 import ./tally { Tally }
 
@@ -56,9 +57,9 @@ fn noise_buffer(context: AudioContext) -> AudioBuffer {
 // Makes the sound of one frame. It dies away unless another follows, so a globe that's still, muted
 // or in a hidden tab falls silent by itself.
 pub fn play_frame(globe: Globe) {
-  claim Audio.play.calls.size == if old @is_on and old desk.pace != :still { 1 } else { 0 }
+  claim Audio.play.calls.size == if old @is_on and old pacing.pace != :still { 1 } else { 0 }
 
-  if not @is_on or desk.pace == :still { return }
+  if not @is_on or pacing.pace == :still { return }
   gathered = F64(Tally.of(globe, desk.hands.glass).units_to(:finger)) / F64(supply)
   has_snapped = globe.filaments.any(filament => filament.last_move == :snapped)
   Audio.play(globe.field.thinness, gathered, has_snapped)

@@ -4,9 +4,11 @@ import ./desk
 import ./frame { Spot, spot_at }
 import ./gas { thinness_at }
 import ./keyboard
+import ./pacing
 import ./paint/bloom { Bloom }
 import ./paint/brush { Pen, spare_pen }
 import ./paint/picture
+import ./pointers
 import ./sound
 
 // A canvas any wider would cost frames, and soft light doesn't look any better for it.
@@ -23,7 +25,7 @@ fn animate(canvas: HTMLCanvasElement) {
     seconds = (now - last_frame).clamp(0.0, 50.0) / 1000.0
     last_frame = now
     keyboard.steer(seconds)
-    desk.pass_time(seconds)
+    desk.pass_time(seconds * pacing.pace.rate)
     sound.play_frame(desk.globe)
     fit_to_screen(canvas)
     paint(pen, bloom, keyboard.visible_cursor)
@@ -68,18 +70,22 @@ pub view Stage() {
     on.keyup={keyboard.key_up(event)}
     on.focus={keyboard.take_focus(has_visible_focus())}
     on.blur={keyboard.let_go()}
-    on.pointerdown={if event.button == 0 { desk.press(event.id, spot_of(event)) }}
-    on.pointermove={desk.slide(event.id, spot_of(event))}
-    on.pointerup={desk.release(event.id, spot_of(event))}
-    on.pointercancel={desk.cancel(event.id)}
-    on.lostpointercapture={desk.cancel(event.id)}
+    on.pointerdown={if event.button == 0 { pointers.press(event.id, spot_of(event)) }}
+    on.pointermove={pointers.slide(event.id, spot_of(event))}
+    on.pointerup={pointers.release(event.id, spot_of(event))}
+    on.pointercancel={pointers.cancel(event.id)}
+    on.lostpointercapture={pointers.cancel(event.id)}
     on.contextmenu={event.prevent_default()}
     on.mount={await animate(element)}
   ></canvas>
   <p class="sprite-name" role="status">{desk.sprite?.kind.title else ""}</p>
-  if not desk.has_been_touched and desk.sprite is none {
+  if not pointers.has_touched_globe and desk.sprite is none {
     <p class="invitation">
-      if desk.tool == :finger { "Press and hold the glass" } else { "Tap the glass to lay foil" }
+      if pointers.tool == :finger {
+        "Press and hold the glass"
+      } else {
+        "Tap the glass to lay foil"
+      }
     </p>
   }
 }

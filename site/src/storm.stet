@@ -1,6 +1,7 @@
 // What the storm's two controls do: the watch's switch, and Strike.
 import ./desk
 import ./meter
+import ./pacing
 import ./shelf { Shelf }
 
 pub fn toggle_watch() {
@@ -13,13 +14,13 @@ pub fn toggle_watch() {
 pub fn strike() {
   claim identical(desk.hands, old desk.hands)
     and desk.altitude == old desk.altitude
-    and desk.pace == old desk.pace
+    and pacing.pace == old pacing.pace
   claim never uses Shelf
-  claim if desk.pace == :still {
+  claim if pacing.pace == :still {
     identical(desk.watch, old desk.watch)
   } else {
     desk.watch.is_called
   }
 
-  if desk.pace != :still { desk.call_stroke() }
+  if pacing.pace != :still { desk.call_stroke() }
 }
