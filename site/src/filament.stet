@@ -30,8 +30,8 @@ const shells_lit_a_second = 200.0
 
 // How many new paths a filament tries in a second. It tries more while it's in reach of a contact
 // or a channel.
-const strikes_a_second = 7.0
-const strikes_a_second_in_reach = 12.0
+const tries_a_second = 7.0
+const tries_a_second_in_reach = 12.0
 
 pub fn Filament.new(take path: Branch) -> Filament {
   proved require path.first_shell == 0
@@ -111,33 +111,33 @@ fn Filament.propose(
   landing = @path.landing()
   attractor = field.attractor_of(landing)
 
-  // A strand that has a finger would only fray the rope by striking at it again, or at foil.
+  // A strand that has a finger would only fray the rope with another path to it, or to foil.
   has_finger = attractor?.material == :finger
   if not has_finger and field.channel(strand) is some(channel) {
-    if rng.chance(strikes_a_second_in_reach * seconds) {
-      return (Grower { field, strand, goal: none, channel }.strike(channel.mouth(), edit rng), 0)
+    if rng.chance(tries_a_second_in_reach * seconds) {
+      return (Grower { field, strand, goal: none, channel }.new_path(channel.mouth(), edit rng), 0)
     }
   }
 
-  // Foil can't beat a sprite's shape, so a strike at it would be one less at a finger.
+  // Foil can't beat a sprite's shape, so a try at it would be one less at a finger.
   in_reach = field.contacts.filter(contact => {
     would_fray = has_finger and (contact == attractor or contact.material == :foil)
     is_outshone = field.shape is not none and contact.material == :foil
     distance(contact.at, landing) < contact.reach() and not would_fray and not is_outshone
   })
 
-  if rng.chance(strikes_a_second_in_reach * seconds) and rng.choice(in_reach) is some(goal) {
+  if rng.chance(tries_a_second_in_reach * seconds) and rng.choice(in_reach) is some(goal) {
     direction = goal.at + scatter(edit rng) * 0.15
-    return (Grower { field, strand, goal }.strike(direction, edit rng), 0)
+    return (Grower { field, strand, goal }.new_path(direction, edit rng), 0)
   }
 
-  if not rng.chance(strikes_a_second * seconds) { return none }
+  if not rng.chance(tries_a_second * seconds) { return none }
   grower = Grower { field, strand, goal: attractor }
   if rng.chance(0.6) and not @trails.is_empty() {
     last_shell = rng.between(2, glass_shell - 8)
     trail = @trails[rng.below(@trails.size)]
-    return (grower.strike_along(trail.path, last_shell, edit rng), last_shell)
+    return (grower.new_path_along(trail.path, last_shell, edit rng), last_shell)
   }
 
-  (Grower { ..grower, goal: none }.strike(scatter(edit rng), edit rng), 0)
+  (Grower { ..grower, goal: none }.new_path(scatter(edit rng), edit rng), 0)
 }

@@ -48,7 +48,7 @@ test "a filament that snaps leaves its old trail to cool" {
   expect old_trail.warmth < new_trail.warmth
 }
 
-test "about three in five new paths strike along a trail, and an older trail gets its turn" {
+test "about three in five new paths run along a trail, and an older trail gets its turn" {
   trails = [Trail(straight(up)), Trail(straight(east))]
   filament = Filament { path: straight(east), trails }
   var rng = random.new(each(1..=3)), counts = [0, 0, 0]

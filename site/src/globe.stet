@@ -29,7 +29,7 @@ pub fn Globe.new(seed: Int) -> Globe {
   var rng = random.new(seed), filaments = List<Filament>()
   field = Field {}
   for strand in 0..filament_count {
-    path = Grower { field, strand, goal: none }.strike(scatter(edit rng), edit rng)
+    path = Grower { field, strand, goal: none }.new_path(scatter(edit rng), edit rng)
     filaments.push(Filament(path))
   }
 

@@ -17,7 +17,7 @@ const first_fork_shell = 8
 const shortest_branch = 3
 
 // A whole new path, which leaves the electrode in this direction.
-pub fn Grower.strike(self, direction: Point, edit rng: Rng) -> Branch {
+pub fn Grower.new_path(self, direction: Point, edit rng: Rng) -> Branch {
   claim result.first_shell == 0
 
   @extend([on_shell(direction, 0)], edit rng)
@@ -25,7 +25,7 @@ pub fn Grower.strike(self, direction: Point, edit rng: Rng) -> Branch {
 
 // A path that follows `trail` as far as `last_shell`, taking any one of its forks, and then finds
 // its own way.
-pub fn Grower.strike_along(self, trail: Branch, last_shell: Int, edit rng: Rng) -> Branch {
+pub fn Grower.new_path_along(self, trail: Branch, last_shell: Int, edit rng: Rng) -> Branch {
   proved require trail.first_shell == 0 and 0 <= last_shell <= glass_shell
   claim result.first_shell == 0
   claim every shell in 0..=last_shell { trail.passes_through(result.points[shell], shell) }

@@ -20,7 +20,7 @@ fn expect_unbroken(branch: Branch, start: Point, first_shell: Int) {
 test "a new path runs unbroken from the electrode to the glass" (seed: u32, thinness: u8) {
   var rng = random.new(seed)
   field = Field { thinness: F64(thinness) / 255.0 }
-  path = Grower { field, strand: 0, goal: none }.strike(scatter(edit rng), edit rng)
+  path = Grower { field, strand: 0, goal: none }.new_path(scatter(edit rng), edit rng)
   expect_unbroken(path, path.points[0], 0)
 }
 
@@ -28,9 +28,9 @@ test "a path that reuses a trail lies on it up to the shell where it leaves" (se
   var rng = random.new(seed)
   field = Field {}
   grower = Grower { field, strand: 0, goal: none }
-  trail = grower.strike(up, edit rng)
+  trail = grower.new_path(up, edit rng)
   last_shell = rng.below(glass_shell)
-  path = grower.strike_along(trail, last_shell, edit rng)
+  path = grower.new_path_along(trail, last_shell, edit rng)
   expect_unbroken(path, path.points[0], 0)
   for shell in 0..=last_shell { expect trail.distance_to(path.points[shell], shell) == 0.0 }
 }
@@ -39,7 +39,7 @@ test "the field leads a path to a finger" (seed: u32) {
   var rng = random.new(seed)
   field = Field {}
   finger = Contact { material: :finger, at: on_near_glass(0.5, 0.8), grip: 1.0 }
-  path = Grower { field, strand: 3, goal: finger }.strike(up, edit rng)
+  path = Grower { field, strand: 3, goal: finger }.new_path(up, edit rng)
   expect path.feet().all(foot => distance(foot, finger.at) < 0.18)
 }
 
@@ -47,7 +47,7 @@ fn feet_of_a_hundred(thinness: F64) -> Int {
   var rng = random.new(1), feet = 0
   field = Field { thinness }
   for _ in 0..100 {
-    feet += Grower { field, strand: 0, goal: none }.strike(up, edit rng).feet().size
+    feet += Grower { field, strand: 0, goal: none }.new_path(up, edit rng).feet().size
   }
 
   feet

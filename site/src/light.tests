@@ -12,49 +12,50 @@ type Deed =
   | wait(milliseconds: u8)
   | set_shape(Species?)
 
-fn units_from(strokes: [Stroke], source: Int) -> Int {
-  strokes.filter(stroke => stroke.source == source).sum(stroke => Int(stroke.units))
+fn units_from(lit_branches: [LitBranch], source: Int) -> Int {
+  lit_branches.filter(lit => lit.source == source).sum(lit => Int(lit.units))
 }
 
-// Walks back from each stroke by where it lies, and not by what it says its source is.
-fn expect_all_to_reach_the_center(strokes: [Stroke]) {
-  for stroke in strokes {
-    var at = stroke.start
+// Walks back from each lit branch by where it lies, and not by what it says its source is.
+fn expect_all_to_reach_the_center(lit_branches: [LitBranch]) {
+  for lit in lit_branches {
+    var at = lit.start
     while at != center {
-      feeder = strokes.first_where(other => other.end() == at) else panic("a stroke is adrift")
+      feeder =
+        lit_branches.first_where(other => other.end() == at) else panic("a lit branch is adrift")
       at = feeder.start
     }
   }
 }
 
-// Each trunk has its own filament's current, and every point of a stroke is on that one's path.
-fn expect_to_show(strokes: [Stroke], globe: Globe) {
-  trunks = strokes.filter(stroke => stroke.source is none)
+// Each trunk has its own filament's current, and every point of a lit branch is on that one's path.
+fn expect_to_show(lit_branches: [LitBranch], globe: Globe) {
+  trunks = lit_branches.filter(lit => lit.source is none)
   expect trunks.map(trunk => Int(trunk.units)) == globe.units.filter(units => units > 0)
-  for stroke in strokes {
-    path = globe.filaments[stroke.strand].path
-    for i, at in stroke.points { expect path.distance_to(at, stroke.first_shell + i) == 0.0 }
+  for lit in lit_branches {
+    path = globe.filaments[lit.strand].path
+    for i, at in lit.points { expect path.distance_to(at, lit.first_shell + i) == 0.0 }
   }
 }
 
 // A point that isn't a number fails this too, and no proof rules one out.
-fn expect_no_leaps(stroke: Stroke) {
-  var previous = stroke.start
-  for i, at in stroke.points {
-    expect at.length().is_near(radius_of(stroke.first_shell + i), 1e-9)
+fn expect_no_leaps(lit: LitBranch) {
+  var previous = lit.start
+  for i, at in lit.points {
+    expect at.length().is_near(radius_of(lit.first_shell + i), 1e-9)
     expect distance(at, previous) < 0.4
     previous = at
   }
 }
 
 fn expect_sound_light(globe: Globe) {
-  strokes = lit_strokes(globe)
-  expect_all_to_reach_the_center(strokes)
-  expect_to_show(strokes, globe)
-  for i, stroke in strokes {
-    expect_no_leaps(stroke)
-    is_tip = F64(stroke.last_shell() + 1) > globe.filaments[stroke.strand].front
-    expect units_from(strokes, i) == if is_tip { 0 } else { stroke.units }
+  lit_branches = lit_branches_of(globe)
+  expect_all_to_reach_the_center(lit_branches)
+  expect_to_show(lit_branches, globe)
+  for i, lit in lit_branches {
+    expect_no_leaps(lit)
+    is_tip = F64(lit.last_shell() + 1) > globe.filaments[lit.strand].front
+    expect units_from(lit_branches, i) == if is_tip { 0 } else { lit.units }
   }
 }
 
@@ -124,11 +125,11 @@ test "the same holds through a minute of play" {
 
 test "the light grows from the electrode, until the whole supply reaches the glass" {
   var globe = Globe(1)
-  expect lit_strokes(globe).all(stroke => stroke.last_shell() == 0)
+  expect lit_branches_of(globe).all(lit => lit.last_shell() == 0)
   globe.advance([], 0.5, 0.05)
-  expect lit_strokes(globe).map(stroke => stroke.last_shell()).max() == 10
+  expect lit_branches_of(globe).map(lit => lit.last_shell()).max() == 10
 
   while globe.filaments.any(filament => filament.front < 24.0) { globe.advance([], 0.5, 0.05) }
-  feet = lit_strokes(globe).filter(stroke => stroke.last_shell() == glass_shell)
-  expect feet.sum(stroke => Int(stroke.units)) == 360
+  feet = lit_branches_of(globe).filter(lit => lit.last_shell() == glass_shell)
+  expect feet.sum(lit => Int(lit.units)) == 360
 }

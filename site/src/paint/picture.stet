@@ -14,9 +14,9 @@ pub fn paint(pen: Pen, bloom: Bloom, globe: Globe, thinness: F64, glass: Glass, 
   pen.set_transform(scale, 0, 0, -scale, -frame.left * scale, frame.top * scale)
   pen.clear_rect(frame.left, frame.top, frame.width, -frame.height)
   glassware.paint_back(pen)
-  strokes = paint_plasma(pen, bloom, globe, thinness)
+  lit_branches = paint_plasma(pen, bloom, globe, thinness)
   glassware.paint_electrode(pen)
-  paint_near_light(pen, strokes, thinness)
+  paint_near_light(pen, lit_branches, thinness)
   glassware.paint_front(pen)
   paint_contacts(pen, glass)
   if cursor is some(spot) { paint_cursor(pen, spot.on_glass()) }

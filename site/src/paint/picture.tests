@@ -5,10 +5,10 @@ import ../frame { Spot }
 import ../gas { Altitude, thinness_at }
 import ../glass { Glass }
 import ../helpers { FixedChance, fixed_seed, point_to, press_at, stripes }
-import ../light { lit_strokes }
+import ../light { lit_branches_of }
+import ../lit_branch { LitBranch }
 import ../path { Branch }
 import ../space { Point, point }
-import ../stroke { Stroke }
 import ../trail { Trail }
 import ../twins { Twins }
 
@@ -73,9 +73,9 @@ fn Still.light_at(self, at: Point) -> Int {
   color.r + color.g + color.b
 }
 
-// Only the thread in the middle of a stroke is so sharp and pale that it has much more green than
-// the gas right beside it. The edge of a blue blur has about 5 more. Threads may run side by side,
-// so this looks all round.
+// Only the thread in the middle of a lit branch is so sharp and pale that it has much more green
+// than the gas right beside it. The edge of a blue blur has about 5 more. Threads may run side by
+// side, so this looks all round.
 fn Still.has_thread_at(self, at: Point) -> Bool {
   green = @color_at(at).g
   [0.0, 90.0, 180.0, 270.0, 45.0, 135.0, 225.0, 315.0].any(degrees => {
@@ -84,17 +84,17 @@ fn Still.has_thread_at(self, at: Point) -> Bool {
   })
 }
 
-// Whether a place is well away from every stroke, and from the electrode, its stem and the rim.
-fn is_clear(at: Point, strokes: [Stroke]) -> Bool {
+// Whether a place is well away from every lit branch, and from the electrode, its stem and the rim.
+fn is_clear(at: Point, lit_branches: [LitBranch]) -> Bool {
   0.2 < at.x.hypot(at.y) < 0.82
     and (at.y > 0.0 or at.x.abs() > 0.1)
-    and strokes.all(stroke => gap_to(stroke, at) > 0.05)
+    and lit_branches.all(lit => gap_to(lit, at) > 0.05)
 }
 
-// How far a place seems to be from the nearest of a stroke's legs, to a viewer.
-fn gap_to(stroke: Stroke, at: Point) -> F64 {
-  var nearest = F64.infinity(), previous = stroke.start
-  for next in stroke.points {
+// How far a place seems to be from the nearest of a lit branch's legs, to a viewer.
+fn gap_to(lit: LitBranch, at: Point) -> F64 {
+  var nearest = F64.infinity(), previous = lit.start
+  for next in lit.points {
     for quarter in 1..=4 {
       on_leg = previous.mix(next, F64(quarter) / 4.0)
       nearest = min(nearest, (on_leg.x - at.x).hypot(on_leg.y - at.y))
@@ -106,37 +106,37 @@ fn gap_to(stroke: Stroke, at: Point) -> F64 {
   nearest
 }
 
-// Places that a stroke's smooth curve goes through: just after it leaves its source, halfway along,
-// and just before it ends.
-fn places_on(stroke: Stroke) -> List<Point> {
-  points = stroke.points
-  if points.size == 1 { return [stroke.start.mix(points[0], 0.5)] }
+// Places that a lit branch's smooth curve goes through: just after it leaves its source, halfway
+// along, and just before it ends.
+fn places_on(lit: LitBranch) -> List<Point> {
+  points = lit.points
+  if points.size == 1 { return [lit.start.mix(points[0], 0.5)] }
   [
-    stroke.start * 0.25 + points[0] * 0.625 + points[1] * 0.125,
+    lit.start * 0.25 + points[0] * 0.625 + points[1] * 0.125,
     points[points.size / 2 - 1].mix(points[points.size / 2], 0.5),
-    points[points.size - 2].mix(stroke.end(), 0.75),
+    points[points.size - 2].mix(lit.end(), 0.75),
   ]
 }
 
 test "every lit branch is painted, from its source to its end" {
   set_time_limit(180s)
   still = still_globe(each(40, 90))
-  strokes = lit_strokes(still.twin)
-  expect strokes.count(stroke => stroke.source is not none and stroke.last_shell() < 24) > 50
-  places = strokes.flat_map(stroke => places_on(stroke))
+  lit_branches = lit_branches_of(still.twin)
+  expect lit_branches.count(lit => lit.source is not none and lit.last_shell() < 24) > 50
+  places = lit_branches.flat_map(lit => places_on(lit))
   expect places.filter(at => not still.has_thread_at(at)) == []
 }
 
-fn clear_places(strokes: [Stroke]) -> List<Point> {
+fn clear_places(lit_branches: [LitBranch]) -> List<Point> {
   grid = List.filled_by(25 * 25, i => point(F64(i % 25 - 12) * 0.07, F64(i / 25 - 12) * 0.07, 0.0))
-  grid.filter(at => is_clear(at, strokes))
+  grid.filter(at => is_clear(at, lit_branches))
 }
 
 test "there's no thread where no branch is lit" {
   set_time_limit(180s)
   still = still_globe(each(40, 90))
-  strokes = lit_strokes(still.twin)
-  clear = clear_places(strokes)
+  lit_branches = lit_branches_of(still.twin)
+  clear = clear_places(lit_branches)
   expect clear.size > 80
   expect clear.filter(at => still.has_thread_at(at)) == []
 }
@@ -147,25 +147,25 @@ test "a rope is painted along every one of its branches, and there's no thread a
   var twins = twins_at(each(40, 90), fine_screen)
   hold_finger(edit twins, 60)
   still = stop(twins)
-  strokes = lit_strokes(still.twin)
-  places = strokes.flat_map(stroke => places_on(stroke))
+  lit_branches = lit_branches_of(still.twin)
+  places = lit_branches.flat_map(lit => places_on(lit))
   expect places.size > 100 and places.filter(at => still.color_at(at).g < 60) == []
-  clear = clear_places(strokes)
+  clear = clear_places(lit_branches)
   expect clear.size > 300 and clear.filter(at => still.color_at(at).g >= 60) == []
 }
 
-fn usual_green(still: Still, strokes: [Stroke]) -> Int {
-  greens = strokes.flat_map(stroke => places_on(stroke)).map(at => still.color_at(at).g)
+fn usual_green(still: Still, lit_branches: [LitBranch]) -> Int {
+  greens = lit_branches.flat_map(lit => places_on(lit)).map(at => still.color_at(at).g)
   greens.sorted()[greens.size / 2]
 }
 
 test "a thread with more current is brighter" {
   set_time_limit(180s)
   still = still_globe(72)
-  strokes = lit_strokes(still.twin)
-  twigs = usual_green(still, strokes.filter(stroke => stroke.units == 1))
-  limbs = usual_green(still, strokes.filter(stroke => 5 <= stroke.units <= 8))
-  trunks = usual_green(still, strokes.filter(stroke => stroke.units >= 20))
+  lit_branches = lit_branches_of(still.twin)
+  twigs = usual_green(still, lit_branches.filter(lit => lit.units == 1))
+  limbs = usual_green(still, lit_branches.filter(lit => 5 <= lit.units <= 8))
+  trunks = usual_green(still, lit_branches.filter(lit => lit.units >= 20))
   expect twigs < limbs < trunks and trunks > 2 * twigs
 }
 
@@ -178,10 +178,10 @@ fn points_of(branch: Branch) -> List<Point> {
 test "the gas that a filament has left is a blur, and dimmer than a usual twig of one unit" {
   set_time_limit(180s)
   still = still_globe(each(40, 90))
-  strokes = lit_strokes(still.twin)
+  lit_branches = lit_branches_of(still.twin)
   warm = trails_of(still.twin).flat_map(trail => points_of(trail.path))
-  left = warm.filter(at => is_clear(at, strokes))
-  twigs = strokes.filter(stroke => stroke.units == 1).flat_map(stroke => places_on(stroke))
+  left = warm.filter(at => is_clear(at, lit_branches))
+  twigs = lit_branches.filter(lit => lit.units == 1).flat_map(lit => places_on(lit))
 
   // If tuning the globe leaves too little to look at, choose another moment.
   expect left.size > 50 and twigs.size > 50
@@ -195,9 +195,9 @@ test "a rope that has been let go leaves no blaze where no branch is lit" {
   hold_finger(edit twins, 46)
   twins.run(8)
   still = stop(twins)
-  strokes = lit_strokes(still.twin)
+  lit_branches = lit_branches_of(still.twin)
   left = trails_of(still.twin).flat_map(trail => trail.path.feet())
-  clear = left.filter(at => is_clear(at, strokes))
+  clear = left.filter(at => is_clear(at, lit_branches))
   expect clear.size > 50
   expect clear.count(at => still.color_at(at).r > 230) == 0
 }
@@ -221,9 +221,9 @@ fn deepest_pile(km: Altitude) -> Pile {
     var let_go = copy globe
     for waited in 1..=10 {
       let_go.advance([], thinness_at(km), 0.05)
-      (strokes, trails) = (lit_strokes(let_go), trails_of(let_go))
+      (lit_branches, trails) = (lit_branches_of(let_go), trails_of(let_go))
       for at in trails.map(trail => trail.path.landing()) {
-        if is_clear(at, strokes) {
+        if is_clear(at, lit_branches) {
           piles.push(Pile { held, waited, at, depth: pile_at(at, trails) })
         }
       }
@@ -255,20 +255,20 @@ fn Still.colors_at(self, places: [Point]) -> List<TestColor> { places.map(at => 
 test "a still globe's light takes on the gas that's set, and is as it was when that's set back" {
   set_time_limit(180s)
   still = still_globe(90)
-  strokes = lit_strokes(still.twin)
-  (lit, clear) = (strokes.flat_map(stroke => places_on(stroke)), clear_places(strokes))
-  trunks = strokes.filter(stroke => stroke.source is none).flat_map(stroke => places_on(stroke))
-  picture = still.colors_at(lit + clear)
+  lit_branches = lit_branches_of(still.twin)
+  (threads, clear) = (lit_branches.flat_map(lit => places_on(lit)), clear_places(lit_branches))
+  trunks = lit_branches.filter(lit => lit.source is none).flat_map(lit => places_on(lit))
+  picture = still.colors_at(threads + clear)
   expect still.colors_at(trunks).count(color => color.b > color.r) < trunks.size / 2
 
   still.set_gas(40)
   expect still.colors_at(trunks).count(color => color.b > color.r) > trunks.size * 9 / 10
-  expect lit.filter(at => not still.has_thread_at(at)) == []
+  expect threads.filter(at => not still.has_thread_at(at)) == []
   expect clear.filter(at => still.has_thread_at(at)) == []
   expect stripes(still.tab) == still.twin.units
 
   still.set_gas(90)
-  expect still.colors_at(lit + clear) == picture
+  expect still.colors_at(threads + clear) == picture
 
   var twins = Twins { tab: still.tab, km: 90, globe: still.twin }
   twins.tab.click("Live")
@@ -276,11 +276,11 @@ test "a still globe's light takes on the gas that's set, and is as it was when t
   twins.stop_and_compare(300ms)
 }
 
-// Places that are too far from any stroke for a fine halo to reach, but not for a soft one.
-fn places_beside(strokes: [Stroke]) -> List<Point> {
+// Places that are too far from any lit branch for a fine halo to reach, but not for a soft one.
+fn places_beside(lit_branches: [LitBranch]) -> List<Point> {
   grid = List.filled_by(61 * 61, i => point(F64(i % 61 - 30) * 0.03, F64(i / 61 - 30) * 0.03, 0.0))
   grid.filter(at => {
-    gap = strokes.map(stroke => gap_to(stroke, at)).min() else F64.infinity()
+    gap = lit_branches.map(lit => gap_to(lit, at)).min() else F64.infinity()
     0.3 < at.x.hypot(at.y) < 0.82 and 0.015 < gap < 0.02
   })
 }
@@ -288,7 +288,7 @@ fn places_beside(strokes: [Stroke]) -> List<Point> {
 test "whatever gas time stopped in, each thinner one is redder and softer than the last" {
   set_time_limit(180s)
   still = still_globe(each(40, 90))
-  beside = places_beside(lit_strokes(still.twin))
+  beside = places_beside(lit_branches_of(still.twin))
   expect beside.size > 30
   var redness = List<Int>(), spill = List<Int>()
   for km in [40, 55, 70, 90] {
@@ -359,7 +359,7 @@ test "a rope to the very middle shows in front of the electrode, all the way to 
 
   // The finger has lifted, so that its own light can't pass for the rope's.
   still = stop(twins)
-  near = lit_strokes(still.twin).flat_map(stroke => places_on(stroke)).filter(at => at.z > 0.5)
+  near = lit_branches_of(still.twin).flat_map(lit => places_on(lit)).filter(at => at.z > 0.5)
   for (inner, outer) in [(0.0, 0.04), (0.04, 0.08), (0.08, 0.12)] {
     ring = near.filter(at => inner <= at.x.hypot(at.y) < outer)
     greens = ring.map(at => still.color_at(at).g).sorted()

@@ -3,10 +3,10 @@ import browser
 import math { tau }
 import ../current { supply }
 import ../globe { Globe }
-import ../light { lit_strokes }
+import ../light { lit_branches_of }
+import ../lit_branch { LitBranch }
 import ../path { Branch }
 import ../space { Point, center, electrode_radius, glass_shell, height_of, mix }
-import ../stroke { Stroke }
 import ../trail { Trail }
 import ./bloom { Bloom }
 import ./brush { Color, Pen, fill_disc, glow, rgb, white }
@@ -19,14 +19,14 @@ const white_heat = rgb(255.0, 236.0, 226.0)
 // A trail that's warmer than this still has its filament in it, or has only just lost it.
 const warmest_afterglow = 0.85
 
-// Returns the strokes that it painted.
-pub fn paint_plasma(pen: Pen, bloom: Bloom, globe: Globe, thinness: F64) -> List<Stroke> {
-  // Every lit stroke gets its core and its halo, and nothing else does.
-  spec lit = lit_strokes(globe)
-  claim identical(result, lit)
-  claim paint_core.calls.size == lit.size and paint_halo.calls.size == lit.size
-  claim before paint_core(_, stroke, _) { identical(lit.get(paint_core.calls.size), some(stroke)) }
-  claim before paint_halo(_, stroke, _) { identical(lit.get(paint_halo.calls.size), some(stroke)) }
+// Returns the lit branches that it painted.
+pub fn paint_plasma(pen: Pen, bloom: Bloom, globe: Globe, thinness: F64) -> List<LitBranch> {
+  // Every lit branch gets its core and its halo, and nothing else does.
+  spec due = lit_branches_of(globe)
+  claim identical(result, due)
+  claim paint_core.calls.size == due.size and paint_halo.calls.size == due.size
+  claim before paint_core(_, lit, _) { identical(due.get(paint_core.calls.size), some(lit)) }
+  claim before paint_halo(_, lit, _) { identical(due.get(paint_halo.calls.size), some(lit)) }
 
   // The afterglow is faded on the halo's layer, so it has to come first.
   claim before paint_afterglow(_, _, _) { paint_halo never called }
@@ -39,12 +39,12 @@ pub fn paint_plasma(pen: Pen, bloom: Bloom, globe: Globe, thinness: F64) -> List
   claim before paint_aura(_, _, gas) { identical(gas, thinness) }
   claim before paint_trail(_, _, gas) { identical(gas, thinness) }
 
-  strokes = lit_strokes(globe)
+  lit_branches = lit_branches_of(globe)
   (halo, aura) = bloom.begin()
   paint_afterglow(halo, globe, thinness)
-  for stroke in strokes {
-    paint_halo(halo, stroke, thinness)
-    paint_aura(aura, stroke, thinness)
+  for lit in lit_branches {
+    paint_halo(halo, lit, thinness)
+    paint_aura(aura, lit, thinness)
   }
 
   pen.save()
@@ -58,18 +58,18 @@ pub fn paint_plasma(pen: Pen, bloom: Bloom, globe: Globe, thinness: F64) -> List
   pen.global_composite_operation = :screen
   pen.line_cap = :round
   pen.line_join = :round
-  for stroke in strokes { paint_core(pen, stroke, thinness) }
+  for lit in lit_branches { paint_core(pen, lit, thinness) }
 
   pen.restore()
-  strokes
+  lit_branches
 }
 
 // The electrode has dimmed all of the light, so this paints again what passes in front of it.
-pub fn paint_near_light(pen: Pen, strokes: [Stroke], thinness: F64) {
+pub fn paint_near_light(pen: Pen, lit_branches: [LitBranch], thinness: F64) {
   claim before paint_core(_, _, gas) { identical(gas, thinness) }
   claim before paint_halo(_, _, gas) { identical(gas, thinness) }
 
-  near = strokes.filter_map(stroke => part_before_electrode(stroke))
+  near = lit_branches.filter_map(lit => part_before_electrode(lit))
   pen.save()
   pen.begin_path()
   pen.arc(0, 0, electrode_radius, 0, tau)
@@ -77,18 +77,18 @@ pub fn paint_near_light(pen: Pen, strokes: [Stroke], thinness: F64) {
   pen.global_composite_operation = :screen
   pen.line_cap = :round
   pen.line_join = :round
-  for stroke in near { paint_halo(pen, stroke, thinness) }
-  for stroke in near { paint_core(pen, stroke, thinness) }
+  for lit in near { paint_halo(pen, lit, thinness) }
+  for lit in near { paint_core(pen, lit, thinness) }
 
   pen.restore()
 }
 
-// The stretch of a stroke that's between the electrode and the viewer, if any is.
-fn part_before_electrode(stroke: Stroke) -> Stroke? {
-  first = try stroke.points.find_where(is_before_electrode)
-  points = stroke.points[first..].list()
-  start = if first == 0 { stroke.start } else { stroke.points[first - 1] }
-  Stroke { ..stroke, start, points, first_shell: stroke.first_shell + first }
+// The stretch of a lit branch that's between the electrode and the viewer, if any is.
+fn part_before_electrode(lit: LitBranch) -> LitBranch? {
+  first = try lit.points.find_where(is_before_electrode)
+  points = lit.points[first..].list()
+  start = if first == 0 { lit.start } else { lit.points[first - 1] }
+  LitBranch { ..lit, start, points, first_shell: lit.first_shell + first }
 }
 
 // The margin takes in a point whose halo laps the electrode's edge.
@@ -102,49 +102,49 @@ fn color_at(shell: Int, thinness: F64) -> Color {
   tendril_blue.toward(sprite_red, 0.5 + (height_of(shell) - turning_height) * 1.9)
 }
 
-// Light goes with current, so a stroke's width and its opacity each take the square root. Those at
-// the back of the globe are fainter.
-fn strength_of(stroke: Stroke) -> F64 {
-  (F64(stroke.units) / 26.0).sqrt() * (0.92 + 0.3 * stroke.end().z)
+// Light goes with current, so a lit branch's width and its opacity each take the square root. Those
+// at the back of the globe are fainter.
+fn strength_of(lit: LitBranch) -> F64 {
+  (F64(lit.units) / 26.0).sqrt() * (0.92 + 0.3 * lit.end().z)
 }
 
-// The thread in the middle of a stroke, which is sharp in dense gas and soft in thin.
-fn paint_core(pen: Pen, stroke: Stroke, thinness: F64) {
-  claim any draw(_, drawn) returned _ { identical(drawn, stroke) }
+// The thread in the middle of a lit branch, which is sharp in dense gas and soft in thin.
+fn paint_core(pen: Pen, lit: LitBranch, thinness: F64) {
+  claim any draw(_, drawn) returned _ { identical(drawn, lit) }
 
-  strength = strength_of(stroke)
+  strength = strength_of(lit)
   opacity = (0.3 + 0.55 * strength) * mix(1.1, 0.75, thinness)
   pen.line_width = 0.001 + mix(0.004, 0.0056, thinness) * strength
-  pen.stroke_style = shading(pen, stroke, thinness, 0.22 + 0.26 * strength, opacity)
-  draw(pen, stroke)
+  pen.stroke_style = shading(pen, lit, thinness, 0.22 + 0.26 * strength, opacity)
+  draw(pen, lit)
 
   // A sprite is strung with beads where its streamers divide.
-  if stroke.last_shell() > 0 {
-    pen.fill_style = color_at(stroke.last_shell(), thinness).toward(white_heat, 0.5).css(opacity)
-    fill_disc(pen, stroke.end().x, stroke.end().y, 0.002 + mix(0.002, 0.006, thinness) * strength)
+  if lit.last_shell() > 0 {
+    pen.fill_style = color_at(lit.last_shell(), thinness).toward(white_heat, 0.5).css(opacity)
+    fill_disc(pen, lit.end().x, lit.end().y, 0.002 + mix(0.002, 0.006, thinness) * strength)
   }
 }
 
-fn paint_halo(pen: Pen, stroke: Stroke, thinness: F64) {
-  claim any draw(_, drawn) returned _ { identical(drawn, stroke) }
+fn paint_halo(pen: Pen, lit: LitBranch, thinness: F64) {
+  claim any draw(_, drawn) returned _ { identical(drawn, lit) }
 
-  strength = strength_of(stroke)
+  strength = strength_of(lit)
   pen.line_width = mix(0.011, 0.042, thinness) * (0.35 + 0.65 * strength)
   pen.stroke_style =
-    shading(pen, stroke, thinness, 0.0, (0.05 + 0.28 * strength) * mix(1.25, 0.7, thinness))
-  draw(pen, stroke)
-  if stroke.last_shell() == glass_shell {
-    foot = stroke.end()
+    shading(pen, lit, thinness, 0.0, (0.05 + 0.28 * strength) * mix(1.25, 0.7, thinness))
+  draw(pen, lit)
+  if lit.last_shell() == glass_shell {
+    foot = lit.end()
     glow(pen, foot.x, foot.y, mix(0.035, 0.11, thinness), sprite_red, 0.4 * strength)
   }
 }
 
-// The broad, faint light that fills the globe round a bright stroke.
-fn paint_aura(pen: Pen, stroke: Stroke, thinness: F64) {
+// The broad, faint light that fills the globe round a bright branch.
+fn paint_aura(pen: Pen, lit: LitBranch, thinness: F64) {
   pen.line_width = mix(0.24, 0.34, thinness)
-  opacity = F64(stroke.units) / 26.0 * mix(0.05, 0.08, thinness)
-  pen.stroke_style = color_at((stroke.first_shell + stroke.last_shell()) / 2, thinness).css(opacity)
-  draw(pen, stroke)
+  opacity = F64(lit.units) / 26.0 * mix(0.05, 0.08, thinness)
+  pen.stroke_style = color_at((lit.first_shell + lit.last_shell()) / 2, thinness).css(opacity)
+  draw(pen, lit)
 }
 
 // The more of the current goes one way, the more it lights up that side of the globe.
@@ -163,7 +163,7 @@ fn paint_flush(pen: Pen, globe: Globe, thinness: F64) {
 fn paint_afterglow(pen: Pen, globe: Globe, thinness: F64) {
   claim after paint_trail(_, _, _) returned _ { fade(_, _) returned _ }
 
-  // The faintest lit stroke is more than twice as opaque as this.
+  // The faintest lit branch is more than twice as opaque as this.
   claim before fade(_, opacity) { opacity <= 0.12 }
 
   for filament in globe.filaments {
@@ -197,12 +197,12 @@ fn trace_tree(pen: Pen, start: Point, branch: Branch) {
   for fork in branch.forks { trace_tree(pen, branch.end(), fork) }
 }
 
-fn shading(pen: Pen, stroke: Stroke, thinness: F64, paleness: F64, opacity: F64) -> CanvasGradient {
-  (from, to) = (stroke.start, stroke.end())
+fn shading(pen: Pen, lit: LitBranch, thinness: F64, paleness: F64, opacity: F64) -> CanvasGradient {
+  (from, to) = (lit.start, lit.end())
 
   // A gradient of no length paints nothing, so its far end is nudged.
   gradient = pen.create_linear_gradient(from.x, from.y, to.x + 0.0001, to.y)
-  for (offset, shell) in [(0, stroke.first_shell - 1), (1, stroke.last_shell())] {
+  for (offset, shell) in [(0, lit.first_shell - 1), (1, lit.last_shell())] {
     color = color_at(shell, thinness).toward(white_heat, paleness)
     gradient.add_color_stop(offset, color.css(opacity))
   }
@@ -210,13 +210,13 @@ fn shading(pen: Pen, stroke: Stroke, thinness: F64, paleness: F64, opacity: F64)
   gradient
 }
 
-fn draw(pen: Pen, stroke: Stroke) {
+fn draw(pen: Pen, lit: LitBranch) {
   claim any trace(_, start, points) returned _ {
-    identical(start, stroke.start) and identical(points, stroke.points[..])
+    identical(start, lit.start) and identical(points, lit.points[..])
   }
 
   pen.begin_path()
-  trace(pen, stroke.start, stroke.points)
+  trace(pen, lit.start, lit.points)
   pen.stroke()
 }
 
