@@ -126,7 +126,7 @@ try {
   const tabs = [first, await open_tab()];
   await Promise.all(tabs.map((tab) => tab.run(stop_in_a_sprite)));
   for (const tab of tabs) {
-    await tab.run(({ texts, until }) => until(() => texts(".album .facts").length === 11));
+    await tab.run(({ texts, until }) => until(() => texts(".logbook .facts").length === 11));
   }
 
   const instant = Date.now() + 500;
@@ -137,7 +137,7 @@ try {
     "The logbook is full. Delete one of its 12 first.",
   ]);
   for (const tab of tabs) {
-    await tab.run(({ texts, until }) => until(() => texts(".album .facts").length === 12));
+    await tab.run(({ texts, until }) => until(() => texts(".logbook .facts").length === 12));
   }
 } finally {
   clearTimeout(deadline);

@@ -2,7 +2,6 @@ import widgets/dialog
 import widgets/toasts
 import widgets/tooltips
 import ./about { About, AboutButton }
-import ./album { Album, AlbumButton }
 import ./catcher
 import ./chance { Chance, FreshChance }
 import ./commands
@@ -12,6 +11,7 @@ import ./controls {
 }
 import ./deleting
 import ./guide { Guide }
+import ./logbook_view { Logbook, LogbookButton }
 import ./meter { Meter }
 import ./scenery { Scenery }
 import ./shelf { BrowserShelf, Shelf }
@@ -57,7 +57,7 @@ view Page() {
           <div class="strip">
             <StrikeButton/>
             <CatchButton/>
-            <AlbumButton/>
+            <LogbookButton/>
           </div>
         </div>
         <CatchAnswer/>
@@ -66,7 +66,7 @@ view Page() {
       <GasControl/>
       <Guide/>
       <Meter/>
-      <Album/>
+      <Logbook/>
     </div>
     <About/>
     <dialog.ConfirmDialog/>

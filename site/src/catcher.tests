@@ -81,7 +81,7 @@ test "a catch has the kind that the stroke fixed and the gas as it is, and the n
   tab.double_click("Catch")
   wait(100ms)
   expect answer(tab) == already_caught
-  expect tab.texts(css(".album strong")) == ["Blue jet", "Jellyfish"]
+  expect tab.texts(css(".logbook strong")) == ["Blue jet", "Jellyfish"]
   expect catches(tab).all(facts => facts.contains(" units at 40 km "))
 }
 

@@ -36,7 +36,7 @@ test "a catch can be deleted by the keys alone" {
   for key in ["tab", "tab", "tab", "enter", "tab", "enter"] { tab.press(key) }
 
   expect catches(tab) == ["Angel 200 units at 80 km Jan 1, 2020, 12:00:00 PM"]
-  expect tab.is_focused(css(".album"))
+  expect tab.is_focused(css(".logbook"))
 }
 
 test "a damaged catch can be deleted" {
@@ -45,7 +45,7 @@ test "a damaged catch can be deleted" {
   tab.store_file("catch/torn", "torn")
   tab.click("Delete the damaged catch")
   tab.click("Delete")
-  expect tab.stored_file("catch/torn") is none and tab.count(css(".album li")) == 1
+  expect tab.stored_file("catch/torn") is none and tab.count(css(".logbook li")) == 1
 }
 
 test "a catch that the browser won't delete stays, and the page says so"
@@ -70,7 +70,7 @@ test "Delete's question leaves me in the logbook, whichever way I answer" {
 
     expect scroll_position(tab) == start and tab.count(css("dialog")) == 1
     if is_by_keys { tab.press_in(reply, "enter") } else { screen.press(tab, reply) }
-    expect screen.shows(tab, css(".album")) and screen.shows(tab, css(":focus"))
+    expect screen.shows(tab, css(".logbook")) and screen.shows(tab, css(":focus"))
     if reply == "Cancel" { expect scroll_position(tab) == start }
   }
 
@@ -83,10 +83,10 @@ test "a deletion moves me no further than it shortens the page, and the focus is
   tab = screen.open_logbook(12)
   for row in [12, 6, 1] {
     tab.hover(delete_button(row))
-    (start, before) = (scroll_position(tab), tab.bounding_box(css(".album")))
+    (start, before) = (scroll_position(tab), tab.bounding_box(css(".logbook")))
     tab.press_in(delete_button(row), "enter")
     tab.press_in("Delete", "enter")
-    after = tab.bounding_box(css(".album:focus-visible"))
+    after = tab.bounding_box(css(".logbook:focus-visible"))
     expect after.height < before.height
     expect (scroll_position(tab) - start).abs() <= before.height - after.height + 1.0
     expect after.y < F64(screen.height) - 20.0 and after.y + after.height > 20.0
@@ -137,7 +137,7 @@ test "an enlarged catch stays open while another is deleted, and closes when it 
   first.type("Thin the gas", "88")
   for meddling in [Meddling.raise_sprite, Meddling.catch_sprite] { meddling.follow(first) }
 
-  expect second.texts(css(".album strong")) == ["Jellyfish", "Carrot"]
+  expect second.texts(css(".logbook strong")) == ["Jellyfish", "Carrot"]
   second.click(thumbnail(2))
   delete_catch(first, 1)
   expect second.texts(css("dialog strong")) == ["Carrot"]
@@ -196,7 +196,8 @@ test "a catch that one tab deletes from a full logbook makes room for another ta
   first.click("Delete the Angel of Jan 1, 2020, 12:00:00 PM")
   first.click("Delete")
   expect catches(second) == logbook[..11] and try_catch(second) == caught("Carrot")
-  expect first.texts(css(".album strong")) == ["Carrot", "Carrot"] + List<Text>.filled(10, "Angel")
+  expect first.texts(css(".logbook strong"))
+    == ["Carrot", "Carrot"] + List<Text>.filled(10, "Angel")
 }
 
 test "a file is deleted only if it still holds what the question named" {

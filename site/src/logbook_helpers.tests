@@ -23,7 +23,7 @@ pub fn try_catch(tab: BrowserTab) -> Text {
   answer(tab)
 }
 
-pub fn catches(tab: BrowserTab) -> List<Text> { tab.texts(css(".album .facts")) }
+pub fn catches(tab: BrowserTab) -> List<Text> { tab.texts(css(".logbook .facts")) }
 
 pub fn catch_count(tab: BrowserTab) -> Text { tab.texts(css(".catch-count")).join("") }
 
@@ -34,7 +34,7 @@ pub fn marks(tab: BrowserTab) -> List<Text> {
 }
 
 // The logbook's rows are numbered from 1, which is the newest.
-fn in_row(row: Int, control: Str) -> Text { css(".album li:nth-child({row}) {control}") }
+fn in_row(row: Int, control: Str) -> Text { css(".logbook li:nth-child({row}) {control}") }
 
 pub fn thumbnail(row: Int) -> Text { in_row(row, ".thumbnail") }
 

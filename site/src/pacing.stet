@@ -7,7 +7,7 @@ import ./species { species_of }
 pub var pace: Pace = if Window.matches_media("(prefers-reduced-motion: reduce)") {
   :slow
 } else {
-  :full
+  :live
 }
 
 // The pace that time goes on at, if it has been stopped.
@@ -23,7 +23,7 @@ pub fn set_pace(chosen: Pace) {
 }
 
 pub fn toggle_slow() {
-  set_pace(if @pace == :slow { :full } else { :slow })
+  set_pace(if @pace == :slow { :live } else { :slow })
 }
 
 pub fn toggle_still() {

@@ -25,13 +25,13 @@ var is_flash_spent = false
 live wanted_sky: Sky = match desk.sprite {
   some(sprite) => :stroke(sprite)
   none if desk.watch.is_on or @is_flash_spent => :dark
-  none => :distant(@flash, pacing.pace == :full)
+  none => :distant(@flash, pacing.pace == :live)
 }
 
 var sky = @wanted_sky
 
 task keep_flashing {
-  run while pacing.pace == :full and not desk.watch.is_on
+  run while pacing.pace == :live and not desk.watch.is_on
 
   loop {
     await sleep(time_between_flashes)

@@ -34,4 +34,4 @@ pub fn Screen.shows(self, tab: BrowserTab, target: Str) -> Bool {
 }
 
 // This changes if either the page or the panel scrolls.
-pub fn scroll_position(tab: BrowserTab) -> F64 { tab.bounding_box(css(".album h2")).y }
+pub fn scroll_position(tab: BrowserTab) -> F64 { tab.bounding_box(css(".logbook h2")).y }

@@ -1,7 +1,7 @@
-.album { scroll-margin: 0.75rem }
+.logbook { scroll-margin: 0.75rem }
 
 /* It gets the focus when a catch is deleted, which someone who uses the keys has to see. */
-.album:focus-visible {
+.logbook:focus-visible {
   border-radius: 0.25rem;
   outline: 2px solid var(--ring);
   outline-offset: 0.4rem;

@@ -8,23 +8,23 @@ import ./logbook { Catch, Entry, count_catches, most_catches }
 import ./saved_catches
 
 // The logbook is at the foot of the panel, which may be out of sight.
-pub view AlbumButton() {
-  <button class="icon" aria-label="Go to the logbook" data-tip="Logbook" on.click={go_to_album()}>
+pub view LogbookButton() {
+  <button class="icon" aria-label="Go to the logbook" data-tip="Logbook" on.click={go_to_logbook()}>
     <Icon name={icons.book_image}/>
   </button>
 }
 
-fn go_to_album() {
+fn go_to_logbook() {
   Window.focus("logbook")
   Window.scroll_to("logbook")
 }
 
-pub view Album() {
+pub view Logbook() {
   live entries = saved_catches.entries
 
-  <section id="logbook" class="album" aria-labelledby="album-title" tabindex="-1">
+  <section id="logbook" class="logbook" aria-labelledby="logbook-title" tabindex="-1">
     <div class="heading">
-      <h2 id="album-title">"Logbook"</h2>
+      <h2 id="logbook-title">"Logbook"</h2>
       <span class="note catch-count">"{count_catches(@entries)} of {most_catches} catches"</span>
     </div>
     if @entries.is_empty() {

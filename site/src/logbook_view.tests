@@ -10,7 +10,7 @@ test "a catch can be reached, enlarged and downloaded by the keys alone" {
   tab = open_globe()
   store_old_catches(tab, 2)
   tab.press_in("Go to the logbook", "enter")
-  expect tab.bounding_box(css(".album h2")).y < 600.0
+  expect tab.bounding_box(css(".logbook h2")).y < 600.0
   for key in ["tab", "enter"] { tab.press(key) }
 
   wait(300ms)
