@@ -11,7 +11,7 @@ var outcome: Outcome? = none
 
 // A refusal would pass for one of any sprite that has come since the press.
 pub live words: Text = match @outcome {
-  some(:caught(kind)) => "Caught! The {kind.title} is in the logbook, below."
+  some(:caught(species)) => "Caught! The {species.title} is in the logbook, below."
   some(:refused(reason, strokes)) if strokes == desk.watch.strokes => words_for(reason)
   else => ""
 }

@@ -1,7 +1,7 @@
 import time
 
 const noon = time.parse("2027-03-01T12:00:00Z") else panic("that's a time")
-const carrot = Catch { kind: :carrot, units: 301, altitude: 72, at: noon }
+const carrot = Catch { species: :carrot, units: 301, altitude: 72, at: noon }
 
 test "a catch reads back as it was written" (png: List<u8>, ms: u32, units: u8) {
   record = Catch { ..carrot, units, at: noon + Duration.from_ms(ms) }
@@ -26,4 +26,12 @@ test "a sound file with a record that makes no sense is damaged too" {
     bytes = concat([crc.crc32(0, body).be_bytes(), body])
     expect (read(bytes) is not none) == is_readable
   }
+}
+
+test "a file that an earlier version saved still reads, and is written just the same" {
+  line = `{"kind":"blue_jet","units":301,"altitude":72,"at":"2027-03-01T12:00:00.000Z"}`
+  saved = concat(["sL!h", line, "\npicture"])
+  record = Catch { ..carrot, species: :blue_jet }
+  expect read(saved) is some((found, picture)) and found == record and picture == "picture".bytes
+  expect write(record, "picture") == saved
 }

@@ -20,7 +20,7 @@ var visit = page.uuid()
 pub fn catch_sprite() {
   sprite = desk.sprite else return catch_answer.say(:refused(:no_sprite, desk.watch.strokes))
   units = meter.tally_now().units_to(:storm)
-  record = Catch { kind: sprite.kind, units, altitude: desk.altitude, at: Clock.now() }
+  record = Catch { species: sprite.species, units, altitude: desk.altitude, at: Clock.now() }
   keep(SpriteId { visit: @visit, stroke: sprite.stroke }, record, stage.snapshot())
 }
 
@@ -32,7 +32,7 @@ action keep(sprite: SpriteId, record: Catch, picture: HTMLCanvasElement?) {
     saved_catches.refresh()
     catch_answer.say(match refused {
       some(reason) => :refused(reason, sprite.stroke)
-      none => :caught(record.kind)
+      none => :caught(record.species)
     })
   })
 }

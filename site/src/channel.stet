@@ -74,13 +74,13 @@ data Station { at: Point, slack: F64 }
 
 pub type Channel { stations: List<Station> } where stations.size == glass_shell + 1
 
-const shapes: List<List<Channel>> = Species.all.map(species => {
+const channels_by_species: List<List<Channel>> = Species.all.map(species => {
   sketches(species).flat_map(sketch => [sketch.dig(1.0), sketch.dig(-1.0)])
 })
 
-// The channel that a shape has for filament number `strand`.
+// The channel that a species has for filament number `strand`.
 pub fn channel_of(species: Species, strand: Int) -> read Channel? {
-  (try shapes.get(Int(species))).get(strand)
+  (try channels_by_species.get(Int(species))).get(strand)
 }
 
 // Spaces the shells evenly along the curve, except that it can't run ahead of them. Where it turns

@@ -10,7 +10,7 @@ const frame = 0.05
 fn run(edit globe: Globe, edit glass: Glass, species: Species, frames: Int) {
   for _ in 0..frames {
     glass.hold(frame)
-    globe.advance(glass.contacts(), thinness_at(species.altitude), frame, shape: species)
+    globe.advance(glass.contacts(), thinness_at(species.altitude), frame, species: species)
   }
 }
 

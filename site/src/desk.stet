@@ -14,7 +14,8 @@ pub var hands = Hands()
 pub var altitude: Altitude = 72
 pub var undo = Undo()
 
-pub live species = species_of(@hands.glass, @altitude)
+// The one that the guide shows as chosen.
+pub live chosen_species = species_of(@hands.glass, @altitude)
 pub live sprite = @watch.sprite()
 
 pub fn set_altitude(km: Altitude) { @altitude = km }
@@ -47,7 +48,7 @@ pub fn pass_time(seconds: F64) {
     Clock.monotonic(),
   )
 
-  // The storm's sprite takes over from the guide's shape while it lasts.
-  shape = @sprite?.kind else @species
-  @globe.advance(@hands.glass.contacts(), thinness_at(@altitude), seconds, shape: shape)
+  // The storm's sprite takes over from the guide's species while it lasts.
+  species = @sprite?.species else @chosen_species
+  @globe.advance(@hands.glass.contacts(), thinness_at(@altitude), seconds, species: species)
 }

@@ -10,7 +10,7 @@ import ./species { Species }
 // All that the filaments feel at one moment. `charges` has the place where each of them lands.
 pub data Field {
   contacts: List<Contact> = [],
-  shape: Species? = none,
+  species: Species? = none,
   charges: List<Point> = [],
   thinness: F64 = 0.5,
   time: F64 = 0.0,
@@ -40,10 +40,10 @@ fn strongest(near: [Contact], landing: Point) -> Contact? {
   near.min_by(contact => (contact.material != :finger, distance(contact.at, landing)))
 }
 
-// The channel that the field's shape has for filament number `strand`. A finger smooths the shape
+// The channel that the field's species has for filament number `strand`. A finger smooths the shape
 // away as its grip grows.
 pub fn Field.channel(self, strand: Int) -> read Channel? {
-  species = try @shape
+  species = try @species
   if @grip() < 1.0 { channel_of(species, strand) } else { none }
 }
 

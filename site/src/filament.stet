@@ -122,7 +122,7 @@ fn Filament.propose(
   // Foil can't beat a sprite's shape, so a try at it would be one less at a finger.
   in_reach = field.contacts.filter(contact => {
     would_fray = has_finger and (contact == attractor or contact.material == :foil)
-    is_outshone = field.shape is not none and contact.material == :foil
+    is_outshone = field.species is not none and contact.material == :foil
     distance(contact.at, landing) < contact.reach() and not would_fray and not is_outshone
   })
 

@@ -36,14 +36,14 @@ pub fn Globe.new(seed: Int) -> Globe {
   Globe { units: share(supply, conductances(filaments, field)), filaments, field, rng }
 }
 
-// Lets a moment pass. This is the only code that changes a globe. `shape` is the sprite that
-// bends the field, if one does.
+// Lets a moment pass. This is the only code that changes a globe. `species` is the one whose
+// shape the field is bent into, if any.
 pub fn Globe.advance(
   edit self,
   contacts: [Contact],
   thinness: F64,
   seconds: F64,
-  shape: Species? = none,
+  species: Species? = none,
 ) {
   // A panic here would stop the animation for good.
   claim never panics except ["deep recursion"]
@@ -51,7 +51,7 @@ pub fn Globe.advance(
 
   // The claims below go by this field, so it has to be the one that the player has set up.
   claim identical(@field.contacts[..], contacts) and identical(@field.thinness, thinness)
-  claim @field.shape == shape
+  claim @field.species == species
 
   // A filament that has moved conducts better than it would if it had stayed.
   claim every strand, now in @filaments {
@@ -76,7 +76,7 @@ pub fn Globe.advance(
   charges = @filaments.map(filament => filament.path.landing())
   @field = Field {
     contacts: contacts.list(),
-    shape,
+    species,
     charges,
     thinness,
     time: @field.time + seconds,

@@ -3,7 +3,7 @@ import browser
 import icons { Icon }
 import ./desk
 import ./guide_memory
-import ./logbook { has_kind }
+import ./logbook { has_species }
 import ./paint/sprites { paint_portrait }
 import ./saved_catches
 import ./species { Species }
@@ -18,7 +18,7 @@ pub view Guide() {
     </div>
     <p class="note fact" role="status">
       {
-        desk.species?.fact
+        desk.chosen_species?.fact
           else "Each lays the foil and sets the gas for a real shape. Press it again to get yours back."
       }
     </p>
@@ -29,7 +29,7 @@ view GuideEntry(species: Species) {
   <div class="entry">
     <button
       class="small"
-      aria-pressed={desk.species == species}
+      aria-pressed={desk.chosen_species == species}
       on.click={guide_memory.coax(species)}
     >
       <canvas
@@ -40,7 +40,7 @@ view GuideEntry(species: Species) {
       ></canvas>
       {species.title}
     </button>
-    if has_kind(saved_catches.entries, species) {
+    if has_species(saved_catches.entries, species) {
       <span class="mark" role="img" aria-label="{species.title} is in the logbook">
         <Icon name={icons.check}/>
       </span>

@@ -125,14 +125,14 @@ test "a shape that's mended in Still stays chosen, and gives back the foil that 
 }
 
 test "a nudge of the gas ends a shape, but doesn't make its foil mine" {
-  (title, shape) = each(("Jellyfish", "7 pieces, 88 km"), ("Angel", "5 pieces, 78 km"))
+  (title, layout) = each(("Jellyfish", "7 pieces, 88 km"), ("Angel", "5 pieces, 78 km"))
   tab = open_globe()
   lay_my_layout(tab)
   tab.click("Jellyfish")
   tab.press("[")
   expect shown_layout(tab) == "None, 7 pieces, 83 km"
   tab.click(title)
-  expect shown_layout(tab) == "{title}, {shape}"
+  expect shown_layout(tab) == "{title}, {layout}"
   tab.click(title)
   expect_my_layout(tab)
 }

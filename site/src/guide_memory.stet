@@ -9,7 +9,7 @@ data Layout { foils: Foils, altitude: Altitude }
 // The player's own foil, and the gas that it had, when the guide last replaced them.
 var own_layout = Layout { foils: [], altitude: desk.altitude }
 
-// Choosing the shape that's already chosen takes the guide's foil and gas away again.
+// Choosing the species that's already chosen takes the guide's foil and gas away again.
 pub fn coax(wanted: Species) {
   // The player's foil is kept, with the gas that it had, and the guide's never takes its place.
   claim if has_guide_foil(old desk.hands.glass) {
@@ -23,7 +23,7 @@ pub fn coax(wanted: Species) {
     identical(desk.hands.glass.foils, @own_layout.foils) and desk.altitude == @own_layout.altitude
   }
 
-  if desk.species == wanted {
+  if desk.chosen_species == wanted {
     desk.change_hands(hands => hands.bring_back_foil(@own_layout.foils))
     desk.set_altitude(@own_layout.altitude)
     return

@@ -22,20 +22,20 @@ type Step =
 
 data Layout { pieces: List<Spot> = [], km: Altitude = 72 }
 
-// `untouched` is the shape that laid the foil, until the player changes a piece.
+// `untouched` is the species that laid the foil, until the player changes a piece.
 data Model { now: Layout = Layout {}, mine: Layout = Layout {}, untouched: Species? = none }
 
 fn Model.chosen(self) -> Species? {
-  shape = try @untouched
-  if shape.altitude == @now.km { shape } else { none }
+  species = try @untouched
+  if species.altitude == @now.km { species } else { none }
 }
 
-fn Model.press_guide(edit self, tab: BrowserTab, shape: Species) {
-  tab.click(shape.title)
-  if @chosen() == shape {
+fn Model.press_guide(edit self, tab: BrowserTab, species: Species) {
+  tab.click(species.title)
+  if @chosen() == species {
     (@now, @untouched) = (@mine, none)
   } else {
-    (@now, @untouched) = (Layout { pieces: shape.foil(), km: shape.altitude }, shape)
+    (@now, @untouched) = (Layout { pieces: species.foil(), km: species.altitude }, species)
   }
 }
 
@@ -46,8 +46,8 @@ const clearings = List.filled_by(9, i => Spot { x: 0.3 * F64(i % 3 - 1), y: 0.3 
 fn Model.follow(edit self, tab: BrowserTab, step: Step) {
   free = clearings.first_where(at => not @now.pieces.has(at)) else panic("there are only 8 pieces")
   match step {
-    :guide(shape) => @press_guide(tab, shape)
-    :guide_twice(shape) => for _ in 0..2 { @press_guide(tab, shape) }
+    :guide(species) => @press_guide(tab, species)
+    :guide_twice(species) => for _ in 0..2 { @press_guide(tab, species) }
     :gas(km) => {
       tab.type("Thin the gas", "{km}")
       @now.km = km
@@ -84,12 +84,12 @@ fn Model.follow(edit self, tab: BrowserTab, step: Step) {
 
 // Presses of the guide and changes of the gas come most often, since it takes several to go wrong.
 fn draw_step(edit rng: Rng) -> Step {
-  shape = Species.all[rng.below(Species.all.size)]
+  species = Species.all[rng.below(Species.all.size)]
   match rng.below(16) {
-    0..=2 => :guide(shape)
-    3..=4 => :guide_twice(shape)
+    0..=2 => :guide(species)
+    3..=4 => :guide_twice(species)
     5..=6 => :gas(40 + rng.below(51))
-    7 => :gas(shape.altitude)
+    7 => :gas(species.altitude)
     8..=10 => :pace(Pace.all[rng.below(Pace.all.size)])
     11 => :touch
     12 => :add_piece

@@ -10,7 +10,7 @@ type Deed =
   | lay_foil(x: i8, y: i8)
   | set_gas(u8)
   | wait(milliseconds: u8)
-  | set_shape(Species?)
+  | set_species(Species?)
 
 fn units_from(lit_branches: [LitBranch], source: Int) -> Int {
   lit_branches.filter(lit => lit.source == source).sum(lit => Int(lit.units))
@@ -64,7 +64,7 @@ type Session {
   glass: Glass = Glass(),
   thinness: F64 = 0.5,
   seconds: F64 = 0.03,
-  shape: Species? = none,
+  species: Species? = none,
 }
 
 fn Session.obey(edit self, deed: Deed) {
@@ -75,12 +75,12 @@ fn Session.obey(edit self, deed: Deed) {
     :lay_foil(x, y) => _ = @glass.lay_foil(place(x, y))
     :set_gas(level) => @thinness = F64(level) / 255.0
     :wait(milliseconds) => @seconds = F64(milliseconds % 50) / 1000.0
-    :set_shape(shape) => @shape = shape
+    :set_species(species) => @species = species
   }
 }
 
 fn Session.advance(edit self) {
-  @globe.advance(@glass.contacts(), @thinness, @seconds, shape: @shape)
+  @globe.advance(@glass.contacts(), @thinness, @seconds, species: @species)
 }
 
 fn place(x: i8, y: i8) -> Point { on_near_glass(F64(x) / 100.0, F64(y) / 100.0) }
@@ -110,8 +110,8 @@ test "the same holds through a minute of play" {
       2 | 3 | 4 => :lift(pointer)
       5 => :lay_foil(x, y)
       6 => :set_gas(u8(rng.below(256)))
-      7 | 8 => :set_shape(rng.choice(Species.all))
-      9 => :set_shape(none)
+      7 | 8 => :set_species(rng.choice(Species.all))
+      9 => :set_species(none)
       else => :wait(49)
     })
 

@@ -10,10 +10,15 @@ pub const most_catches = 12
 pub const least_units = 180
 
 // `altitude` is the gas when it was caught, which may not be the gas that raised it.
-pub data Catch { kind: Species, units: Units, altitude: Altitude, at: Moment }
-Catch is Json { is_saved = true }
+pub data Catch { species: Species, units: Units, altitude: Altitude, at: Moment }
 
-pub fn Catch.file_name(self) -> Text { "sprite-{@kind.name}-{@at}.png".replace(":", "-") }
+// The catches that are already saved call their species "kind".
+Catch is Json {
+  is_saved = true
+  species as "kind"
+}
+
+pub fn Catch.file_name(self) -> Text { "sprite-{@species.name}-{@at}.png".replace(":", "-") }
 
 // One of the logbook's files, as it was last read. On the page its picture is a File, which no rule
 // looks at, and which a test can't make.
@@ -67,6 +72,6 @@ pub fn newest_first<Picture: Copy>(entries: [Entry<Picture>]) -> List<Entry<Pict
   oldest_first.reversed()
 }
 
-pub fn has_kind<Picture>(entries: [Entry<Picture>], species: Species) -> Bool {
-  entries.any(entry => entry.record()?.kind == species)
+pub fn has_species<Picture>(entries: [Entry<Picture>], species: Species) -> Bool {
+  entries.any(entry => entry.record()?.species == species)
 }

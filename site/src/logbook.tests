@@ -2,7 +2,7 @@ fn label(key: Str) -> Label { Label { key, size: 0, written: 0.0 } }
 
 fn entry(key: Str, ms: Int) -> Entry<Text> {
   at = Moment.checked_from_ms(ms) else panic("that's no time")
-  record = Catch { kind: :angel, units: 200, altitude: 80, at }
+  record = Catch { species: :angel, units: 200, altitude: 80, at }
   Entry { label: label(key), contents: :whole(record, "picture") }
 }
 
@@ -31,7 +31,7 @@ test "the first reason that applies is the one that's given" {
 test "a damaged catch takes no room and marks no kind, but isn't written over" {
   expect refusal(uncaught, 360, entries(11) + [damaged]) is none
   expect refusal(sprite(50), 360, [damaged]) == :already_caught
-  expect Species.all.filter(species => has_kind([damaged, entry("a", 0)], species)) == [:angel]
+  expect Species.all.filter(species => has_species([damaged, entry("a", 0)], species)) == [:angel]
 }
 
 test "the newest comes first, even if its date is far off, and a tie loses neither" {

@@ -54,7 +54,7 @@ const dot =
 pub fn old_catch(day: Int) -> List<u8> {
   at = Moment.from_ms(1_577_880_000_000) + 24h * (day - 1)
   png = codec.from_base64(dot) else panic("that isn't base64")
-  catch_file.write(Catch { kind: :angel, units: 200, altitude: 80, at }, png)
+  catch_file.write(Catch { species: :angel, units: 200, altitude: 80, at }, png)
 }
 
 pub fn store_old_catches(tab: BrowserTab, count: Int) {

@@ -60,7 +60,7 @@ view CatchRow(record: Catch, picture: File) {
     <img file={picture} alt=""/>
   </button>
   <p class="facts">
-    <strong>{record.kind.title}</strong>
+    <strong>{record.species.title}</strong>
     <span class="note">{figures_of(record)}</span>
     <span class="note">{date_of(record)}</span>
   </p>
@@ -78,10 +78,10 @@ view CatchRow(record: Catch, picture: File) {
 }
 
 view Enlargement(record: Catch, picture: File, on.close) {
-  <dialog.Dialog class="enlargement" aria-label={record.kind.title} on.close={on.close()}>
+  <dialog.Dialog class="enlargement" aria-label={record.species.title} on.close={on.close()}>
     <header>
       <p class="caption">
-        <strong>{record.kind.title}</strong>
+        <strong>{record.species.title}</strong>
         <span class="note">"{figures_of(record)}, {date_of(record)}"</span>
       </p>
       <button
@@ -113,7 +113,7 @@ view DeleteButton(entry: Entry<File>, name: Str) {
   </button>
 }
 
-fn name_of(record: Catch) -> Text { "the {record.kind.title} of {date_of(record)}" }
+fn name_of(record: Catch) -> Text { "the {record.species.title} of {date_of(record)}" }
 
 fn figures_of(record: Catch) -> Text { "{record.units} units at {record.altitude} km" }
 

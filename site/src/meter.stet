@@ -17,7 +17,7 @@ task keep_up {
 pub fn update() { @tally = tally_now() }
 
 pub fn tally_now() -> Tally {
-  Tally.of(desk.globe, desk.hands.glass, sprite: desk.sprite?.kind)
+  Tally.of(desk.globe, desk.hands.glass, storm_species: desk.sprite?.species)
 }
 
 pub view Meter() {

@@ -96,12 +96,14 @@ view Stroke(sprite: Sprite) {
     on.mount={if element.get_context("2d") is some(pen) { storm.paint_lit_cloud(pen) }}
   ></canvas>
   <canvas
-    class="sprite sprite-{sprite.kind.name}"
+    class="sprite sprite-{sprite.species.name}"
     style.opacity={(1.0 - @age.powi(6)).round_to(2)}
     width="360"
     height="360"
     on.mount={
-      if element.get_context("2d") is some(pen) { paint_portrait(pen, sprite.kind, sprite.stroke) }
+      if element.get_context("2d") is some(pen) {
+        paint_portrait(pen, sprite.species, sprite.stroke)
+      }
     }
   ></canvas>
 }

@@ -1,4 +1,5 @@
-// Shapes that are seen above real storms, and the foil and gas that coax the globe into each.
+// The species of sprite that are seen above real storms, and the foil and gas that coax the globe
+// into the shape of each. The page's words for a species are "kind" and "shape".
 import ./frame { Spot }
 import ./gas { Altitude }
 import ./glass { Glass }
@@ -10,7 +11,7 @@ pub table Species | title: Str  | altitude: Altitude | fact: Str {
   blue_jet        | "Blue jet"  | 40                 | "A blue jet is a sprite's cousin. It sprays up from the cloud top, through thicker air."
 }
 
-// The pieces lie where the shape's channels end.
+// The pieces lie where its channels end.
 pub fn Species.foil(self) -> List<Spot> {
   match self {
     :jellyfish => [Spot { x: 0.0, y: 0.78 }] + near_rim([232.0, 247.0, 262.0, 278.0, 293.0, 308.0])
@@ -25,13 +26,13 @@ pub fn species_of(glass: Glass, altitude: Altitude) -> Species? {
   Species.all.first_where(species => species.altitude == altitude and species.is_laid_on(glass))
 }
 
-// Whether the foil is just as the guide lays it for some shape, whatever the gas.
+// Whether the foil is just as the guide lays it for some species, whatever the gas.
 pub fn has_guide_foil(glass: Glass) -> Bool {
   Species.all.any(species => species.is_laid_on(glass))
 }
 
-// Whether the glass has this shape's pieces and no others. They may be in any order, since Still
-// can change that.
+// Whether the glass has the pieces of this species and no others. They may be in any order, since
+// Still can change that.
 pub fn Species.is_laid_on(self, glass: Glass) -> Bool {
   places = @foil().map(spot => spot.on_glass())
   glass.foils.size == places.size and places.all(at => glass.foils.any(foil => foil.at == at))

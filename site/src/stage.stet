@@ -78,7 +78,7 @@ pub view Stage() {
     on.contextmenu={event.prevent_default()}
     on.mount={await animate(element)}
   ></canvas>
-  <p class="sprite-name" role="status">{desk.sprite?.kind.title else ""}</p>
+  <p class="sprite-name" role="status">{desk.sprite?.species.title else ""}</p>
   if not pointers.has_touched_globe and desk.sprite is none {
     <p class="invitation">
       if pointers.tool == :finger {

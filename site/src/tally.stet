@@ -22,13 +22,13 @@ pub data Tally { readings: List<Reading> }
 
 // This goes by the glass and the storm's sprite, and not by the globe's field, which is out of date
 // while time is stopped.
-pub fn Tally.of(globe: Globe, glass: Glass, sprite: Species? = none) -> Tally {
+pub fn Tally.of(globe: Globe, glass: Glass, storm_species: Species? = none) -> Tally {
   claim result.readings.map(reading => Int(reading.units)) == globe.units
   claim every strand, reading in result.readings {
     end = globe.filaments[strand].path.landing()
     has_finger = any finger in glass.fingers { distance(finger.at, end) < holding_distance }
     has_foil = any foil in glass.foils { distance(foil.at, end) < holding_distance }
-    is_held = is_held_by(sprite, strand, globe.filaments[strand].path)
+    is_held = is_held_by(storm_species, strand, globe.filaments[strand].path)
     reading.outlet
       == if has_finger {
         :finger
@@ -44,28 +44,28 @@ pub fn Tally.of(globe: Globe, glass: Glass, sprite: Species? = none) -> Tally {
   // No current goes to something that isn't there.
   claim if glass.fingers.is_empty() { result.units_to(:finger) == 0 }
   claim if glass.foils.is_empty() { result.units_to(:foil) == 0 }
-  claim if sprite is none { result.units_to(:storm) == 0 }
+  claim if storm_species is none { result.units_to(:storm) == 0 }
 
   contacts = glass.contacts()
   readings = List.filled_by(globe.units.size, strand => {
-    outlet = outlet_of(globe.filaments[strand].path, strand, contacts, sprite)
+    outlet = outlet_of(globe.filaments[strand].path, strand, contacts, storm_species)
     Reading { units: globe.units[strand], outlet }
   })
 
   Tally { readings }
 }
 
-fn outlet_of(path: Branch, strand: Int, contacts: [Contact], sprite: Species?) -> Outlet {
+fn outlet_of(path: Branch, strand: Int, contacts: [Contact], storm_species: Species?) -> Outlet {
   match holder_of(contacts, path.landing())?.material {
     some(:finger) => :finger
-    _ if is_held_by(sprite, strand, path) => :storm
+    _ if is_held_by(storm_species, strand, path) => :storm
     some(:foil) => :foil
     none => :glass
   }
 }
 
-fn is_held_by(sprite: Species?, strand: Int, path: Branch) -> Bool {
-  species = sprite else return false
+fn is_held_by(storm_species: Species?, strand: Int, path: Branch) -> Bool {
+  species = storm_species else return false
   channel_of(species, strand)?.holds(path) else false
 }
 
@@ -76,8 +76,8 @@ fn units_to(readings: [Reading], outlet: Outlet) -> Int {
 }
 
 // The meter's four figures account for the whole supply.
-pub proof fn figures_add_up(globe: Globe, glass: Glass, sprite: Species?) {
-  spec tally = Tally.of(globe, glass, sprite: sprite)
+pub proof fn figures_add_up(globe: Globe, glass: Glass, storm_species: Species?) {
+  spec tally = Tally.of(globe, glass, storm_species: storm_species)
   claim tally.units_to(:finger)
       + tally.units_to(:foil)
       + tally.units_to(:storm)

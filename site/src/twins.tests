@@ -46,7 +46,7 @@ pub fn Twins.run(edit self, frames: Int) {
 pub fn Twins.step_twin(edit self) {
   seconds = 0.05 * @rate
   @glass.hold(seconds)
-  @globe.advance(@glass.contacts(), F64(@km - 40) / 50.0, seconds, shape: @species)
+  @globe.advance(@glass.contacts(), F64(@km - 40) / 50.0, seconds, species: @species)
 }
 
 // Stops time, and checks after a while that each filament has the same current in both.

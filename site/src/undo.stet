@@ -49,7 +49,7 @@ pub fn Undo.after_pace(edit self, pace: Pace, edit hands: Hands, edit watch: Wat
 
 // Treats what has been put back since time stopped as if it had never come off.
 pub fn erase_traces(edit hands: Hands, stopped: Glass) {
-  // This never makes or ends a shape from the guide.
+  // This never changes which of the guide's species is chosen.
   claim every km: Altitude {
     species_of(hands.glass, km) == species_of(old hands.glass, km)
   }

@@ -18,7 +18,7 @@ const longest_wait = 11_900_000
 const rest = 400ms
 
 // `stroke` is the number of the stroke that raised it, which tells it from the visit's others.
-pub data Sprite { stroke: Int, kind: Species }
+pub data Sprite { stroke: Int, species: Species }
 
 // `since_stroke` only counts the time for which the watch has been on. `is_called` says that
 // a stroke has been called, and hasn't come yet.
@@ -92,10 +92,10 @@ pub fn Watch.pass(edit self, lapse: u32, altitude: Altitude, now: MonotonicTime)
   // A call waits for a stroke, which uses it up.
   claim @is_called == (old @is_called and @strokes == old @strokes)
 
-  // Called or not, a stroke raises a sprite of the kind for the gas, and the next is 8 to 12 s
+  // Called or not, a stroke raises a sprite of the species for the gas, and the next is 8 to 12 s
   // away.
   claim if is_due {
-    @sprite() == Sprite { stroke: @strokes, kind: kind_at(altitude) }
+    @sprite() == Sprite { stroke: @strokes, species: species_at(altitude) }
       and @since_stroke == 0
       and 8 * second <= @until_stroke <= 12 * second
   }
@@ -122,7 +122,7 @@ pub fn Watch.pass(edit self, lapse: u32, altitude: Altitude, now: MonotonicTime)
   @is_called = false
   @struck_at = now
   @strokes += 1
-  @raised = Sprite { stroke: @strokes, kind: kind_at(altitude) }
+  @raised = Sprite { stroke: @strokes, species: species_at(altitude) }
   @since_stroke = 0
   @until_stroke = @rng.between(shortest_wait, longest_wait)
 }
@@ -132,12 +132,12 @@ fn Watch.has_rested(self, now: MonotonicTime) -> Bool {
   now - last >= rest
 }
 
-table kind_at(altitude: Altitude) -> Species {
+table species_at(altitude: Altitude) -> Species {
   40..=54 => :blue_jet
   55..=74 => :carrot
   75..=84 => :angel
   else    => :jellyfish
 }
 
-// The guide's gas for a shape is one in which the storm raises that shape.
-claim every species: Species { kind_at(species.altitude) == species }
+// The guide's gas for a species is one in which the storm raises that species.
+claim every species: Species { species_at(species.altitude) == species }

@@ -14,7 +14,7 @@ fn started(seed: Int) -> Watch {
 
 fn clock(ms: Int) -> MonotonicTime { MonotonicTime.distant_past() + Duration.from_ms(ms) }
 
-test kind_at {
+test species_at {
   40 => :blue_jet
   54 => :blue_jet
   55 => :carrot
@@ -49,9 +49,9 @@ test "a sprite keeps its kind when the gas changes, and the next one has the new
   var watch = started(1)
   watch.pass(3_000_000, 88, clock(3000))
   watch.pass(2_000_000, 40, clock(5000))
-  expect watch.sprite() == Sprite { stroke: 1, kind: :jellyfish }
+  expect watch.sprite() == Sprite { stroke: 1, species: :jellyfish }
   watch.pass(10_000_000, 40, clock(15000))
-  expect watch.sprite() == Sprite { stroke: 2, kind: :blue_jet }
+  expect watch.sprite() == Sprite { stroke: 2, species: :blue_jet }
 }
 
 test "a watch that has been reset while off starts afresh, with a sprite that's told from the last" {
@@ -63,7 +63,7 @@ test "a watch that has been reset while off starts afresh, with a sprite that's 
   watch.pass(2_999_999, 72, clock(5999))
   expect watch.sprite() is none
   watch.pass(1, 72, clock(6000))
-  expect watch.sprite() == Sprite { stroke: 2, kind: :carrot }
+  expect watch.sprite() == Sprite { stroke: 2, species: :carrot }
 }
 
 test "a call turns the watch on and is its first stroke, which the next follows by 8 to 12 s" (
@@ -73,11 +73,11 @@ test "a call turns the watch on and is its first stroke, which the next follows 
   watch.call()
   watch.pass(1, 88, clock(0))
   watch.pass(2_999_999, 40, clock(2999))
-  expect watch.is_on and watch.sprite() == Sprite { stroke: 1, kind: :jellyfish }
+  expect watch.is_on and watch.sprite() == Sprite { stroke: 1, species: :jellyfish }
   watch.pass(5_000_000, 40, clock(7999))
   expect watch.sprite() is none and watch.strokes == 1
   watch.pass(4_000_000, 40, clock(11_999))
-  expect watch.sprite() == Sprite { stroke: 2, kind: :blue_jet }
+  expect watch.sprite() == Sprite { stroke: 2, species: :blue_jet }
 }
 
 test "a call that meets a stroke that was due anyway brings no second one" {
@@ -135,11 +135,13 @@ fn Night.pass(edit self, ms: Int) {
   @ms += ms
   @watch.pass(u32(ms * 1000), @km, clock(@ms))
   @glass.hold(seconds)
-  shape = @watch.sprite()?.kind else species_of(@glass, @km)
-  @globe.advance(@glass.contacts(), thinness_at(@km), seconds, shape: shape)
+  species = @watch.sprite()?.species else species_of(@glass, @km)
+  @globe.advance(@glass.contacts(), thinness_at(@km), seconds, species: species)
 }
 
-fn Night.tally(self) -> Tally { Tally.of(@globe, @glass, sprite: @watch.sprite()?.kind) }
+fn Night.tally(self) -> Tally {
+  Tally.of(@globe, @glass, storm_species: @watch.sprite()?.species)
+}
 
 test "on an untouched globe a sprite holds 240 units after a second, whatever the gas becomes" (
   seed: u16,
@@ -160,15 +162,15 @@ test "on an untouched globe a sprite holds 240 units after a second, whatever th
 
 test "a sprite that's called over one of any kind holds 240 units after a second" {
   set_time_limit(120s)
-  (first, second_kind, seed) = (each(Species.all), each(Species.all), each(1..=3))
+  (first, later, seed) = (each(Species.all), each(Species.all), each(1..=3))
   var night = Night(seed, first.altitude)
   for _ in 0..70 + 10 * seed { night.pass(50) }
 
-  night.km = second_kind.altitude
+  night.km = later.altitude
   night.watch.call()
   for frame in 0..60 {
     night.pass(50)
-    expect night.watch.sprite() == Sprite { stroke: 2, kind: second_kind }
+    expect night.watch.sprite() == Sprite { stroke: 2, species: later }
     if frame >= 20 { expect night.tally().units_to(:storm) >= 240 }
   }
 }
@@ -179,7 +181,7 @@ test "a sprite lets its filaments go when it ends" {
   for _ in 0..150 { night.pass(50) }
 
   expect night.tally().units_to(:glass) == 360
-  expect Tally.of(night.globe, Glass(), sprite: kind_at(km)).units_to(:storm) < 120
+  expect Tally.of(night.globe, Glass(), storm_species: species_at(km)).units_to(:storm) < 120
 }
 
 test "a held finger keeps all 360 units through a sprite" {

@@ -1,4 +1,5 @@
-// Paints each kind of sprite as it's seen in the real sky, for the window and for the field guide.
+// Paints each species of sprite as it's seen in the real sky, for the window and for the field
+// guide.
 import browser
 import math { pi }
 import random { Rng }
