@@ -3,7 +3,7 @@
 import math { pi }
 import vectors { Vec2, vec2 }
 import ./path { Branch }
-import ./space { Point, distance, glass_shell, height_of, mix, point, radius_of }
+import ./space { Point, distance, glass_shell, height_of, mix, pinch_toward, point, radius_of }
 import ./species { Species }
 
 // A channel as the viewer sees it, which is a Bézier curve from the center by way of `bends`. Its
@@ -126,8 +126,7 @@ pub fn Channel.stride(self, shell: Int) -> Point { @station(shell).at - @station
 // Moves a point that has strayed from the channel back toward it, by `share` of the way.
 pub fn Channel.pinch(self, at: Point, shell: Int, share: F64) -> Point {
   Station { at: middle, slack } = @station(shell)
-  stray = at - middle
-  if stray.length() <= slack { at } else { at - stray * (share * (1.0 - slack / stray.length())) }
+  pinch_toward(middle, slack, at, share)
 }
 
 // A channel's wall is this thick. Its gas is still easy halfway through.

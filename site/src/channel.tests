@@ -2,6 +2,7 @@ import ./gas { thinness_at }
 import ./glass { Glass }
 import ./globe { Globe, filament_count }
 import ./hands { Hands }
+import ./path_helpers { points_of }
 import ./space { on_near_glass }
 import ./tally { Tally }
 
@@ -53,10 +54,6 @@ fn looks_like(species: Species, lit: [Point]) -> Bool {
     // A narrow upward spray.
     :blue_jet => lit.any(at => at.y > 0.8) and lit.all(at => at.x.abs() < 0.08 + 0.4 * at.y)
   }
-}
-
-fn points_of(branch: Branch) -> List<Point> {
-  branch.points + branch.forks.flat_map(fork => points_of(fork))
 }
 
 // A path that has just snapped takes an instant to light up, so this goes by the whole of it.

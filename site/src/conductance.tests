@@ -1,5 +1,5 @@
 import ./glass { Contact }
-import ./path { straight }
+import ./path_helpers { straight }
 import ./space { on_shell, point, up }
 
 fn measure(path: Branch, field: Field, trails: [Trail]) -> Int {

@@ -4,7 +4,7 @@ import math { pi, tau }
 import vectors { Vec2, vec2 }
 import ./channel { Channel, channel_of }
 import ./glass { Contact, foil_radius }
-import ./space { Point, across, distance, glass_shell, height_of, mix, on_shell }
+import ./space { Point, across, distance, glass_shell, height_of, mix, on_shell, pinch_toward }
 import ./species { Species }
 
 // All that the filaments feel at one moment. `charges` has the place where each of them lands.
@@ -60,9 +60,8 @@ pub fn Field.pinch(
   shell: Int,
   share: F64,
 ) -> Point {
-  stray = at - @line_of_force(contact, strand, shell)
   slack = slack_at(contact, height_of(shell))
-  if stray.length() <= slack { at } else { at - stray * (share * (1.0 - slack / stray.length())) }
+  pinch_toward(@line_of_force(contact, strand, shell), slack, at, share)
 }
 
 // A finger squeezes its filaments into a rope that frays only at the glass. Foil lets them spread.

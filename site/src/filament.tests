@@ -1,7 +1,6 @@
 import random
 import ./glass { Contact }
-import ./helpers { shells_along }
-import ./path { straight }
+import ./path_helpers { shells_along, straight }
 import ./space { on_near_glass, up }
 
 const east = on_near_glass(1.0, 0.0)

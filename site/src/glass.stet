@@ -1,5 +1,5 @@
 // What lies on the outside of the glass: fingers, and bits of foil.
-import ./space { Point, distance, on_near_glass }
+import ./space { Point }
 
 pub const most_foils = 8
 pub const foil_radius = 0.1

@@ -1,3 +1,5 @@
+import ./space { distance, on_near_glass }
+
 const left = on_near_glass(-0.5, 0.0)
 const right = on_near_glass(0.5, 0.0)
 

@@ -1,6 +1,6 @@
 import ./gas { Altitude, thinness_at }
 import ./glass { Glass, most_foils }
-import ./helpers { shells_along }
+import ./path_helpers { shells_along }
 import ./space { Point, distance, on_near_glass }
 import ./tally { Tally }
 

@@ -1,5 +1,4 @@
 import random
-import ./path { straight }
 import ./space { distance, on_near_glass, radius_of, up }
 
 // Checks that a branch goes outward a shell at a time with no leaps, and that it ends on the glass.

@@ -1,8 +1,6 @@
 // What the tests of the page share.
 import test_tabs { BrowserTab, TestColor, css, open_blank_tab, wait }
 import ./chance { Chance }
-import ./path { Branch }
-import ./trail { Trail }
 
 pub const globe = css("canvas.globe")
 
@@ -128,15 +126,6 @@ pub fn stripes(tab: BrowserTab) -> List<Int> {
     style = tab.attribute(css(".bar span:nth-child({i + 1})"), "style") else ""
     style.replace("flex-grow:", "").replace(";", "").trim().to_int() else panic("{style}")
   })
-}
-
-// How many shells a path shares with a trail, from the electrode outward.
-pub fn shells_along(path: Branch, trail: Trail) -> Int {
-  for shell, at in path.points {
-    if trail.path.distance_to(at, shell) > 0.0 { return shell }
-  }
-
-  path.points.size
 }
 
 pub fn sprite_name(tab: BrowserTab) -> Text { tab.texts(css(".sprite-name")).join("") }

@@ -1,4 +1,4 @@
-import test_tabs { BrowserTab, css, role, wait }
+import test_tabs { BrowserTab, role, wait }
 import ./helpers {
   Figures, click_at, color_at, figures, foil_count, globe, has_foil_at, is_blazing, open_globe,
 }

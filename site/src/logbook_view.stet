@@ -64,14 +64,7 @@ view CatchRow(record: Catch, picture: File) {
     <span class="note">{figures_of(record)}</span>
     <span class="note">{date_of(record)}</span>
   </p>
-  <button
-    class="icon"
-    aria-label="Download {name_of(record)}"
-    data-tip="Download"
-    on.click={Files.download(picture)}
-  >
-    <Icon name={icons.download}/>
-  </button>
+  <DownloadButton picture={picture} label="Download {name_of(record)}"/>
   if @is_enlarged {
     <Enlargement record={record} picture={picture} on.close={@is_enlarged = false}/>
   }
@@ -84,14 +77,7 @@ view Enlargement(record: Catch, picture: File, on.close) {
         <strong>{record.species.title}</strong>
         <span class="note">"{figures_of(record)}, {date_of(record)}"</span>
       </p>
-      <button
-        class="icon"
-        aria-label="Download"
-        data-tip="Download"
-        on.click={Files.download(picture)}
-      >
-        <Icon name={icons.download}/>
-      </button>
+      <DownloadButton picture={picture} label="Download"/>
       <button class="icon" aria-label="Close" autofocus on.click={on.close()}>
         <Icon name={icons.x}/>
       </button>
@@ -100,6 +86,12 @@ view Enlargement(record: Catch, picture: File, on.close) {
       <img file={picture} alt="The globe, holding {name_of(record)}"/>
     </Zoomable>
   </dialog.Dialog>
+}
+
+view DownloadButton(picture: File, label: Str) {
+  <button class="icon" aria-label={label} data-tip="Download" on.click={Files.download(picture)}>
+    <Icon name={icons.download}/>
+  </button>
 }
 
 view DeleteButton(entry: Entry<File>, name: Str) {

@@ -32,11 +32,6 @@ pub fn Branch.new(first_shell: Int, take points: List<Point>, take forks: List<B
   Branch { first_shell, points, forks }
 }
 
-// A trunk that goes straight to the glass, as a filament does in a still and even field.
-pub fn straight(direction: Point) -> Branch {
-  Branch(0, List.filled_by(glass_shell + 1, shell => on_shell(direction, shell)), [])
-}
-
 pub fn Branch.end(self) -> Point { @points[@points.size - 1] }
 
 // Whether a point is where this branch, or one that forks from it, crosses a shell.

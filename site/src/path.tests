@@ -1,3 +1,4 @@
+import ./path_helpers { straight }
 import ./space { point, up }
 
 // A trunk that goes up, and forks to the left and the right for its last shell.

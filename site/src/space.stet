@@ -56,6 +56,12 @@ pub fn across(direction: Point) -> (Point, Point) {
   (point(1.0 - x * x * bend, -x * y * bend, -x), point(-x * y * bend, 1.0 - y * y * bend, -y))
 }
 
+// Draws a point toward `middle`, by `share` of the distance that it has strayed beyond `slack`.
+pub fn pinch_toward(middle: Point, slack: F64, at: Point, share: F64) -> Point {
+  stray = at - middle
+  if stray.length() <= slack { at } else { at - stray * (share * (1.0 - slack / stray.length())) }
+}
+
 // The share of a gap that closes in this time, if it closes at `rate` times its size each second.
 pub fn closed_in(seconds: F64, rate: F64) -> F64 { 1.0 - (-rate * seconds).exp() }
 

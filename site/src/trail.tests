@@ -1,5 +1,5 @@
 import ./glass { Contact }
-import ./path { straight }
+import ./path_helpers { straight }
 import ./space { distance, on_near_glass, on_shell, up }
 
 const east = on_near_glass(1.0, 0.0)

@@ -7,7 +7,7 @@ import ../glass { Glass }
 import ../helpers { FixedChance, fixed_seed, point_to, press_at, stripes }
 import ../light { lit_branches_of }
 import ../lit_branch { LitBranch }
-import ../path { Branch }
+import ../path_helpers { points_of }
 import ../space { Point, point }
 import ../trail { Trail }
 import ../twins { Twins }
@@ -170,10 +170,6 @@ test "a thread with more current is brighter" {
 }
 
 fn trails_of(globe: Globe) -> List<Trail> { globe.filaments.flat_map(filament => filament.trails) }
-
-fn points_of(branch: Branch) -> List<Point> {
-  branch.points + branch.forks.flat_map(fork => points_of(fork))
-}
 
 test "the gas that a filament has left is a blur, and dimmer than a usual twig of one unit" {
   set_time_limit(180s)

@@ -12,8 +12,8 @@ import ./bloom { Bloom }
 import ./brush { Color, Pen, fill_disc, glow, rgb, white }
 
 // Nitrogen glows red where the gas is thin, and blue where it's dense and the field is strong.
-const sprite_red = rgb(255.0, 20.0, 30.0)
-const tendril_blue = rgb(70.0, 48.0, 255.0)
+const nitrogen_red = rgb(255.0, 20.0, 30.0)
+const nitrogen_blue = rgb(70.0, 48.0, 255.0)
 const white_heat = rgb(255.0, 236.0, 226.0)
 
 // A trail that's warmer than this still has its filament in it, or has only just lost it.
@@ -99,7 +99,7 @@ fn is_before_electrode(at: Point) -> Bool {
 // As in a sprite, the blue is lowest down, and it gives way to red sooner in thin gas.
 fn color_at(shell: Int, thinness: F64) -> Color {
   turning_height = mix(0.85, -0.2, thinness)
-  tendril_blue.toward(sprite_red, 0.5 + (height_of(shell) - turning_height) * 1.9)
+  nitrogen_blue.toward(nitrogen_red, 0.5 + (height_of(shell) - turning_height) * 1.9)
 }
 
 // Light goes with current, so a lit branch's width and its opacity each take the square root. Those
@@ -135,7 +135,7 @@ fn paint_halo(pen: Pen, lit: LitBranch, thinness: F64) {
   draw(pen, lit)
   if lit.last_shell() == glass_shell {
     foot = lit.end()
-    glow(pen, foot.x, foot.y, mix(0.035, 0.11, thinness), sprite_red, 0.4 * strength)
+    glow(pen, foot.x, foot.y, mix(0.035, 0.11, thinness), nitrogen_red, 0.4 * strength)
   }
 }
 

@@ -7,8 +7,8 @@ import vectors { Vec2, vec2 }
 import ../species { Species }
 import ./brush { Color, Pen, flat_glow, rgb, white }
 
-const sprite_red = rgb(255.0, 44.0, 58.0)
-const tendril_blue = rgb(120.0, 80.0, 255.0)
+pub const sprite_red = rgb(255.0, 44.0, 58.0)
+pub const tendril_blue = rgb(120.0, 80.0, 255.0)
 const jet_blue = rgb(70.0, 110.0, 255.0)
 
 // Fills a square canvas. Its pen goes from -1 to 1 each way, with y going up.

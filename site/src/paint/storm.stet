@@ -1,7 +1,8 @@
 // Paints the night outside the window: a far-off thunderstorm, and the sprites that it throws up.
 import browser
 import random { Rng }
-import ./brush { Color, Pen, fill_disc, flat_glow, glow, rgb, white }
+import ./brush { Color, Pen, fill_disc, flat_glow, rgb, white }
+import ./sprites { sprite_red, tendril_blue }
 
 pub const width = 1600
 pub const height = 900
@@ -15,8 +16,6 @@ const anvil_y = 628.0
 const moonlit_cloud = rgb(62.0, 68.0, 108.0)
 const dark_cloud = rgb(13.0, 15.0, 34.0)
 const lightning = rgb(170.0, 180.0, 255.0)
-const sprite_red = rgb(255.0, 44.0, 58.0)
-const tendril_blue = rgb(120.0, 80.0, 255.0)
 
 pub fn paint_night(pen: Pen) {
   var rng = random.new(1989)
