@@ -60,6 +60,7 @@ pub fn erase_traces(edit hands: Hands, stopped: Glass) {
     foils_in_earlier_order(hands.glass.foils, stopped.foils),
   )
 
+  // The same pieces are there in another order, and a species is told by its pieces alone.
   proof permutation_has_same_items(hands.glass.foils, old hands.glass.foils)
   prove every species: Species {
     species.is_laid_on(hands.glass) == species.is_laid_on(old hands.glass)
